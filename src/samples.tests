@@ -1,0 +1,23 @@
+// A small panel that the tests share.
+import ./sequence { Byte, Command, Data, Delay, Milliseconds, Name, RequiredDelay, Step }
+
+pub fn command(name: Name, code: Byte, data: Data = []) -> Step {
+  :command(Command { name, code, data })
+}
+
+pub fn delay(name: Name, ms: Milliseconds) -> Step { :delay(Delay { name, ms }) }
+
+pub fn timing() -> List<RequiredDelay> {
+  [RequiredDelay { after_code: 0x01, min_ms: 5 }, RequiredDelay { after_code: 0x11, min_ms: 120 }]
+}
+
+pub fn base() -> List<Step> {
+  [
+    command("reset", 0x01),
+    delay("reset_wait", 5),
+    command("gamma", 0xE0, [15, 31, 28]),
+    command("sleep_out", 0x11),
+    delay("wake_wait", 120),
+    command("display_on", 0x29),
+  ]
+}

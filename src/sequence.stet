@@ -1,0 +1,169 @@
+// An init sequence, and the checks that it has to pass before a station may play it.
+import json { Json }
+
+// A step's name is how a patch finds it, and how a refusal points to it.
+pub type Name = Text where 1 <= it.size <= 100
+pub type Byte = Int where 0 <= it <= 255
+pub type Data = List<Byte> where it.size <= 4_096
+pub type Milliseconds = Int where 1 <= it <= 600_000
+
+pub type Step = command(Command) | delay(Delay)
+pub data Command { name: Name, code: Byte, data: Data = [] }
+pub data Delay { name: Name, ms: Milliseconds }
+pub Step is Json { tag = :member("type") }
+
+// A row of a model's timing table. If a command has several rows, all of them apply.
+pub data RequiredDelay is Json { after_code: Byte, min_ms: Milliseconds }
+
+// The codes of MIPI's Display Command Set.
+pub const sleep_out: Byte = 0x11
+pub const display_on: Byte = 0x29
+
+pub fn Step.name(self) -> read Name {
+  match self {
+    :command(command) => command.name
+    :delay(delay) => delay.name
+  }
+}
+
+pub fn Step.sends(self, code: Byte) -> Bool { self is :command(command) and command.code == code }
+
+// ## The rules
+// These are written from the spec's words, and share no code with the checks below.
+
+pub spec fn is_sent_at(steps: [Step], at: Int, code: Int) -> Bool {
+  0 <= at < steps.size and steps[at] is :command(command) and command.code == code
+}
+
+pub spec fn waits_at(steps: [Step], at: Int, least: Int) -> Bool {
+  0 <= at < steps.size and steps[at] is :delay(delay) and delay.ms >= least
+}
+
+pub spec fn is_sent_once(steps: [Step], code: Int) -> Bool {
+  (any at in 0..steps.size { is_sent_at(steps, at, code) }) and every a in 0..steps.size {
+    every b in 0..steps.size {
+      if is_sent_at(steps, a, code) and is_sent_at(steps, b, code) { a == b }
+    }
+  }
+}
+
+pub spec fn wakes_in_order(steps: [Step]) -> Bool {
+  is_sent_once(steps, 0x11) and is_sent_once(steps, 0x29) and every wake in 0..steps.size {
+    every on in 0..steps.size {
+      if is_sent_at(steps, wake, 0x11) and is_sent_at(steps, on, 0x29) { wake < on }
+    }
+  }
+}
+
+pub spec fn keeps_timing(steps: [Step], timing: [RequiredDelay]) -> Bool {
+  every at in 0..steps.size {
+    every row in timing {
+      if is_sent_at(steps, at, row.after_code) { waits_at(steps, at + 1, row.min_ms) }
+    }
+  }
+}
+
+pub spec fn is_safe(steps: [Step], timing: [RequiredDelay]) -> Bool {
+  wakes_in_order(steps) and keeps_timing(steps, timing)
+}
+
+// ## The checks
+
+// `at` and `again` are positions in the sequence that was checked.
+pub type Fault =
+  | missing(code: Byte)
+  | repeated(code: Byte, at: Size, again: Size)
+  | display_on_too_early(at: Size)
+  | delay_missing(at: Size, min_ms: Milliseconds)
+  | delay_too_short(at: Size, min_ms: Milliseconds)
+
+pub spec fn asks_for(steps: [Step], at: Int, timing: [RequiredDelay], min_ms: Int) -> Bool {
+  any row in timing {
+    is_sent_at(steps, at, row.after_code) and row.min_ms == min_ms
+  }
+}
+
+// What a fault says about the steps that it points to.
+pub spec fn is_true_of(fault: Fault, steps: [Step], timing: [RequiredDelay]) -> Bool {
+  match fault {
+    :missing(code) => (code == 0x11 or code == 0x29)
+      and every at in 0..steps.size { not is_sent_at(steps, at, code) }
+    :repeated(code, at, again) => (code == 0x11 or code == 0x29)
+      and at < again
+      and is_sent_at(steps, at, code)
+      and is_sent_at(steps, again, code)
+    :display_on_too_early(at) => is_sent_at(steps, at, 0x29)
+      and every earlier in 0..at { not is_sent_at(steps, earlier, 0x11) }
+    :delay_missing(at, min_ms) =>
+      asks_for(steps, at, timing, min_ms) and not waits_at(steps, at + 1, 0)
+    :delay_too_short(at, min_ms) => asks_for(steps, at - 1, timing, min_ms)
+      and waits_at(steps, at, 0)
+      and not waits_at(steps, at, min_ms)
+  }
+}
+
+pub fn find_fault(steps: [Step], timing: [RequiredDelay]) -> Fault? {
+  claim (result is none) == is_safe(steps, timing)
+  claim if result is some(fault) { is_true_of(fault, steps, timing) }
+
+  find_order_fault(steps) else find_timing_fault(steps, timing)
+}
+
+fn find_order_fault(steps: [Step]) -> Fault? {
+  claim (result is none) == wakes_in_order(steps)
+  claim every timing: [RequiredDelay] {
+    if result is some(fault) { is_true_of(fault, steps, timing) }
+  }
+
+  wake = steps.find_where(step => step.sends(sleep_out)) else return :missing(sleep_out)
+  on = steps.find_where(step => step.sends(display_on)) else return :missing(display_on)
+  for at, step in steps {
+    if at > wake and step.sends(sleep_out) { return :repeated(sleep_out, wake, at) }
+    if at > on and step.sends(display_on) { return :repeated(display_on, on, at) }
+  }
+
+  if on < wake { :display_on_too_early(on) } else { none }
+}
+
+fn find_timing_fault(steps: [Step], timing: [RequiredDelay]) -> Fault? {
+  claim (result is none) == keeps_timing(steps, timing)
+  claim if result is some(fault) { is_true_of(fault, steps, timing) }
+
+  for at, step in steps {
+    invariant every done in 0..at {
+      every row in timing {
+        if is_sent_at(steps, done, row.after_code) { waits_at(steps, done + 1, row.min_ms) }
+      }
+    }
+
+    min_ms = required_after(step, timing) else continue
+    some(:delay(delay)) = steps.get(at + 1) else return :delay_missing(at, min_ms)
+    if delay.ms < min_ms { return :delay_too_short(at + 1, min_ms) }
+  }
+
+  none
+}
+
+// Returns the longest delay that the table asks for after this step.
+fn required_after(step: Step, timing: [RequiredDelay]) -> Milliseconds? {
+  claim every row in timing {
+    if step.sends(row.after_code) { result is some(ms) and ms >= row.min_ms }
+  }
+
+  claim if result is some(ms) {
+    any row in timing { step.sends(row.after_code) and row.min_ms == ms }
+  }
+
+  timing.filter(row => step.sends(row.after_code)).max_by(row => row.min_ms)?.min_ms
+}
+
+// The harm that the checks are there to prevent: whenever a panel is turned on, it has been woken,
+// and has had all the time that it needs to wake.
+pub proof fn is_never_lit_before_it_wakes(steps: [Step], timing: [RequiredDelay], on: Int) {
+  require is_safe(steps, timing), is_sent_at(steps, on, 0x29)
+  claim any wake in 0..on {
+    is_sent_at(steps, wake, 0x11) and every row in timing {
+      if row.after_code == 0x11 { wake + 1 < on and waits_at(steps, wake + 1, row.min_ms) }
+    }
+  }
+}

@@ -1,0 +1,46 @@
+import ./samples { base, command, delay, timing }
+
+fn wake() -> Step { command("wake", 0x11) }
+fn on() -> Step { command("on", 0x29) }
+
+expect find_fault(base(), timing()) is none
+expect find_fault([wake(), on()], []) is none
+
+test "there's one sleep-out, and then one display-on" {
+  expect find_fault([], []) == :missing(0x11)
+  expect find_fault([on()], []) == :missing(0x11)
+  expect find_fault([wake()], []) == :missing(0x29)
+  expect find_fault([wake(), on(), wake()], []) == :repeated(0x11, 0, 2)
+  expect find_fault([wake(), on(), on()], []) == :repeated(0x29, 1, 2)
+  expect find_fault([on(), wake()], []) == :display_on_too_early(0)
+}
+
+test "data doesn't disguise a sleep-out, and a delay isn't one" {
+  expect find_fault([wake(), command("again", 0x11, [0]), on()], []) == :repeated(0x11, 0, 1)
+  expect find_fault([delay("wait", 0x11), on()], []) == :missing(0x11)
+}
+
+test "a required delay is the very next step, and is long enough by itself" {
+  expect find_fault([wake(), delay("wait", 120), on()], timing()) is none
+  expect find_fault([wake(), delay("wait", 119), on()], timing()) == :delay_too_short(1, 120)
+  expect find_fault([wake(), on(), delay("wait", 120)], timing()) == :delay_missing(0, 120)
+  halves = [wake(), delay("half", 60), delay("rest", 60), on()]
+  expect find_fault(halves, timing()) == :delay_too_short(1, 120)
+}
+
+test "each use of a command needs its delay, even as the last step" {
+  expect find_fault(base() + [command("reset_again", 0x01)], timing()) == :delay_missing(6, 5)
+}
+
+test "the longest of a command's rows counts, wherever it's listed" {
+  longer = [RequiredDelay { after_code: 0x11, min_ms: 150 }]
+  expect find_fault(base(), timing() + longer) == :delay_too_short(4, 150)
+  expect find_fault(base(), longer + timing()) == :delay_too_short(4, 150)
+}
+
+test "a step says its type in JSON" {
+  gamma = `{"type":"command","name":"gamma","code":224,"data":[15,31]}`
+  expect json.encode(command("gamma", 0xE0, [15, 31])) == gamma
+  expect json.decode<Step>(`{"type":"delay","name":"wait","ms":5}`) == delay("wait", 5)
+  expect json.try_decode<Step>(gamma.replace("31", "256")) is none
+}
