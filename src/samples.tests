@@ -1,4 +1,5 @@
 // A small panel that the tests share.
+import ./patch { Edit, Placed, Removed }
 import ./sequence { Byte, Command, Data, Delay, Milliseconds, Name, RequiredDelay, Step }
 
 pub fn command(name: Name, code: Byte, data: Data = []) -> Step {
@@ -21,3 +22,8 @@ pub fn base() -> List<Step> {
     command("display_on", 0x29),
   ]
 }
+
+pub fn replacing(target: Name, step: Step) -> Edit { :replace(Placed { target, step }) }
+pub fn before(target: Name, step: Step) -> Edit { :insert_before(Placed { target, step }) }
+pub fn after(target: Name, step: Step) -> Edit { :insert_after(Placed { target, step }) }
+pub fn removing(target: Name) -> Edit { :remove(Removed { target }) }
