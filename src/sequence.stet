@@ -40,17 +40,17 @@ pub spec fn waits_at(steps: [Step], at: Int, least: Int) -> Bool {
 }
 
 pub spec fn is_sent_once(steps: [Step], code: Int) -> Bool {
-  (any at in 0..steps.size { is_sent_at(steps, at, code) }) and every a in 0..steps.size {
-    every b in 0..steps.size {
-      if is_sent_at(steps, a, code) and is_sent_at(steps, b, code) { a == b }
+  any at in 0..steps.size {
+    is_sent_at(steps, at, code) and every other in 0..steps.size {
+      if is_sent_at(steps, other, code) { other == at }
     }
   }
 }
 
 pub spec fn wakes_in_order(steps: [Step]) -> Bool {
-  is_sent_once(steps, 0x11) and is_sent_once(steps, 0x29) and every wake in 0..steps.size {
-    every on in 0..steps.size {
-      if is_sent_at(steps, wake, 0x11) and is_sent_at(steps, on, 0x29) { wake < on }
+  is_sent_once(steps, 0x11) and is_sent_once(steps, 0x29) and every on in 0..steps.size {
+    if is_sent_at(steps, on, 0x29) {
+      any wake in 0..on { is_sent_at(steps, wake, 0x11) }
     }
   }
 }
@@ -68,6 +68,23 @@ pub spec fn is_safe(steps: [Step], timing: [RequiredDelay]) -> Bool {
 }
 
 // ## The checks
+
+// A sequence that has passed the checks, with the table that it was checked against. One that's
+// read from JSON, as from a row or a cache, is checked again.
+pub type Checked { pub readonly steps: List<Step>, pub readonly timing: List<RequiredDelay> }
+  // allow(slow-guard): two inner loops run once each, and the third is over a short timing table.
+  claim is_safe(@steps, @timing)
+
+pub Checked is Json
+
+pub fn check(steps: [Step], timing: [RequiredDelay]) -> Checked {
+  claim succeeds == is_safe(steps, timing)
+  claim if succeeds { result.steps == steps and result.timing == timing }
+  claim if fails Fault(fault) { is_true_of(fault, steps, timing) }
+
+  if find_fault(steps, timing) is some(fault) { fail fault }
+  Checked { steps, timing }
+}
 
 // `at` and `again` are positions in the sequence that was checked.
 pub type Fault =
@@ -102,7 +119,7 @@ pub spec fn is_true_of(fault: Fault, steps: [Step], timing: [RequiredDelay]) -> 
   }
 }
 
-pub fn find_fault(steps: [Step], timing: [RequiredDelay]) -> Fault? {
+fn find_fault(steps: [Step], timing: [RequiredDelay]) -> Fault? {
   claim (result is none) == is_safe(steps, timing)
   claim if result is some(fault) { is_true_of(fault, steps, timing) }
 

@@ -44,3 +44,11 @@ test "a step says its type in JSON" {
   expect json.decode<Step>(`{"type":"delay","name":"wait","ms":5}`) == delay("wait", 5)
   expect json.try_decode<Step>(gamma.replace("31", "256")) is none
 }
+
+test "JSON that breaks a rule can't be read as a checked sequence" {
+  checked = check(base(), timing())
+  text = json.encode(checked)
+  expect json.decode<Checked>(text).steps == base()
+  expect json.try_decode<Checked>(text.replace(`"ms":120`, `"ms":119`)) is none
+  expect json.try_decode<Checked>(text.replace(`"code":41`, `"code":40`)) is none
+}
