@@ -1,4 +1,5 @@
-// A patch, and what it does to a sequence. history.stet decides whether one is accepted.
+// A patch's edits, and what they do to a sequence. revision.stet decides whether a patch is
+// accepted.
 import json { Json }
 import ./sequence { Name, Step }
 

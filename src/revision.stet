@@ -1,6 +1,35 @@
-// Decides whether a base or a patch is accepted.
-import ./refusal
-import ./sequence { Checked, Fault, RequiredDelay, Step }
+// Decides whether a base or a patch is accepted, and merges a batch's patches into its base.
+import json
+import sql { Row }
+import ./patch { Edit }
+import ./refusal { Refusal }
+import ./sequence { Checked, RequiredDelay, Step, is_safe }
+
+// A patch reads and replays all of its batch's earlier ones, so these bound its work.
+pub const max_steps = 2_000
+pub const max_patches = 100
+
+pub data Patch { edits: json.AsText<List<Edit>>, note: Text, author: Text }
+pub Patch is Row
+
+// A batch's accepted patches, by revision. The first is 1, and revision 0 is the base alone.
+pub type Patches = Map<Int, Patch>
+
+pub type OverLimit = too_many_steps | too_many_patches
+
+// The patches don't make a safe sequence. Only a write from outside this program can cause that.
+pub data Damaged {}
+
+// The base with exactly the patches from 1 to `revision` applied in order.
+pub spec fn steps_at(base: [Step], patches: Patches, revision: Int) -> [Step]? {
+  if revision <= 0 { return base }
+  latest = try patches.get(revision)
+  patch.after_edits(try steps_at(base, patches, revision - 1), latest.edits.value)
+}
+
+pub spec fn merges_safely(base: Checked, patches: Patches) -> Bool {
+  steps_at(base.steps, patches, patches.size) is some(steps) and is_safe(steps, base.timing)
+}
 
 pub fn check_base(steps: [Step], timing: [RequiredDelay]) -> Checked {
   claim if succeeds { result.steps == steps and result.timing == timing }
@@ -12,4 +41,108 @@ pub fn check_base(steps: [Step], timing: [RequiredDelay]) -> Checked {
   }
 
   sequence.check(steps, timing) catch fault { fail refusal.of_fault(fault, steps, before: []) }
+}
+
+pub fn merge(base: Checked, patches: Patches) -> Checked {
+  claim succeeds == merges_safely(base, patches)
+  claim if succeeds {
+    steps_at(base.steps, patches, patches.size) == some(result.steps)
+      and result.timing == base.timing
+  }
+
+  var steps = base.steps
+  for done in 0..patches.size {
+    invariant steps_at(base.steps, patches, done) == some(steps)
+
+    proof stays_damaged(base.steps, patches, done + 1, patches.size)
+    next = patches.get(done + 1) else fail Damaged {}
+    steps = patch.apply(steps, next.edits.value) catch _ { fail Damaged {} }
+  }
+
+  sequence.check(steps, base.timing) catch _ { fail Damaged {} }
+}
+
+proof fn stays_damaged(base: [Step], patches: Patches, earlier: Int, later: Int) {
+  require earlier <= later
+  decreases later - earlier
+  claim if steps_at(base, patches, earlier) is none { steps_at(base, patches, later) is none }
+
+  if earlier < later { stays_damaged(base, patches, earlier, later - 1) }
+}
+
+// Adds `new` as the next revision, or fails and changes nothing. Only the sequence after all of its
+// edits is checked, so a patch can move a step by removing it and inserting it again.
+pub fn accept(base: Checked, edit patches: Patches, new: Patch) {
+  spec revision = (old patches).size + 1
+  spec current = steps_at(base.steps, old patches, revision - 1)
+  spec proposed = if current is some(steps) {
+    patch.after_edits(steps, new.edits.value)
+  } else {
+    none
+  }
+
+  // A patch is accepted just if it leaves a safe sequence, within the limits.
+  claim succeeds
+    == (merges_safely(base, old patches)
+      and revision <= 100
+      and proposed is some(steps)
+      and is_safe(steps, base.timing)
+      and steps.size <= 2_000)
+
+  // It's applied whole or not at all, and no earlier patch is lost or changed.
+  claim if fails { identical(patches, old patches) }
+  claim if succeeds {
+    patches.size == revision and patches.get(revision) == some(new)
+  }
+
+  claim every other: Int {
+    if other != revision { patches.get(other) == (old patches).get(other) }
+  }
+
+  claim if succeeds {
+    steps_at(base.steps, patches, revision) == proposed and merges_safely(base, patches)
+  }
+
+  claim if fails Refusal(refused) { refused.step is not none }
+
+  before = merge(base, patches)
+  if patches.size >= max_patches { fail OverLimit.too_many_patches }
+  steps = patch.apply(before.steps, new.edits.value) catch e { fail refusal.of_edit(e) }
+  if steps.size > max_steps { fail OverLimit.too_many_steps }
+  _ = sequence.check(steps, base.timing) catch fault {
+    fail refusal.of_fault(fault, steps, before.steps)
+  }
+
+  spec earlier = patches
+  proof next_revision_is_free(base.steps, patches)
+  patches[patches.size + 1] = new
+  proof ignores_later_patches(base.steps, earlier, patches, earlier.size)
+}
+
+proof fn has_each_revision(base: [Step], patches: Patches, last: Int) {
+  require steps_at(base, patches, last) is not none
+  claim every revision in 1..=last { patches.has(revision) }
+
+  if last > 0 { has_each_revision(base, patches, last - 1) }
+}
+
+proof fn next_revision_is_free(base: [Step], patches: Patches) {
+  require steps_at(base, patches, patches.size) is not none
+  claim not patches.has(patches.size + 1)
+
+  has_each_revision(base, patches, patches.size)
+  if patches.has(patches.size + 1) {
+    revisions = range_list(1, patches.size + 2)
+    prove every at in 0..revisions.size { revisions[at] == at + 1 }
+    prove revisions.all_distinct(revision => revision)
+    prove every revision in revisions { patches.has(revision) }
+    pigeonhole(revisions, revision => revision, patches.keys())
+  }
+}
+
+proof fn ignores_later_patches(base: [Step], a: Patches, b: Patches, last: Int) {
+  require every revision in 1..=last { a.get(revision) == b.get(revision) }
+  claim steps_at(base, a, last) == steps_at(base, b, last)
+
+  if last > 0 { ignores_later_patches(base, a, b, last - 1) }
 }
