@@ -1,8 +1,17 @@
-// Who is calling.
+// Who is calling, and which rows they may reach. A statement takes each table from here.
+import sql
 import server/auth
 import server/http
 import server/members
 import server/members_sql
+import server/owned
+import server/row_ids
+import server/tables
+
+// ## Callers
+
+// Whoever has a session is an engineer.
+pub type Engineer = http.SignedIn<Text>
 
 // The admin is an engineer who also manages the others' accounts.
 pub const admin_role = 1
@@ -12,3 +21,19 @@ pub const accounts = members_sql.Accounts { options: members.Options {} }
 pub fn sign_in(request: http.SignInRequest) -> auth.SignIn<Text> {
   members_sql.identify_caller(request, accounts)
 }
+
+// ## Tables
+// All engineers work together, so no row has an owner.
+
+// Reads a list's `after` and `limit` from the query string.
+pub type Paging = owned.Wanted<100>
+
+pub type Models {}
+Models is tables.Shared { name = "panel_model" }
+
+pub Models is row_ids.Table {
+  Key = Int
+  fn column() -> row_ids.Column { Models.whole().ids_in("id") }
+}
+
+pub fn models(_: Engineer) -> sql.Writable<Models, sql.Everyone> { Models.rows() }

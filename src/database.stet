@@ -1,5 +1,6 @@
 // The tables.
 import server/db
+import server/db_rules
 import server/idempotency_sql
 import server/members_sql
 import server/session_sql
@@ -15,5 +16,17 @@ pub Migrations is db.Schema {
     idempotency_sql.create_table,
     members_sql.create_table,
     session_sql.create_table,
+    db.step(
+      "create_panel_model",
+      """
+        create table panel_model (
+          id bigserial primary key,
+          name text not null unique,
+          base jsonb not null)
+        """,
+    ),
+
+    // Accepted patches were checked against this base and its timing table.
+    db_rules.on_update("base_is_final", "panel_model", "new.base = old.base"),
   ]
 }

@@ -13,9 +13,12 @@ import server/session_sql
 import ./access
 import ./database
 import ./engineers
+import ./models
+import ./replies
 
 fn add_routes(edit router: http.Router<Text>) {
   engineers.add_routes(edit router)
+  models.add_routes(edit router)
   router.health("/healthz", () => true)
 }
 
@@ -36,7 +39,7 @@ fn main() {
   with Db = opened, session.Sessions = session_sql.in_db() {
     members.add_admin_from_env("ADMIN_NAME", "ADMIN_PASSWORD", access.accounts, access.admin_role)
     cores.each(config.core_count(port), _ => {
-      http.serve(host, port, http_config, access.sign_in, http.coded_errors, add_routes)
+      http.serve(host, port, http_config, access.sign_in, replies.errors, add_routes)
     })
   }
 }

@@ -1,0 +1,49 @@
+// Panel models. Each has a base sequence and a timing table, which never change.
+import error
+import json { Json }
+import sql { Row }
+import server/db { Page, Tx }
+import server/http { Created }
+import server/row_ids { Id }
+import server/verbs { Verbs }
+import ./access { Engineer, Models, Paging }
+import ./replies
+import ./revision
+import ./sequence { Checked, Name, RequiredDelay, Step }
+
+pub fn add_routes(edit router: http.Router<Text>) {
+  router.with(http.Options { max_body: 1 << 20 }, group => group.change("POST /models", add))
+  router.read("GET /models", list)
+  router.query("GET /models/:id", show)
+}
+
+type Steps = List<Step> where it.size <= revision.max_steps
+
+// There's room for a row for each code.
+type Timing = List<RequiredDelay> where it.size <= 256
+
+data NewModel is Json { name: Name, steps: Steps, timing: Timing }
+data Summary is Json, Row { id: Id<Models>, name: Text }
+
+fn add(engineer: Engineer, edit tx: Tx, new: NewModel) -> Created<Summary> {
+  base = revision.check_base(new.steps, new.timing) catch why { fail replies.refused(why) }
+  Created(
+    tx.execute_one<Summary>("""
+      insert into {access.models(engineer)} (name, base) values ({new.name}, {json.AsText(base)})
+      on conflict (name) do nothing returning id, name
+      """)
+      else fail error.conflict("There's already a model with that name.", code: "name_taken")
+  )
+}
+
+fn list(engineer: Engineer, paging: Paging) -> Page<Summary> {
+  db.page<Summary>(access.models(engineer), "id", paging.page())
+}
+
+data Stored is Row { id: Int, name: Text, base: json.AsText<Checked> }
+data Model is Json { id: Int, name: Text, steps: List<Step>, timing: List<RequiredDelay> }
+
+fn show(engineer: Engineer, edit tx: Tx, id: Int) -> Model {
+  found = error.found(tx.find<Stored>(access.models(engineer), id))
+  Model { id, name: found.name, steps: found.base.value.steps, timing: found.base.value.timing }
+}

@@ -1,0 +1,24 @@
+// How a refusal reaches the client.
+import error
+import json { Json }
+import server/http
+import ./refusal { Refusal }
+
+// The same shape as every other error, with the step added.
+data RefusalBody is Json { error: Text, message: Text, step: Text? }
+
+const refusal_attachment: Str = "refusal"
+
+// The body goes in an attachment, since it has the client's own words, which mustn't be logged.
+pub fn refused(why: Refusal) -> error.Error {
+  body = json.encode(RefusalBody { error: why.rule.name, message: why.message, step: why.step })
+  error.with_attachment(error.new(422, code: "refused"), refusal_attachment, body.into_bytes())
+}
+
+pub fn errors(request: http.Request, failure: error.Error) -> http.Response {
+  for (kind, body) in failure.attachments() {
+    if kind == refusal_attachment { return http.json(failure.status, body.utf8_lossy()) }
+  }
+
+  http.coded_errors(request, failure)
+}
