@@ -37,3 +37,13 @@ pub Models is row_ids.Table {
 }
 
 pub fn models(_: Engineer) -> sql.Writable<Models, sql.Everyone> { Models.rows() }
+
+pub type Batches {}
+Batches is tables.Shared { name = "batch" }
+
+pub Batches is row_ids.Table {
+  Key = Int
+  fn column() -> row_ids.Column { Batches.whole().ids_in("id") }
+}
+
+pub fn batches(_: Engineer) -> sql.Writable<Batches, sql.Everyone> { Batches.rows() }

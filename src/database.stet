@@ -28,5 +28,16 @@ pub Migrations is db.Schema {
 
     // Accepted patches were checked against this base and its timing table.
     db_rules.on_update("base_is_final", "panel_model", "new.base = old.base"),
+    db.step(
+      "create_batch",
+      """
+        create table batch (
+          id bigserial primary key,
+          model_id bigint not null references panel_model,
+          name text not null,
+          unique (model_id, name))
+        """,
+    ),
+    db_rules.on_update("batch_keeps_its_model", "batch", "new.model_id = old.model_id"),
   ]
 }

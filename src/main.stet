@@ -15,10 +15,12 @@ import ./database
 import ./engineers
 import ./models
 import ./replies
+import ./batches
 
 fn add_routes(edit router: http.Router<Text>) {
   engineers.add_routes(edit router)
   models.add_routes(edit router)
+  batches.add_routes(edit router)
   router.health("/healthz", () => true)
 }
 

@@ -36,6 +36,12 @@ fn post_model(client: TestClient, name: Str, steps: List<Step>) -> Reply {
   )
 }
 
+fn add_model(client: TestClient, name: Str) -> Int { post_model(client, name, base()).int_at("id") }
+
+fn post_batch(client: TestClient, model: Int, name: Str) -> Reply {
+  client.post("/batches", json.object().put("model_id", model).put("name", name).finish())
+}
+
 // ## Accounts
 
 test "the admin logs in with the password from the settings" {
@@ -79,5 +85,22 @@ test "a model has to give its timing table" {
   with_server(() => {
     untimed = json.object().put("name", "TFT-240").put("steps", base()).finish()
     expect log_in("admin").post("/models", untimed).status() == 400
+  })
+}
+
+// ## Batches
+
+test "a batch belongs to a model, and has its own name there" {
+  with_server(() => {
+    admin = log_in("admin")
+    (small, large) = (add_model(admin, "TFT-240"), add_model(admin, "TFT-320"))
+    expect post_batch(admin, small, "week 1").status() == 201
+    expect post_batch(admin, small, "week 1").status() == 409
+    expect post_batch(admin, large, "week 1").status() == 201
+    expect post_batch(admin, 99, "week 1").status() == 404
+
+    expect admin.get("/batches").int_at("items.size") == 2
+    listed = admin.get("/batches?model_id={large}")
+    expect listed.int_at("items.size") == 1 and listed.int_at("items.0.model_id") == large
   })
 }
