@@ -5,4 +5,6 @@ limits src/main.stet
   may listen on ($HOST or 127.0.0.1):($PORT or 8080)
   may connect to $DATABASE_URL
 
-  nobody may use db.unchecked
+  // One file says which rows a statement can reach, and one locks a batch's patches as a group.
+  only src/access may use server/tables
+  only src/patches may use db.unchecked

@@ -47,3 +47,9 @@ pub Batches is row_ids.Table {
 }
 
 pub fn batches(_: Engineer) -> sql.Writable<Batches, sql.Everyone> { Batches.rows() }
+
+pub type PatchRows {}
+PatchRows is tables.Shared { name = "patch" }
+
+// These are only for reading. The one way to add a patch is `patches.save`.
+pub fn patches(_: Engineer) -> sql.Rows<PatchRows> { PatchRows.rows().read_only() }

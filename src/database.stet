@@ -1,5 +1,6 @@
 // The tables.
 import server/db
+import server/db_group
 import server/db_rules
 import server/idempotency_sql
 import server/members_sql
@@ -39,5 +40,21 @@ pub Migrations is db.Schema {
         """,
     ),
     db_rules.on_update("batch_keeps_its_model", "batch", "new.model_id = old.model_id"),
+    db_group.create_table,
+    db.step(
+      "create_patch",
+      """
+        create table patch (
+          batch_id bigint not null references batch,
+          revision bigint not null check (revision >= 1),
+          edits jsonb not null,
+          note text not null,
+          author text not null,
+          accepted_at timestamptz not null default now(),
+          primary key (batch_id, revision))
+        """,
+    ),
+    db_rules.on_update("patch_is_never_changed", "patch", "false"),
+    db_rules.on_delete("patch_is_never_removed", "patch", "false"),
   ]
 }

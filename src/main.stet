@@ -15,12 +15,14 @@ import ./database
 import ./engineers
 import ./models
 import ./replies
+import ./patches
 import ./batches
 
 fn add_routes(edit router: http.Router<Text>) {
   engineers.add_routes(edit router)
   models.add_routes(edit router)
   batches.add_routes(edit router)
+  patches.add_routes(edit router)
   router.health("/healthz", () => true)
 }
 

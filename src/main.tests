@@ -1,11 +1,14 @@
 // These tests run the real server beside an empty database, on a simulated network and clock.
+import error
 import json
 import keys { FakeKeys }
+import tasks
 import server/db { Schema }
 import server/scenarios { Reply, TestClient, anonymous, as_user }
 import server/test_db
-import ./samples { base, delay, timing }
-import ./sequence { Step }
+import ./patch { Edit }
+import ./samples { after, base, before, command, delay, removing, replacing, timing }
+import ./sequence { Name, Step }
 
 with scenarios
 
@@ -41,6 +44,22 @@ fn add_model(client: TestClient, name: Str) -> Int { post_model(client, name, ba
 fn post_batch(client: TestClient, model: Int, name: Str) -> Reply {
   client.post("/batches", json.object().put("model_id", model).put("name", name).finish())
 }
+
+// Returns the admin, and a new batch of the sample panel.
+fn set_up_batch() -> (TestClient, Int) {
+  admin = log_in("admin")
+  (admin, post_batch(admin, add_model(admin, "TFT-240"), "week 1").int_at("id"))
+}
+
+fn post_patch(client: TestClient, batch: Int, edits: List<Edit>) -> Reply {
+  client.post("/batches/{batch}/patches", json.object().put("edits", edits).finish())
+}
+
+fn patch_count(client: TestClient, batch: Int) -> Int {
+  client.get("/batches/{batch}/patches").int_at("items.size")
+}
+
+fn new_gamma() -> Step { command("gamma", 0xE0, [14, 30, 27]) }
 
 // ## Accounts
 
@@ -102,5 +121,83 @@ test "a batch belongs to a model, and has its own name there" {
     expect admin.get("/batches").int_at("items.size") == 2
     listed = admin.get("/batches?model_id={large}")
     expect listed.int_at("items.size") == 1 and listed.int_at("items.0.model_id") == large
+  })
+}
+
+// ## Patches
+
+test "accepted patches are numbered, and listed in order" {
+  with_server(() => {
+    (admin, batch) = set_up_batch()
+    first = post_patch(admin, batch, [replacing("gamma", new_gamma())])
+    expect first.status() == 201 and first.int_at("revision") == 1
+    noted = `{"note":"no gamma","edits":[{"op":"remove","target":"gamma"}]}`
+    expect admin.post("/batches/{batch}/patches", noted).int_at("revision") == 2
+
+    listed = admin.get("/batches/{batch}/patches")
+    expect listed.json_at("items.0.edits") == json.encode([replacing("gamma", new_gamma())])
+    expect listed.int_at("items.1.revision") == 2 and listed.text_at("items.1.note") == "no gamma"
+    expect post_patch(admin, batch, []).status() == 400
+    expect post_patch(admin, 99, [removing("gamma")]).status() == 404
+    expect admin.get("/batches/99/patches").status() == 404
+  })
+}
+
+test "a patch with one bad edit is refused whole, by the step that it broke" {
+  with_server(() => {
+    (admin, batch) = set_up_batch()
+    refused = post_patch(admin, batch, [replacing("gamma", new_gamma()), removing("wake_wait")])
+    expect refused.status() == 422
+    expect refused.text_at("error") == "delay_missing" and refused.text_at("step") == "sleep_out"
+    expect patch_count(admin, batch) == 0
+  })
+}
+
+test "of two patches at once that are only safe apart, one is refused" {
+  with_server(() => {
+    (admin, batch) = set_up_batch()
+    _ = post_patch(admin, batch, [after("wake_wait", delay("spare_wait", 120))])
+    names: [Name; 2] = ["wake_wait", "spare_wait"]
+    statuses = tasks.map_index(2, i => post_patch(admin, batch, [removing(names[i])]).status())
+    expect statuses.sorted() == [201, 422]
+    expect patch_count(admin, batch) == 2
+  })
+}
+
+test "patches that are posted at once each get a revision of their own" {
+  with_server(() => {
+    (admin, batch) = set_up_batch()
+    revisions = tasks.map_index(12, i => {
+      post_patch(admin, batch, [before("gamma", command("write {i}", 0xB0))]).int_at("revision")
+    })
+
+    expect revisions.sorted() == List.filled_by(12, i => i + 1)
+  })
+}
+
+test "a retry doesn't apply a patch twice, even if a reply is lost" {
+  with_server(() => {
+    (admin, batch) = set_up_batch()
+    retrying = admin.with_header("idempotency-key", "k")
+    _ = simulate(only: [:lost_reply], () => post_patch(retrying, batch, [
+      replacing("gamma", new_gamma()),
+    ]))
+    expect post_patch(retrying, batch, [replacing("gamma", new_gamma())]).int_at("revision") == 1
+    expect patch_count(admin, batch) == 1
+  })
+}
+
+test "the database refuses to rewrite a batch's history" {
+  with_server(() => {
+    (admin, batch) = set_up_batch()
+    _ = post_patch(admin, batch, [removing("gamma")])
+    _ = add_model(admin, "TFT-320")
+    with db.Pool = db.new_pool(), db.Db = test_db.of_scene() {
+      expect db.execute("update patch set edits = '[]'") fails error.Error { .. }
+      expect db.execute("delete from patch") fails error.Error { .. }
+      expect db.execute("update panel_model set base = '[]'") fails error.Error { .. }
+      expect db.execute("update batch set model_id = 2") fails error.Error { .. }
+      _ = db.execute("update batch set name = 'renamed'")
+    }
   })
 }

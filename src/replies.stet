@@ -3,6 +3,7 @@ import error
 import json { Json }
 import server/http
 import ./refusal { Refusal }
+import ./revision { OverLimit }
 
 // The same shape as every other error, with the step added.
 data RefusalBody is Json { error: Text, message: Text, step: Text? }
@@ -13,6 +14,23 @@ const refusal_attachment: Str = "refusal"
 pub fn refused(why: Refusal) -> error.Error {
   body = json.encode(RefusalBody { error: why.rule.name, message: why.message, step: why.step })
   error.with_attachment(error.new(422, code: "refused"), refusal_attachment, body.into_bytes())
+}
+
+pub fn over_limit(limit: OverLimit) -> error.Error {
+  match limit {
+    :too_many_steps => error.conflict(
+      "A sequence can have at most {revision.max_steps} steps.",
+      code: "too_many_steps",
+    )
+    :too_many_patches => error.conflict(
+      "A batch can have at most {revision.max_patches} patches.",
+      code: "too_many_patches",
+    )
+  }
+}
+
+pub fn damaged(batch_id: Int) -> error.Error {
+  error.other("the stored patches of batch {batch_id} don't make a safe sequence")
 }
 
 pub fn errors(request: http.Request, failure: error.Error) -> http.Response {

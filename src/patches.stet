@@ -1,0 +1,88 @@
+// Engineers post patches to a batch, and read the ones that were accepted.
+import error
+import json { Json }
+import sql { Row }
+import server/db { Page, Tx }
+import server/db_group
+import server/http { Created }
+import server/verbs { Verbs }
+import ./access { Engineer, Paging }
+import ./patch { Edit }
+import ./refusal { Refusal }
+import ./replies
+import ./revision { Damaged, OverLimit, Patch, Patches }
+import ./sequence { Checked }
+
+pub fn add_routes(edit router: http.Router<Text>) {
+  router.change("POST /batches/:id/patches", add)
+  router.query("GET /batches/:id/patches", list)
+}
+
+type Edits = List<Edit> where 1 <= it.size <= 500
+type Note = Text where it.size <= 1_000
+
+data NewPatch is Json { edits: Edits, note: Note = "" }
+data Added is Json { revision: Int }
+
+fn add(engineer: Engineer, edit tx: Tx, id: Int, new: NewPatch) -> Created<Added> {
+  model_id = model_of(engineer, edit tx, id)
+  posted = Patch { edits: json.AsText(new.edits), note: new.note, author: engineer.id }
+  revision = save(edit tx, model_id, id, posted) catch e {
+    match e {
+      Refusal(why) => fail replies.refused(why)
+      OverLimit(limit) => fail replies.over_limit(limit)
+      Damaged(_) => fail replies.damaged(id)
+      error.Error(other) => fail other
+    }
+  }
+
+  Created(Added { revision })
+}
+
+fn model_of(engineer: Engineer, edit tx: Tx, batch_id: Int) -> Int {
+  error.found(tx.one<Int>("select model_id from {access.batches(engineer)} where id = {batch_id}"))
+}
+
+data ModelRow is Row { base: json.AsText<Checked> }
+data Locked { model: ModelRow? = none, patches: Patches = Patches() }
+
+// Locks the model's base and the batch's patches, so that a patch is checked against all that were
+// accepted before it. Returns the batch's new revision.
+pub fn save(edit tx: Tx, model_id: Int, batch_id: Int, new: Patch) -> Int {
+  (_, saved) = db_group.update_several(
+    edit tx,
+    Locked {},
+    (locked, groups) => {
+      groups.add(
+        db_group.key(["{model_id}"]),
+        edit locked.model,
+        (model, tables) => tables.row("panel_model (id)", edit model),
+        model => model is not none,
+      )
+      groups.add(
+        db_group.key(["{batch_id}"]),
+        edit locked.patches,
+        (patches, tables) => tables.rows("patch (batch_id, revision)", edit patches),
+        patches => patches.all((revision, _) => 1 <= revision <= patches.size),
+      )
+    },
+    locked => {
+      model = locked.model else panic("a foreign key gives each batch a model")
+      revision.accept(model.base.value, edit locked.patches, new)
+    },
+  )
+  saved.patches.size
+}
+
+data Accepted is Json, Row {
+  revision: Int,
+  edits: json.AsText<List<Edit>>,
+  note: Text,
+  author: Text,
+  accepted_at: Moment,
+}
+
+fn list(engineer: Engineer, edit tx: Tx, id: Int, paging: Paging) -> Page<Accepted> {
+  _ = model_of(engineer, edit tx, id)
+  tx.page<Accepted>(access.patches(engineer).where("batch_id = {id}"), "revision", paging.page())
+}
