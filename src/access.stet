@@ -53,3 +53,18 @@ PatchRows is tables.Shared { name = "patch" }
 
 // These are only for reading. The one way to add a patch is `patches.save`.
 pub fn patches(_: Engineer) -> sql.Rows<PatchRows> { PatchRows.rows().read_only() }
+
+pub data RowsToMerge {
+  models: sql.Rows<Models>,
+  batch: sql.Rows<Batches>,
+  patches: sql.Rows<PatchRows>,
+}
+
+// A cache's answer has no caller. package.stet lets only merged.stet call this.
+pub fn rows_to_merge(batch_id: Int) -> RowsToMerge {
+  RowsToMerge {
+    models: Models.rows().read_only(),
+    batch: Batches.rows().where("id = {batch_id}").read_only(),
+    patches: PatchRows.rows().where("batch_id = {batch_id}").read_only(),
+  }
+}

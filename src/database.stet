@@ -1,4 +1,5 @@
 // The tables.
+import server/cached
 import server/db
 import server/db_group
 import server/db_rules
@@ -56,5 +57,6 @@ pub Migrations is db.Schema {
     ),
     db_rules.on_update("patch_is_never_changed", "patch", "false"),
     db_rules.on_delete("patch_is_never_removed", "patch", "false"),
+    cached.create_table,
   ]
 }

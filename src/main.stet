@@ -15,6 +15,7 @@ import ./database
 import ./engineers
 import ./models
 import ./replies
+import ./merged
 import ./patches
 import ./batches
 
@@ -23,6 +24,7 @@ fn add_routes(edit router: http.Router<Text>) {
   models.add_routes(edit router)
   batches.add_routes(edit router)
   patches.add_routes(edit router)
+  merged.add_routes(edit router)
   router.health("/healthz", () => true)
 }
 
@@ -38,6 +40,7 @@ fn main() {
   session.bearer_only()
 
   var opened = db.open_from_settings(db.all_serializable())
+  opened.track_changes()
   opened.migrate<database.Migrations>()
 
   with Db = opened, session.Sessions = session_sql.in_db() {

@@ -4,7 +4,7 @@ import json
 import keys { FakeKeys }
 import tasks
 import server/db { Schema }
-import server/scenarios { Reply, TestClient, anonymous, as_user }
+import server/scenarios { Reply, TestClient, anonymous, as_user, becomes_true, wait }
 import server/test_db
 import ./patch { Edit }
 import ./samples { after, base, before, command, delay, removing, replacing, timing }
@@ -57,6 +57,10 @@ fn post_patch(client: TestClient, batch: Int, edits: List<Edit>) -> Reply {
 
 fn patch_count(client: TestClient, batch: Int) -> Int {
   client.get("/batches/{batch}/patches").int_at("items.size")
+}
+
+fn steps_of(client: TestClient, batch: Int) -> Text {
+  client.get("/batches/{batch}/sequence").json_at("steps")
 }
 
 fn new_gamma() -> Step { command("gamma", 0xE0, [14, 30, 27]) }
@@ -149,7 +153,7 @@ test "a patch with one bad edit is refused whole, by the step that it broke" {
     refused = post_patch(admin, batch, [replacing("gamma", new_gamma()), removing("wake_wait")])
     expect refused.status() == 422
     expect refused.text_at("error") == "delay_missing" and refused.text_at("step") == "sleep_out"
-    expect patch_count(admin, batch) == 0
+    expect patch_count(admin, batch) == 0 and steps_of(admin, batch) == json.encode(base())
   })
 }
 
@@ -172,6 +176,10 @@ test "patches that are posted at once each get a revision of their own" {
     })
 
     expect revisions.sorted() == List.filled_by(12, i => i + 1)
+
+    in_order = List.filled_by(12, i => i).sorted_by(i => revisions[i])
+    writes = in_order.map(i => command("write {i}", 0xB0))
+    expect steps_of(admin, batch) == json.encode(base()[..2] + writes + base()[2..])
   })
 }
 
@@ -199,5 +207,78 @@ test "the database refuses to rewrite a batch's history" {
       expect db.execute("update batch set model_id = 2") fails error.Error { .. }
       _ = db.execute("update batch set name = 'renamed'")
     }
+  })
+}
+
+// ## Merged sequences
+
+fn with_new_gamma() -> List<Step> { base()[..2] + [new_gamma()] + base()[3..] }
+
+test "a patch shows at once in its batch's sequence, and in no other's" {
+  with_server(() => {
+    (admin, batch) = set_up_batch()
+    other = post_batch(admin, 1, "week 2").int_at("id")
+    expect steps_of(admin, batch) == json.encode(base())
+
+    _ = post_patch(admin, batch, [replacing("gamma", new_gamma())])
+    shown = admin.get("/batches/{batch}/sequence")
+    expect shown.json_at("steps") == json.encode(with_new_gamma()) and shown.int_at("revision") == 1
+    expect shown.text_at("model") == "TFT-240" and shown.text_at("batch") == "week 1"
+    expect steps_of(admin, other) == json.encode(base())
+    expect admin.get("/models/1").json_at("steps") == json.encode(base())
+    expect admin.get("/batches/99/sequence").status() == 404
+  })
+}
+
+// Adds a patch that removes the wait after sleep-out, as someone with psql could.
+fn tamper_with(batch: Int) {
+  edits = json.AsText<List<Edit>>([removing("wake_wait")])
+  with db.Pool = db.new_pool(), db.Db = test_db.of_scene() {
+    _ = db.execute("""
+      insert into patch (batch_id, revision, edits, note, author) values ({batch}, 1, {edits}, '', '')
+      """)
+  }
+}
+
+test "a sequence is cached, and is checked again when it's next merged" {
+  with_server(() => {
+    (admin, batch) = set_up_batch()
+    expect steps_of(admin, batch) == json.encode(base())
+    tamper_with(batch)
+    expect steps_of(admin, batch) == json.encode(base())
+
+    wait(61m)
+    expect admin.get("/batches/{batch}/sequence").status() == 500
+    expect post_patch(admin, batch, [removing("gamma")]).status() == 500
+  })
+}
+
+test "a read that races a patch doesn't leave the old sequence in the cache" {
+  with_server(() => {
+    (admin, batch) = set_up_batch()
+    _ = simulate(only: [], () => tasks.map_index(3, i => {
+      if i == 1 {
+        return post_patch(admin, batch, [replacing("gamma", new_gamma())]).status()
+      }
+
+      admin.get("/batches/{batch}/sequence").status()
+    }))
+
+    expect steps_of(admin, batch) == json.encode(with_new_gamma())
+  })
+}
+
+test "whatever fails, a patch is applied whole or not at all, and an accepted one is kept" {
+  with_server(() => {
+    (admin, batch) = set_up_batch()
+    _ = steps_of(admin, batch)
+    edits: List<Edit> = [replacing("gamma", new_gamma()), after("display_on", delay("settle", 20))]
+    reply = simulate(() => post_patch(admin, batch, edits))
+    expect becomes_true(1m, () => admin.get("/batches/{batch}/sequence").end is :status(200))
+
+    is_saved = patch_count(admin, batch) == 1
+    expect is_saved or reply.end is not :status(201)
+    expected = if is_saved { with_new_gamma() + [delay("settle", 20)] } else { base() }
+    expect steps_of(admin, batch) == json.encode(expected)
   })
 }

@@ -7,6 +7,7 @@ import server/db_group
 import server/http { Created }
 import server/verbs { Verbs }
 import ./access { Engineer, Paging }
+import ./merged
 import ./patch { Edit }
 import ./refusal { Refusal }
 import ./replies
@@ -71,6 +72,7 @@ pub fn save(edit tx: Tx, model_id: Int, batch_id: Int, new: Patch) -> Int {
       revision.accept(model.base.value, edit locked.patches, new)
     },
   )
+  merged.forget(edit tx, batch_id)
   saved.patches.size
 }
 

@@ -1,0 +1,65 @@
+// A batch's merged sequence. It's never stored, so it can't disagree with the base and the patches.
+import error
+import format
+import json { Json }
+import sql { Row }
+import server/cached
+import server/db { Tx }
+import server/http
+import server/verbs { Verbs }
+import ./access { Engineer }
+import ./replies
+import ./revision { Patch }
+import ./sequence { Checked }
+
+pub fn add_routes(edit router: http.Router<Text>) {
+  router.query("GET /batches/:id/sequence", show)
+}
+
+fn show(_: Engineer, edit tx: Tx, id: Int) -> Merged { of_batch(edit tx, id) }
+
+pub data Merged is Json {
+  model: Text,
+  batch: Text,
+  batch_id: Int,
+  revision: Int,
+  sequence: format.Flat<Checked>,
+}
+
+// The caller has to be allowed to see this batch.
+pub fn of_batch(edit tx: Tx, batch_id: Int) -> Merged {
+  cached.get(edit tx, "{batch_id}", Latest { batch_id })
+}
+
+// Ends the batch's entry in every copy of the server, as `tx` commits. The library doesn't do
+// that by itself, since these rows have no owner.
+pub fn forget(edit tx: Tx, batch_id: Int) { cached.forget<Latest, Text>(edit tx, "{batch_id}") }
+
+data Latest is Json { batch_id: Int }
+
+Latest is cached.Question<Text> {
+  name = "merged_sequence"
+  ttl = 1h
+  fn answer(self, _owner: Text, edit tx: Tx) -> Merged { load(edit tx, @batch_id) }
+}
+
+data Base is Row { model: Text, batch: Text, base: json.AsText<Checked> }
+data Numbered is Row { revision: Int, patch: Patch }
+
+fn load(edit tx: Tx, batch_id: Int) -> Merged {
+  rows = access.rows_to_merge(batch_id)
+  found = error.found(tx.one<Base>("""
+    select panel_model.name as model, batch.name as batch, panel_model.base
+    from {rows.batch} join {rows.models} on panel_model.id = batch.model_id
+    """))
+  patches =
+    Map.of(tx.all<Numbered>("select * from {rows.patches}"), row => (row.revision, row.patch))
+  checked = revision.merge(found.base.value, patches) catch _ { fail replies.damaged(batch_id) }
+  Merged {
+    model: found.model,
+    batch: found.batch,
+    batch_id,
+    revision: patches.size,
+    sequence: format.Flat(checked),
+  }
+}
