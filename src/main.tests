@@ -32,6 +32,10 @@ fn try_login(name: Str, password: Str) -> Reply {
 
 fn log_in(name: Str) -> TestClient { as_user(name).with_login(try_login(name, password_of(name))) }
 
+fn post_engineer(client: TestClient, name: Str) -> Reply {
+  client.post("/engineers", credentials(name, password_of(name)))
+}
+
 fn post_model(client: TestClient, name: Str, steps: List<Step>) -> Reply {
   client.post(
     "/models",
@@ -71,6 +75,40 @@ test "the admin logs in with the password from the settings" {
   with_server(() => {
     expect try_login("admin", "a guess at it").status() == 401
     expect try_login("admin", password_of("admin")).text_at("token").size > 16
+  })
+}
+
+test "only the admin adds and disables engineers" {
+  with_server(() => {
+    (admin, batch) = set_up_batch()
+    ann_id = post_engineer(admin, "ann").text_at("id")
+    expect post_engineer(admin, "ann").status() == 409
+    ann = log_in("ann")
+    expect post_engineer(ann, "bo").status() == 403
+    expect post_engineer(anonymous(), "bo").status() == 401
+    expect ann.delete("/engineers/{ann_id}").status() == 403
+    expect post_patch(ann, batch, [removing("gamma")]).status() == 201
+
+    expect admin.delete("/engineers/{ann_id}").status() == 204
+    expect ann.get("/models").status() == 401
+    expect try_login("ann", password_of("ann")).status() == 403
+    expect admin.get("/batches/{batch}/patches").text_at("items.0.author") == ann_id
+    expect admin.get("/engineers").text_at("items.1.id") == ann_id
+  })
+}
+
+test "a session ends at a logout, or at a new password" {
+  with_server(() => {
+    (first, second) = (log_in("admin"), log_in("admin"))
+    expect first.post("/logout", "").status() == 204
+    expect first.get("/models").status() == 401 and second.get("/models").status() == 200
+
+    change =
+      json.object().put("old_password", password_of("admin")).put("password", "a newer secret")
+    renewed = as_user("admin").with_login(second.post("/password", change.finish()))
+    expect second.get("/models").status() == 401 and renewed.get("/models").status() == 200
+    expect try_login("admin", password_of("admin")).status() == 401
+    expect try_login("admin", "a newer secret").status() == 200
   })
 }
 
