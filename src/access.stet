@@ -54,6 +54,16 @@ PatchRows is tables.Shared { name = "patch" }
 // These are only for reading. The one way to add a patch is `patches.save`.
 pub fn patches(_: Engineer) -> sql.Rows<PatchRows> { PatchRows.rows().read_only() }
 
+pub type Stations {}
+Stations is tables.Shared { name = "station" }
+
+pub Stations is row_ids.Table {
+  Key = Int
+  fn column() -> row_ids.Column { Stations.whole().ids_in("id") }
+}
+
+pub fn stations(_: Engineer) -> sql.Writable<Stations, sql.Everyone> { Stations.rows() }
+
 pub data RowsToMerge {
   models: sql.Rows<Models>,
   batch: sql.Rows<Batches>,

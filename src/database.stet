@@ -58,5 +58,14 @@ pub Migrations is db.Schema {
     db_rules.on_update("patch_is_never_changed", "patch", "false"),
     db_rules.on_delete("patch_is_never_removed", "patch", "false"),
     cached.create_table,
+    db.step(
+      "create_station",
+      """
+        create table station (
+          id bigserial primary key,
+          name text not null unique,
+          batch_id bigint not null references batch)
+        """,
+    ),
   ]
 }

@@ -15,6 +15,7 @@ import ./database
 import ./engineers
 import ./models
 import ./replies
+import ./stations
 import ./merged
 import ./patches
 import ./batches
@@ -25,6 +26,7 @@ fn add_routes(edit router: http.Router<Text>) {
   batches.add_routes(edit router)
   patches.add_routes(edit router)
   merged.add_routes(edit router)
+  stations.add_routes(edit router)
   router.health("/healthz", () => true)
 }
 

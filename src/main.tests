@@ -320,3 +320,27 @@ test "whatever fails, a patch is applied whole or not at all, and an accepted on
     expect steps_of(admin, batch) == json.encode(expected)
   })
 }
+
+// ## Stations
+
+fn post_station(client: TestClient, name: Str, batch: Int) -> Reply {
+  client.post("/stations", json.object().put("name", name).put("batch_id", batch).finish())
+}
+
+fn assign(client: TestClient, station: Int, batch: Int) -> Reply {
+  client.put("/stations/{station}/batch", json.object().put("batch_id", batch).finish())
+}
+
+test "a station is assigned to one batch at a time" {
+  with_server(() => {
+    (admin, batch) = set_up_batch()
+    station = post_station(admin, "line 1", batch).int_at("id")
+    expect post_station(admin, "line 1", batch).status() == 409
+    expect post_station(admin, "line 2", 99).status() == 404
+
+    next = post_batch(admin, 1, "week 2").int_at("id")
+    expect assign(admin, station, next).status() == 204
+    expect assign(admin, station, 99).status() == 404 and assign(admin, 99, batch).status() == 404
+    expect admin.get("/stations").int_at("items.0.batch_id") == next
+  })
+}
