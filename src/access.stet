@@ -1,16 +1,19 @@
 // Who is calling, and which rows they may reach. A statement takes each table from here.
 import sql
+import server/api_keys_sql
 import server/auth
+import server/db
 import server/http
 import server/members
 import server/members_sql
 import server/owned
+import server/row
 import server/row_ids
 import server/tables
 
 // ## Callers
 
-// Whoever has a session is an engineer.
+// Whoever has a session is an engineer. A key only gets in under `for_stations`.
 pub type Engineer = http.SignedIn<Text>
 
 // The admin is an engineer who also manages the others' accounts.
@@ -19,7 +22,18 @@ pub const admin_role = 1
 pub const accounts = members_sql.Accounts { options: members.Options {} }
 
 pub fn sign_in(request: http.SignInRequest) -> auth.SignIn<Text> {
-  members_sql.identify_caller(request, accounts)
+  by_session = members_sql.identify_caller(request, accounts)
+  if by_session is not :unknown { return by_session }
+  api_keys_sql.by_api_key(request.bearer(), members_sql.account_of)
+}
+
+// These routes take a station's key, and no session.
+pub const for_stations = http.Options { caller_kinds: ["device"] }
+
+// A station never names a batch, so it can't ask for another's.
+pub fn batch_of_station(station: http.SignedIn<Text>) -> Int {
+  id = api_keys_sql.device_of(station).to_int() else panic("a key's device is a station's id")
+  row.required(db.one<Int>("select batch_id from {Stations.rows()} where id = {id}"))
 }
 
 // ## Tables

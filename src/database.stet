@@ -1,4 +1,5 @@
 // The tables.
+import server/api_keys_sql
 import server/cached
 import server/db
 import server/db_group
@@ -67,5 +68,6 @@ pub Migrations is db.Schema {
           batch_id bigint not null references batch)
         """,
     ),
+    api_keys_sql.create_table,
   ]
 }

@@ -15,6 +15,7 @@ import ./database
 import ./engineers
 import ./models
 import ./replies
+import ./station_keys
 import ./stations
 import ./merged
 import ./patches
@@ -27,6 +28,7 @@ fn add_routes(edit router: http.Router<Text>) {
   patches.add_routes(edit router)
   merged.add_routes(edit router)
   stations.add_routes(edit router)
+  station_keys.add_routes(edit router)
   router.health("/healthz", () => true)
 }
 

@@ -344,3 +344,90 @@ test "a station is assigned to one batch at a time" {
     expect admin.get("/stations").int_at("items.0.batch_id") == next
   })
 }
+
+fn post_key(engineer: Str, station: Int) -> Reply {
+  log_in(engineer)
+    .post("/stations/{station}/key", json.object().put("password", password_of(engineer)).finish())
+}
+
+fn with_key(issued: Reply) -> TestClient {
+  as_user("station").with_header("authorization", "Bearer {issued.text_at("key")}")
+}
+
+fn fetch(station: TestClient) -> Reply { station.get("/station/sequence") }
+
+test "a station fetches its own batch's sequence, and follows its patches and its assignment" {
+  with_server(() => {
+    (admin, batch) = set_up_batch()
+    other = post_batch(admin, 1, "week 2").int_at("id")
+    (first_id, second_id) = (
+      post_station(admin, "line 1", other).int_at("id"),
+      post_station(admin, "line 2", batch).int_at("id"),
+    )
+    (first, second) =
+      (with_key(post_key("admin", first_id)), with_key(post_key("admin", second_id)))
+    expect fetch(second).json_at("steps") == json.encode(base())
+
+    _ = post_patch(admin, batch, [replacing("gamma", new_gamma())])
+    _ = post_patch(admin, batch, [removing("wake_wait")])
+    expect fetch(second).json_at("steps") == json.encode(with_new_gamma())
+    expect fetch(first).json_at("steps") == json.encode(base())
+      and fetch(first).text_at("batch") == "week 2"
+
+    _ = assign(admin, first_id, batch)
+    expect fetch(first).body == fetch(second).body
+  })
+}
+
+test "a station's key does nothing else, and nothing else stands in for it" {
+  with_server(() => {
+    (admin, batch) = set_up_batch()
+    station = with_key(post_key("admin", post_station(admin, "line 1", batch).int_at("id")))
+    expect station.get("/batches/{batch}/sequence").status() == 401
+    expect post_patch(station, batch, [removing("gamma")]).status() == 401
+    expect assign(station, 1, batch).status() == 401
+
+    expect fetch(admin).status() == 401 and fetch(anonymous()).status() == 401
+    expect fetch(anonymous().with_header("authorization", "Bearer station_guess")).status() == 401
+  })
+}
+
+test "a key needs a password, and works until it's replaced or revoked" {
+  with_server(() => {
+    (admin, batch) = set_up_batch()
+    id = post_station(admin, "line 1", batch).int_at("id")
+    expect admin.post("/stations/{id}/key", `{"password":"a guess at it"}`).status() == 403
+    expect admin.get("/stations/{id}/key").status() == 404 and post_key("admin", 99).status() == 404
+
+    ann_id = post_engineer(admin, "ann").text_at("id")
+    first = with_key(post_key("ann", id))
+    _ = admin.delete("/engineers/{ann_id}")
+    expect fetch(first).status() == 200
+    expect admin.get("/stations/{id}/key").text_at("creator") == ann_id
+
+    second = with_key(post_key("admin", id))
+    expect fetch(first).status() == 401 and fetch(second).status() == 200
+    expect admin.delete("/stations/{id}/key").status() == 204
+    expect fetch(second).status() == 401
+  })
+}
+
+test "of two keys that are issued at once, only one works" {
+  with_server(() => {
+    (admin, batch) = set_up_batch()
+    id = post_station(admin, "line 1", batch).int_at("id")
+    _ = post_engineer(admin, "ann")
+    issued = tasks.map_index(2, i => post_key(["admin", "ann"][i], id))
+    expect issued.map(reply => fetch(with_key(reply)).status()).sorted() == [200, 401]
+  })
+}
+
+test "a station gets an error, and no sequence, if its batch was tampered with" {
+  with_server(() => {
+    (admin, batch) = set_up_batch()
+    station = with_key(post_key("admin", post_station(admin, "line 1", batch).int_at("id")))
+    tamper_with(batch)
+    refused = fetch(station)
+    expect refused.status() == 500 and not refused.contains("sleep_out")
+  })
+}

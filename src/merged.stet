@@ -14,6 +14,12 @@ import ./sequence { Checked }
 
 pub fn add_routes(edit router: http.Router<Text>) {
   router.query("GET /batches/:id/sequence", show)
+  router.with(access.for_stations, group => group.read("GET /station/sequence", fetch))
+}
+
+fn fetch(station: http.SignedIn<Text>) -> Merged {
+  batch_id = access.batch_of_station(station)
+  db.snapshot(tx => of_batch(edit tx, batch_id))
 }
 
 fn show(_: Engineer, edit tx: Tx, id: Int) -> Merged { of_batch(edit tx, id) }
@@ -26,8 +32,7 @@ pub data Merged is Json {
   sequence: format.Flat<Checked>,
 }
 
-// The caller has to be allowed to see this batch.
-pub fn of_batch(edit tx: Tx, batch_id: Int) -> Merged {
+fn of_batch(edit tx: Tx, batch_id: Int) -> Merged {
   cached.get(edit tx, "{batch_id}", Latest { batch_id })
 }
 
