@@ -21,6 +21,15 @@ import ./merged
 import ./patches
 import ./batches
 
+// Only these write the app's tables. So a patch can't be added except through `revision.accept`.
+claim never uses Db.write except [
+  models.add,
+  batches.add,
+  patches.save,
+  stations.add,
+  stations.assign,
+]
+
 fn add_routes(edit router: http.Router<Text>) {
   engineers.add_routes(edit router)
   models.add_routes(edit router)

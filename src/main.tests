@@ -3,6 +3,7 @@ import error
 import json
 import keys { FakeKeys }
 import tasks
+import server/access_test { Customer }
 import server/db { Schema }
 import server/scenarios { Reply, TestClient, anonymous, as_user, becomes_true, wait }
 import server/test_db
@@ -430,4 +431,36 @@ test "a station gets an error, and no sequence, if its batch was tampered with" 
     refused = fetch(station)
     expect refused.status() == 500 and not refused.contains("sleep_out")
   })
+}
+
+// ## Every route
+
+fn set_up_factory(name: Str) -> Customer {
+  admin = log_in("admin")
+  _ = post_engineer(admin, name)
+  engineer = log_in(name)
+  batch = post_batch(engineer, add_model(engineer, name), name).int_at("id")
+  _ = post_patch(engineer, batch, [
+    replacing("gamma", new_gamma()),
+    before("gamma", delay("first", 1)),
+    after("gamma", delay("second", 1)),
+    removing("first"),
+    removing("second"),
+  ])
+  id = post_station(engineer, name, batch).int_at("id")
+  _ = assign(engineer, id, batch)
+  station = with_key(post_key(name, id))
+  _ = fetch(station)
+  Customer {
+    people: [engineer],
+    staff: [admin],
+    staff_only: ["POST /engineers", "DELETE /engineers/:id"],
+    refused: [(station, "/* except /station/sequence /login /healthz")],
+  }
+}
+
+// This finds each route by itself, including any that are added later.
+test "each route is closed to strangers, and all but one to a station" {
+  set_time_limit(5m)
+  access_test.run(with_server, set_up_factory, [:shared("/*")])
 }
