@@ -12,9 +12,15 @@ import ./replies
 import ./revision { Patch }
 import ./sequence { Checked }
 
+// For a route that reads all of a batch's patches. The largest batch takes far longer than the
+// default limit allows.
+pub const limits = http.Options { cpu: 10s }
+
 pub fn add_routes(edit router: http.Router<Text>) {
-  router.query("GET /batches/:id/sequence", show)
-  router.with(access.for_stations, group => group.read("GET /station/sequence", fetch))
+  router.with(limits, group => {
+    group.query("GET /batches/:id/sequence", show)
+    group.with(access.for_stations, keyed => keyed.read("GET /station/sequence", fetch))
+  })
 }
 
 fn fetch(station: http.SignedIn<Text>) -> Merged {

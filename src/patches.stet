@@ -15,8 +15,10 @@ import ./revision { Damaged, OverLimit, Patch, Patches }
 import ./sequence { Checked }
 
 pub fn add_routes(edit router: http.Router<Text>) {
-  router.change("POST /batches/:id/patches", add)
-  router.query("GET /batches/:id/patches", list)
+  router.with(merged.limits, group => {
+    group.change("POST /batches/:id/patches", add)
+    group.query("GET /batches/:id/patches", list)
+  })
 }
 
 type Edits = List<Edit> where 1 <= it.size <= 500
