@@ -63,8 +63,6 @@ pub fn apply(take steps: List<Step>, edits: [Edit]) -> List<Step> {
 
   var edited = steps
   for done, change in edits {
-    invariant after_edits(old steps, edits[..done]) == some(edited)
-
     proof stays_refused(old steps, edits, done + 1)
     apply_edit(edit edited, change)
   }
@@ -72,6 +70,7 @@ pub fn apply(take steps: List<Step>, edits: [Edit]) -> List<Step> {
   edited
 }
 
+// Once one edit doesn't apply, the whole patch doesn't.
 proof fn stays_refused(steps: [Step], edits: [Edit], count: Int) {
   require 0 <= count <= edits.size
   claim if after_edits(steps, edits[..count]) is none { after_edits(steps, edits) is none }

@@ -62,6 +62,7 @@ pub fn merge(base: Checked, patches: Patches) -> Checked {
   sequence.check(steps, base.timing) catch _ { fail Damaged {} }
 }
 
+// Once one patch doesn't apply, no later revision exists.
 proof fn stays_damaged(base: [Step], patches: Patches, earlier: Int, later: Int) {
   require earlier <= later
   decreases later - earlier
@@ -113,10 +114,8 @@ pub fn accept(base: Checked, edit patches: Patches, new: Patch) {
     fail refusal.of_fault(fault, steps, before.steps)
   }
 
-  spec earlier = patches
   proof next_revision_is_free(base.steps, patches)
   patches[patches.size + 1] = new
-  proof ignores_later_patches(base.steps, earlier, patches, earlier.size)
 }
 
 proof fn has_each_revision(base: [Step], patches: Patches, last: Int) {
@@ -126,6 +125,7 @@ proof fn has_each_revision(base: [Step], patches: Patches, last: Int) {
   if last > 0 { has_each_revision(base, patches, last - 1) }
 }
 
+// Revisions 1 to n account for all n keys, so adding n + 1 overwrites nothing.
 proof fn next_revision_is_free(base: [Step], patches: Patches) {
   require steps_at(base, patches, patches.size) is not none
   claim not patches.has(patches.size + 1)
@@ -133,16 +133,7 @@ proof fn next_revision_is_free(base: [Step], patches: Patches) {
   has_each_revision(base, patches, patches.size)
   if patches.has(patches.size + 1) {
     revisions = range_list(1, patches.size + 2)
-    prove every at in 0..revisions.size { revisions[at] == at + 1 }
-    prove revisions.all_distinct(revision => revision)
     prove every revision in revisions { patches.has(revision) }
     pigeonhole(revisions, revision => revision, patches.keys())
   }
-}
-
-proof fn ignores_later_patches(base: [Step], a: Patches, b: Patches, last: Int) {
-  require every revision in 1..=last { a.get(revision) == b.get(revision) }
-  claim steps_at(base, a, last) == steps_at(base, b, last)
-
-  if last > 0 { ignores_later_patches(base, a, b, last - 1) }
 }

@@ -147,12 +147,6 @@ fn find_timing_fault(steps: [Step], timing: [RequiredDelay]) -> Fault? {
   claim if result is some(fault) { is_true_of(fault, steps, timing) }
 
   for at, step in steps {
-    invariant every done in 0..at {
-      every row in timing {
-        if is_sent_at(steps, done, row.after_code) { waits_at(steps, done + 1, row.min_ms) }
-      }
-    }
-
     min_ms = required_after(step, timing) else continue
     some(:delay(delay)) = steps.get(at + 1) else return :delay_missing(at, min_ms)
     if delay.ms < min_ms { return :delay_too_short(at + 1, min_ms) }
