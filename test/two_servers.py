@@ -1,14 +1,19 @@
 #!/usr/bin/env python3
-"""Runs two copies of the built server on one database: first a race, then the largest batch."""
+"""Runs two copies of the built server on one database: first a race, then the largest requests.
+
+The argument is how many of the largest patches to post. slow/full_batch.sh posts all that fit.
+"""
 import json
 import os
 import subprocess
+import sys
 import time
 import urllib.error
 import urllib.request
 from concurrent.futures import ThreadPoolExecutor
 
 PORTS = [int(os.environ["PORT"]), int(os.environ["PORT"]) + 1]
+PATCH_COUNT = int(sys.argv[1]) if len(sys.argv) > 1 else 30
 PASSWORD = "the admin's password"
 
 
@@ -88,7 +93,7 @@ def largest(token):
     patches, key = set_up(token, "largest", steps, TIMING * 256)
 
     # Each patch has nearly 64 KiB of edits, which all search to the end of the sequence.
-    for revision in range(1, 101):
+    for revision in range(1, PATCH_COUNT + 1):
         edits = []
         for n in range(500):
             target, name = steps[-1]["name"], f"register_{2000 + n:04}"
@@ -98,9 +103,10 @@ def largest(token):
         assert call(revision, "POST", patches, token, {"edits": edits}, 201)["revision"] == revision
     print(f"the last patch took {time.time() - began:.2f} s")
 
-    refusal = call(0, "POST", patches, token, {"edits": edits}, 409)
-    assert refusal["error"] == "too_many_patches"
-    assert len(call(0, "GET", f"{patches}?limit=100", token)["items"]) == 100
+    if PATCH_COUNT == 100:
+        refusal = call(0, "POST", patches, token, {"edits": edits}, 409)
+        assert refusal["error"] == "too_many_patches"
+    assert len(call(0, "GET", f"{patches}?limit=100", token)["items"]) == PATCH_COUNT
     for kind in ("first", "cached"):
         began = time.time()
         assert call(0, "GET", "/station/sequence", key)["steps"] == steps
