@@ -21,7 +21,7 @@ import ./merged
 import ./patches
 import ./batches
 
-// Only these write the app's tables. So a patch can't be added except through `revision.accept`.
+// Only these write the app's tables. A new writer mustn't add a patch except by `patches.save`.
 claim never uses Db.write except [
   models.add,
   batches.add,

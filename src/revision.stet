@@ -104,7 +104,22 @@ pub fn accept(base: Checked, edit patches: Patches, new: Patch) {
     steps_at(base.steps, patches, revision) == proposed and merges_safely(base, patches)
   }
 
+  // Within the limits, a refusal names a step. If the edits applied, it's one that has a real
+  // fault.
+  claim if fails and merges_safely(base, old patches) and revision <= 100 {
+    fails Refusal or (proposed is some(steps) and steps.size > 2_000)
+  }
+
   claim if fails Refusal(refused) { refused.step is not none }
+  claim if fails Refusal(refused)
+      and refused.step is some(name)
+      and current is some(earlier)
+      and proposed is some(steps) {
+    any fault: sequence.Fault {
+      sequence.is_true_of(fault, steps, base.timing)
+        and refusal.is_blamed(name, fault, steps, earlier)
+    }
+  }
 
   before = merge(base, patches)
   if patches.size >= max_patches { fail OverLimit.too_many_patches }
