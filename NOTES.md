@@ -23,3 +23,26 @@
 5. A station never receives a sequence that failed these checks.
 6. A station's key fetches its own batch's sequence and does nothing else. Only a signed-in engineer
    changes anything.
+
+## Other rules
+- A base has to pass the same checks as a merged sequence.
+- A patch's edits apply in order, and only the sequence after the last one is checked.
+- If a sequence has several faults, the refusal gives one: a fault of order before one of timing.
+- If the timing table has several rows for a command, the longest counts. A row applies to each use
+  of its command, and doesn't make that command required.
+- A patch doesn't say which revision it was written for. If two replace one step, the later wins.
+- An accepted patch can't be withdrawn. Another patch undoes it.
+- Models, batches and stations can't be renamed or deleted. To retire a station, revoke its key.
+- Names are compared exactly. A batch's is unique within its model, and a model's or a station's
+  across the service. One that's taken gets 409.
+- A station has one key. Issuing another ends the old one at once, and disabling the engineer who
+  issued it doesn't.
+- A station's key gets 401 on an engineer's route, as a session does on the station's.
+- The admin is also an engineer, and can't disable themselves. A forgotten password can't be reset:
+  the admin disables the account and adds another, under a new name.
+- A sequence has at most 2,000 steps and a batch 100 patches. A patch that would go past either
+  gets 409, which names no step.
+- A patch has 1 to 500 edits in at most 64 KiB, with a note of up to 1,000 bytes. A model has at
+  most 1 MiB, and 256 timing rows.
+- A name is 1 to 100 bytes, a command has up to 4,096 bytes of data, and a delay is 1 ms to 10
+  minutes.

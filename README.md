@@ -1,4 +1,119 @@
 # Init Sequence Revision Service
 
 An HTTP service on Postgres that stores each panel model's base init sequence, with patches for each
-production batch. SPEC.md describes it, and NOTES.md has its rules.
+production batch. It accepts a patch only if the merged sequence still has one sleep-out, then one
+display-on, and every delay that the model's timing table requires. Test stations fetch their
+batch's merged sequence with their own keys. NOTES.md has the open questions and the finer rules.
+
+## Running it
+Build it with `stet build`, which writes tmp/main, or for production with `stet release`. It needs
+Postgres 14 or later, and creates its own tables. Any number of copies can share the database.
+
+    export DATABASE_URL=postgres://localhost/panels
+    export ADMIN_NAME=admin ADMIN_PASSWORD='choose a long password'
+    tmp/main
+
+It listens on 127.0.0.1:8080, unless you set HOST or PORT. When you deploy it, set HOSTS to the
+names that it answers to.
+
+## An example
+Log in, and add a model and a batch. Codes and data are bytes in decimal, so sleep-out (0x11) is 17
+and display-on (0x29) is 41.
+
+    field() { python3 -c "import json, sys; print(json.load(sys.stdin)['$1'])"; }
+    post() { curl -s "127.0.0.1:8080$1" -H "Authorization: Bearer $TOKEN" --json "$2"; }
+    TOKEN=$(curl -s 127.0.0.1:8080/login \
+      --json '{"name": "admin", "password": "choose a long password"}' | field token)
+
+    post /models '{"name": "TFT-240",
+      "timing": [{"after_code": 1, "min_ms": 5}, {"after_code": 17, "min_ms": 120}],
+      "steps": [
+        {"type": "command", "name": "reset", "code": 1},
+        {"type": "delay", "name": "reset_wait", "ms": 5},
+        {"type": "command", "name": "gamma", "code": 224, "data": [15, 31, 28]},
+        {"type": "command", "name": "sleep_out", "code": 17},
+        {"type": "delay", "name": "wake_wait", "ms": 120},
+        {"type": "command", "name": "display_on", "code": 41}]}'
+    post /batches '{"model_id": 1, "name": "week 1"}'
+
+A patch is a list of edits. Each has a `target`, which is a step's name, and an `op`, which is
+`replace`, `insert_before`, `insert_after` or `remove`. All but `remove` have a `step`.
+
+    post /batches/1/patches '{"note": "warmer gamma", "edits": [{"op": "replace", "target": "gamma",
+      "step": {"type": "command", "name": "gamma", "code": 224, "data": [14, 30, 27]}}]}'
+    # {"revision":1}
+
+    post /batches/1/patches '{"edits": [{"op": "replace", "target": "wake_wait",
+      "step": {"type": "delay", "name": "wake_wait", "ms": 20}}]}'
+    # {"error":"delay_too_short","message":"wake_wait has to wait at least 120 ms after sleep_out","step":"wake_wait"}
+
+Add a station, issue its key, and fetch the sequence as the station does.
+
+    post /stations '{"name": "line 1", "batch_id": 1}'
+    KEY=$(post /stations/1/key '{"password": "choose a long password"}' | field key)
+    curl -s 127.0.0.1:8080/station/sequence -H "Authorization: Bearer $KEY"
+    # {"model":"TFT-240","batch":"week 1","batch_id":1,"revision":1,"steps":[…],"timing":[…]}
+
+## Routes
+| Who | Route | Body, or what it returns |
+|-|-|-|
+| A station | `GET /station/sequence` | Its batch's merged sequence |
+| An engineer | `POST /models` | `name`, `steps`, `timing` |
+| | `GET /models`, `GET /models/:id` | The models, or one's base and timing table |
+| | `POST /batches` | `model_id`, `name` |
+| | `GET /batches` | The batches, or with `?model_id=` one model's |
+| | `POST /batches/:id/patches` | `edits`, and optionally a `note` |
+| | `GET /batches/:id/patches` | The accepted patches, in order |
+| | `GET /batches/:id/sequence` | What the batch's stations get |
+| | `POST /stations` | `name`, `batch_id` |
+| | `GET /stations` | The stations |
+| | `PUT /stations/:id/batch` | `batch_id` |
+| | `POST /stations/:id/key` | The engineer's `password`. The reply shows the new `key`, once |
+| | `GET /stations/:id/key` | Who issued it, and when it was last used |
+| | `DELETE /stations/:id/key` | Revokes it |
+| | `GET /engineers` | The accounts, whose ids are patches' authors |
+| | `POST /password` | `old_password`, `password`. The reply has a new `token` |
+| | `POST /logout` | Ends the session |
+| The admin | `POST /engineers` | `name`, `password` |
+| | `DELETE /engineers/:id` | Disables the account |
+| Anyone | `POST /login` | `name`, `password`. The reply has a `token` |
+| | `GET /healthz` | Whether the server is up |
+
+Lists of models, batches, patches and stations come in pages: pass a reply's `next` as `?after=`. To
+retry a patch safely, send it with an `Idempotency-Key` header.
+
+A base or a patch that fails a check gets 422, with one of these as its `error`:
+
+| `error` | `step` names |
+|-|-|
+| `no_sleep_out`, `no_display_on` | The step that the patch removed or replaced. For a base, it's left out |
+| `second_sleep_out`, `second_display_on` | The extra one |
+| `display_on_before_sleep_out` | The display-on |
+| `delay_missing` | The command that needs the delay |
+| `delay_too_short` | The delay |
+| `unknown_step` | The target that isn't there |
+| `name_taken` | The name that two steps would have |
+
+## What's proved, and what's tested
+**Proved,** for every sequence, timing table and patch:
+- A sequence passes the checks if, and only if, it has exactly one sleep-out and one display-on,
+  sleep-out comes first, and each required delay comes right after its command and is long enough.
+  So a panel is never turned on before sleep-out and the wait that the table asks for after it.
+- Merging gives the base with exactly the patches that it's given, applied in order.
+- A patch is accepted if, and only if, its edits apply and the merged sequence passes and is within
+  the limits. Accepting one adds it whole as the next revision, and leaves the earlier ones alone.
+  Refusing one changes nothing.
+- A patch that's refused by a check gets a step's name. If the fault is one of order or timing,
+  that step is one which the fault is about. The error's code and wording, and the name for an
+  unknown or a duplicate step, are only tested.
+- The reply to a station can only be built from a sequence that passes the checks.
+
+**Checked at run time:** a sequence is checked again whenever it's read from the database or the
+cache, so a station gets a 500 if someone has stored an unsafe one by hand. The database refuses to
+change a base, or to change or delete a patch.
+
+**Only tested:** loading the right rows, locking and saving them, that the cache ends with each
+patch on every copy of the server, reading and writing JSON, that a base's step names are unique,
+and who may call what. The tests include races, crashes and lost replies, and test/two_servers.py
+races two real servers. In slow/full_batch.sh, the largest batch takes about 0.4 s to patch or to
+merge.
