@@ -3,7 +3,7 @@ import json
 import sql { Row }
 import ./patch { Edit }
 import ./refusal { Refusal }
-import ./sequence { Checked, RequiredDelay, Step, is_safe }
+import ./sequence { Checked, RequiredDelay, Step, has_unique_names, is_safe }
 
 // A patch reads and replays all of its batch's earlier ones, so these bound its work.
 pub const max_steps = 2_000
@@ -32,10 +32,18 @@ pub spec fn merges_safely(base: Checked, patches: Patches) -> Bool {
 }
 
 pub fn check_base(steps: [Step], timing: [RequiredDelay]) -> Checked {
+  proved require steps.size <= 2_000  // A route has to refuse a longer one as it reads it.
+  claim succeeds == (has_unique_names(steps) and is_safe(steps, timing))
   claim if succeeds { result.steps == steps and result.timing == timing }
 
   var names = Set<Text>()
-  for step in steps {
+  for at, step in steps {
+    invariant has_unique_names(steps[..at])
+    invariant every earlier in 0..at { names.has(steps[earlier].name()) }
+    invariant every name in names {
+      any earlier in 0..at { steps[earlier].name() == name }
+    }
+
     if names.has(step.name()) { fail refusal.of_edit(:name_taken(step.name())) }
     names.add(step.name())
   }

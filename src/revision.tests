@@ -28,6 +28,11 @@ test "a base has to pass the checks" {
   }
 }
 
+test "a base needs no timing rows, and no steps but sleep-out and display-on" {
+  bare = [command("sleep_out", 0x11), command("display_on", 0x29)]
+  expect check_base(bare, []).steps == bare
+}
+
 test "a base can't have two steps with one name" {
   expect check_base(base() + [delay("gamma", 1)], timing()) fails Refusal {
     rule: :name_taken,

@@ -20,6 +20,10 @@ pub const sleep_out: Byte = 0x11
 pub const display_on: Byte = 0x29
 
 pub fn Step.name(self) -> read Name {
+  // The rules about names rely on this function, so it has claims of its own.
+  claim if self is :command(command) { result == command.name }
+  claim if self is :delay(delay) { result == delay.name }
+
   match self {
     :command(command) => command.name
     :delay(delay) => delay.name
@@ -65,6 +69,13 @@ pub spec fn keeps_timing(steps: [Step], timing: [RequiredDelay]) -> Bool {
 
 pub spec fn is_safe(steps: [Step], timing: [RequiredDelay]) -> Bool {
   wakes_in_order(steps) and keeps_timing(steps, timing)
+}
+
+// This isn't part of `is_safe`, which is tested on every read: comparing each pair would be slow.
+pub spec fn has_unique_names(steps: [Step]) -> Bool {
+  every at in 0..steps.size {
+    every earlier in 0..at { steps[earlier].name() != steps[at].name() }
+  }
 }
 
 // ## The checks
