@@ -1,7 +1,7 @@
 // A patch's edits, and what they do to a sequence. revision.stet decides whether a patch is
 // accepted.
 import json { Json }
-import ./sequence { Name, Step }
+import ./sequence { Name, Step, has_unique_names }
 
 // An edit finds a step by its name and not by its position, so it means the same whatever other
 // patches get in first.
@@ -54,6 +54,24 @@ pub spec fn after_edit(steps: [Step], change: Edit) -> [Step]? {
 pub spec fn after_edits(steps: [Step], edits: [Edit]) -> [Step]? {
   last = edits.last() else return steps
   after_edit(try after_edits(steps, edits[..edits.size - 1]), last)
+}
+
+// So a name never stops being one step's, whether it's an edit's target or in a refusal.
+pub proof fn keeps_names_unique(steps: [Step], edits: [Edit]) {
+  require has_unique_names(steps)
+  claim if after_edits(steps, edits) is some(edited) { has_unique_names(edited) }
+
+  if edits.last() is some(last) {
+    keeps_names_unique(steps, edits[..edits.size - 1])
+    if after_edits(steps, edits[..edits.size - 1]) is some(earlier) {
+      edit_keeps_names_unique(earlier, last)
+    }
+  }
+}
+
+proof fn edit_keeps_names_unique(steps: [Step], change: Edit) {
+  require has_unique_names(steps)
+  claim if after_edit(steps, change) is some(edited) { has_unique_names(edited) }
 }
 
 // Returns the steps after each edit in turn.

@@ -31,6 +31,19 @@ pub spec fn merges_safely(base: Checked, patches: Patches) -> Bool {
   steps_at(base.steps, patches, patches.size) is some(steps) and is_safe(steps, base.timing)
 }
 
+// No revision has two steps with one name, unless its base did.
+pub proof fn names_stay_unique(base: [Step], patches: Patches, revision: Int) {
+  require has_unique_names(base)
+  claim if steps_at(base, patches, revision) is some(steps) { has_unique_names(steps) }
+
+  if revision <= 0 { return }
+  names_stay_unique(base, patches, revision - 1)
+  if steps_at(base, patches, revision - 1) is some(earlier)
+      and patches.get(revision) is some(latest) {
+    patch.keeps_names_unique(earlier, latest.edits.value)
+  }
+}
+
 pub fn check_base(steps: [Step], timing: [RequiredDelay]) -> Checked {
   proved require steps.size <= 2_000  // A route has to refuse a longer one as it reads it.
   claim succeeds == (has_unique_names(steps) and is_safe(steps, timing))
