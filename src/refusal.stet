@@ -1,6 +1,6 @@
 // Why a base or a patch was refused, in an engineer's terms.
 import ./patch { EditError }
-import ./sequence { Byte, Fault, Name, Step, is_sent_at }
+import ./sequence { Byte, Fault, Name, RequiredDelay, Step, is_sent_at, waits_at }
 
 pub type Rule =
   | no_sleep_out
@@ -33,7 +33,10 @@ pub fn of_edit(error: EditError) -> Refusal {
 
 // `steps` is the sequence that has the fault, and `before` is what it was until the patch.
 pub fn of_fault(fault: Fault, steps: [Step], before: [Step]) -> Refusal {
-  claim if result.step is some(name) { is_blamed(name, fault, steps, before) }
+  claim every timing: [RequiredDelay] {
+    if sequence.is_true_of(fault, steps, timing) { explains(result, steps, timing, before) }
+  }
+
   claim if fault is not :missing(_) { result.step is not none }
   claim if fault is :missing(code) and sequence.is_sent_once(before, code) {
     result.step is not none
@@ -73,22 +76,74 @@ pub fn of_fault(fault: Fault, steps: [Step], before: [Step]) -> Refusal {
   }
 }
 
-// Whether the step with this name is one that the fault is about.
-pub spec fn is_blamed(name: Str, fault: Fault, steps: [Step], before: [Step]) -> Bool {
-  match fault {
-    :missing(code) => any at in 0..before.size {
-      is_sent_at(before, at, code) and is_named(before, at, name)
+fn title(code: Byte) -> Str {
+  if code == sequence.sleep_out { "sleep-out" } else { "display-on" }
+}
+
+// ## What a refusal means
+// These follow README.md's table of errors, and share no code with the functions above.
+
+// Whether `steps` breaks the refusal's rule, at the step that it names. For a base, `before` is
+// empty.
+pub spec fn explains(
+  refused: Refusal,
+  steps: [Step],
+  timing: [RequiredDelay],
+  before: [Step],
+) -> Bool {
+  match refused.rule {
+    :no_sleep_out => is_lost(refused.step, 0x11, steps, before)
+    :no_display_on => is_lost(refused.step, 0x29, steps, before)
+    :second_sleep_out => any at in 0..steps.size {
+      refused.step == steps[at].name() and is_extra(steps, at, 0x11, before)
     }
-    :repeated(_, at, again) => is_named(steps, at, name) or is_named(steps, again, name)
-    :display_on_too_early(at) | :delay_missing(at, _) | :delay_too_short(at, _) =>
-      is_named(steps, at, name)
+    :second_display_on => any at in 0..steps.size {
+      refused.step == steps[at].name() and is_extra(steps, at, 0x29, before)
+    }
+    :display_on_before_sleep_out => any at in 0..steps.size {
+      refused.step == steps[at].name()
+        and is_sent_at(steps, at, 0x29)
+        and every earlier in 0..at { not is_sent_at(steps, earlier, 0x11) }
+    }
+    :delay_missing => any at in 0..steps.size {
+      refused.step == steps[at].name()
+        and not waits_at(steps, at + 1, 0)
+        and any row in timing { is_sent_at(steps, at, row.after_code) }
+    }
+    :delay_too_short => any at in 0..steps.size {
+      refused.step == steps[at].name() and waits_at(steps, at, 0) and any row in timing {
+        is_sent_at(steps, at - 1, row.after_code) and not waits_at(steps, at, row.min_ms)
+      }
+    }
+    :name_taken => any at in 0..steps.size {
+      refused.step == steps[at].name()
+        and any earlier in 0..at { refused.step == steps[earlier].name() }
+    }
+    :unknown_step => false
   }
 }
 
-spec fn is_named(steps: [Step], at: Int, name: Str) -> Bool {
-  0 <= at < steps.size and steps[at].name() == name
+// No step sends `code` now, and `name` is the one that did, if there was one.
+spec fn is_lost(name: Name?, code: Int, steps: [Step], before: [Step]) -> Bool {
+  (every at in 0..steps.size { not is_sent_at(steps, at, code) })
+    and if name is some(lost) {
+      is_sent_by(before, lost, code)
+    } else {
+      every at in 0..before.size { not is_sent_at(before, at, code) }
+    }
 }
 
-fn title(code: Byte) -> Str {
-  if code == sequence.sleep_out { "sleep-out" } else { "display-on" }
+// Another step sends `code` too. Either that one was there before the patch, or neither was and it
+// comes first.
+spec fn is_extra(steps: [Step], at: Int, code: Int, before: [Step]) -> Bool {
+  is_sent_at(steps, at, code) and any other in 0..steps.size {
+    other != at
+      and is_sent_at(steps, other, code)
+      and (is_sent_by(before, steps[other].name(), code)
+        or (other < at and not is_sent_by(before, steps[at].name(), code)))
+  }
+}
+
+pub spec fn is_sent_by(steps: [Step], name: Str, code: Int) -> Bool {
+  any at in 0..steps.size { is_sent_at(steps, at, code) and steps[at].name() == name }
 }

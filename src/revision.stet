@@ -48,6 +48,9 @@ pub fn check_base(steps: [Step], timing: [RequiredDelay]) -> Checked {
   proved require steps.size <= 2_000  // A route has to refuse a longer one as it reads it.
   claim succeeds == (has_unique_names(steps) and is_safe(steps, timing))
   claim if succeeds { result.steps == steps and result.timing == timing }
+  claim if fails {
+    fails Refusal(refused) and refusal.explains(refused, steps, timing, before: [])
+  }
 
   var names = Set<Text>()
   for at, step in steps {
@@ -125,21 +128,28 @@ pub fn accept(base: Checked, edit patches: Patches, new: Patch) {
     steps_at(base.steps, patches, revision) == proposed and merges_safely(base, patches)
   }
 
-  // Within the limits, a refusal names a step. If the edits applied, it's one that has a real
-  // fault.
+  // Within the limits, a refusal names a step, and the rule that's really broken there.
   claim if fails and merges_safely(base, old patches) and revision <= 100 {
     fails Refusal or (proposed is some(steps) and steps.size > 2_000)
   }
 
   claim if fails Refusal(refused) { refused.step is not none }
+  claim if fails Refusal(refused) and current is some(earlier) and proposed is some(steps) {
+    refusal.explains(refused, steps, base.timing, earlier)
+  }
+
+  // An engineer is never told to take out the sleep-out or display-on that was already there.
   claim if fails Refusal(refused)
-      and refused.step is some(name)
+      and has_unique_names(base.steps)
       and current is some(earlier)
-      and proposed is some(steps) {
-    any fault: sequence.Fault {
-      sequence.is_true_of(fault, steps, base.timing)
-        and refusal.is_blamed(name, fault, steps, earlier)
-    }
+      and refused.step is some(name) {
+    (if refused.rule is :second_sleep_out { not refusal.is_sent_by(earlier, name, 0x11) })
+      and (if refused.rule is :second_display_on { not refusal.is_sent_by(earlier, name, 0x29) })
+  }
+
+  proof if has_unique_names(base.steps) {
+    names_stay_unique(base.steps, patches, patches.size)
+    if current is some(earlier) { patch.keeps_names_unique(earlier, new.edits.value) }
   }
 
   before = merge(base, patches)

@@ -72,6 +72,13 @@ test "of two sleep-outs or display-ons, the refusal names the patch's" {
   expect refusal_of([after(target, command("extra", 0x29))]) == (:second_display_on, "extra")
 }
 
+test "the extra sleep-out is the patch's, even if it has an old step's name or there are several" {
+  expect refusal_of([replacing("gamma", command("gamma", 0x11))]) == (:second_sleep_out, "gamma")
+  two_more = [before("reset", command("first", 0x11)), before("reset", command("second", 0x11))]
+  expect refusal_of(two_more) == (:second_sleep_out, "second")
+  expect refusal_of([removing("sleep_out")] + two_more) == (:second_sleep_out, "second")
+}
+
 test "only the sequence after a patch's last edit has to pass" {
   expect refusal_of([removing("wake_wait"), after("sleep_out", delay("settle", 120))]) is none
 }
