@@ -56,6 +56,27 @@ pub spec fn after_edits(steps: [Step], edits: [Edit]) -> [Step]? {
   after_edit(try after_edits(steps, edits[..edits.size - 1]), last)
 }
 
+// Whether the error says why `change` doesn't apply to these steps.
+pub spec fn stops(error: EditError, steps: [Step], change: Edit) -> Bool {
+  match change {
+    :replace(new) | :insert_before(new) | :insert_after(new) => match error {
+      :unknown_step(name) => name == new.target and position_of(steps, name) is none
+      :name_taken(name) => name == new.step.name() and position_of(steps, name) is not none
+    }
+    :remove(gone) =>
+      error is :unknown_step(name) and name == gone.target and position_of(steps, name) is none
+  }
+}
+
+// Whether the error is about the first edit that doesn't apply.
+pub spec fn is_true_of(error: EditError, steps: [Step], edits: [Edit]) -> Bool {
+  any done in 0..edits.size {
+    after_edits(steps, edits[..done]) is some(edited)
+      and after_edit(edited, edits[done]) is none
+      and stops(error, edited, edits[done])
+  }
+}
+
 // So a name never stops being one step's, whether it's an edit's target or in a refusal.
 pub proof fn keeps_names_unique(steps: [Step], edits: [Edit]) {
   require has_unique_names(steps)
@@ -78,6 +99,7 @@ proof fn edit_keeps_names_unique(steps: [Step], change: Edit) {
 pub fn apply(take steps: List<Step>, edits: [Edit]) -> List<Step> {
   claim if succeeds { after_edits(old steps, edits) == some(result) }
   claim if fails { after_edits(old steps, edits) is none }
+  claim if fails EditError(error) { is_true_of(error, old steps, edits) }
 
   var edited = steps
   for done, change in edits {
@@ -99,6 +121,7 @@ proof fn stays_refused(steps: [Step], edits: [Edit], count: Int) {
 fn apply_edit(edit steps: List<Step>, change: Edit) {
   claim if succeeds { after_edit(old steps, change) == some(steps) }
   claim if fails { after_edit(old steps, change) is none }
+  claim if fails EditError(error) { stops(error, old steps, change) }
 
   at = find(steps, change.target()) else fail EditError.unknown_step(change.target())
   match change {

@@ -1,5 +1,5 @@
 // Why a base or a patch was refused, in an engineer's terms.
-import ./patch { EditError }
+import ./patch { Edit, EditError }
 import ./sequence { Byte, Fault, Name, RequiredDelay, Step, is_sent_at, waits_at }
 
 pub type Rule =
@@ -120,6 +120,16 @@ pub spec fn explains(
         and any earlier in 0..at { refused.step == steps[earlier].name() }
     }
     :unknown_step => false
+  }
+}
+
+// Whether the refusal gives the name that stops the first edit that doesn't apply to `before`.
+pub spec fn explains_edits(refused: Refusal, before: [Step], edits: [Edit]) -> Bool {
+  name = refused.step else return false
+  match refused.rule {
+    :unknown_step => patch.is_true_of(:unknown_step(name), before, edits)
+    :name_taken => patch.is_true_of(:name_taken(name), before, edits)
+    else => false
   }
 }
 

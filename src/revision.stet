@@ -134,8 +134,13 @@ pub fn accept(base: Checked, edit patches: Patches, new: Patch) {
   }
 
   claim if fails Refusal(refused) { refused.step is not none }
-  claim if fails Refusal(refused) and current is some(earlier) and proposed is some(steps) {
-    refusal.explains(refused, steps, base.timing, earlier)
+  claim if fails Refusal(refused) {
+    current is some(earlier)
+      and if proposed is some(steps) {
+        refusal.explains(refused, steps, base.timing, earlier)
+      } else {
+        refusal.explains_edits(refused, earlier, new.edits.value)
+      }
   }
 
   // An engineer is never told to take out the sleep-out or display-on that was already there.
