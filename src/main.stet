@@ -31,6 +31,13 @@ claim never uses Db.write except [
 ]
 
 fn add_routes(edit router: http.Router<Text>) {
+  // Whoever isn't signed in can only log in, or ask whether the server is up.
+  claim before http.Router.adds(_, route, _) {
+    route.entry is :credential | :staff
+      or route.text == "POST /login"
+      or route.text == "GET /healthz"
+  }
+
   engineers.add_routes(edit router)
   models.add_routes(edit router)
   batches.add_routes(edit router)

@@ -10,7 +10,7 @@ import server/verbs { Verbs }
 import ./access { Engineer }
 import ./replies
 import ./revision { Patch }
-import ./sequence { Checked }
+import ./sequence { Checked, is_safe }
 
 // For a route that reads all of a batch's patches. The largest batch takes far longer than the
 // default limit allows.
@@ -24,6 +24,15 @@ pub fn add_routes(edit router: http.Router<Text>) {
 }
 
 fn fetch(station: http.SignedIn<Text>) -> Merged {
+  // Merged's type gives this today. The claim keeps it true if the reply changes shape.
+  claim if succeeds {
+    is_safe(result.sequence.value.steps, result.sequence.value.timing)
+  }
+
+  claim before of_batch(_, asked) {
+    any access.batch_of_station(_) returned own { own == asked }
+  }
+
   batch_id = access.batch_of_station(station)
   db.snapshot(tx => of_batch(edit tx, batch_id))
 }
@@ -58,6 +67,15 @@ data Base is Row { model: Text, batch: Text, base: json.AsText<Checked> }
 data Numbered is Row { revision: Int, patch: Patch }
 
 fn load(edit tx: Tx, batch_id: Int) -> Merged {
+  // The reply is labeled with the batch and the revision that were merged.
+  claim before access.rows_to_merge(asked) { asked == batch_id }
+  claim if succeeds { result.batch_id == batch_id }
+  claim if succeeds {
+    any revision.merge(_, applied) returned made {
+      result.sequence.value == made and result.revision == applied.size
+    }
+  }
+
   rows = access.rows_to_merge(batch_id)
   found = error.found(tx.one<Base>("""
     select panel_model.name as model, batch.name as batch, panel_model.base

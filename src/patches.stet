@@ -52,6 +52,7 @@ data Locked { model: ModelRow? = none, patches: Patches = Patches() }
 // Locks the model's base and the batch's patches, so that a patch is checked against all that were
 // accepted before it. Returns the batch's new revision.
 pub fn save(edit tx: Tx, model_id: Int, batch_id: Int, new: Patch) -> Int {
+  claim if succeeds { revision.accept(new: new) returned _ }
   claim if succeeds { merged.forget(batch_id: batch_id) returned _ }
 
   (_, saved) = db_group.update_several(
