@@ -5,11 +5,12 @@ import keys { FakeKeys }
 import tasks
 import server/access_test { Customer }
 import server/db { Schema }
-import server/scenarios { Reply, TestClient, anonymous, as_user, becomes_true, wait }
+import server/scenarios { Reply, TestClient, anonymous, as_user, becomes_true, kill, start, wait }
 import server/test_db
 import ./patch { Edit }
+import ./plain
 import ./samples { after, base, before, command, delay, removing, replacing, timing }
-import ./sequence { Name, Step }
+import ./sequence { Milliseconds, Name, RequiredDelay, Step }
 
 with scenarios
 
@@ -37,10 +38,15 @@ fn post_engineer(client: TestClient, name: Str) -> Reply {
   client.post("/engineers", credentials(name, password_of(name)))
 }
 
-fn post_model(client: TestClient, name: Str, steps: List<Step>) -> Reply {
+fn post_model(
+  client: TestClient,
+  name: Str,
+  steps: List<Step>,
+  rows: List<RequiredDelay> = timing(),
+) -> Reply {
   client.post(
     "/models",
-    json.object().put("name", name).put("steps", steps).put("timing", timing()).finish(),
+    json.object().put("name", name).put("steps", steps).put("timing", rows).finish(),
   )
 }
 
@@ -431,6 +437,179 @@ test "a station gets an error, and no sequence, if its batch was tampered with" 
     refused = fetch(station)
     expect refused.status() == 500 and not refused.contains("sleep_out")
   })
+}
+
+// ## The server against a plain version
+
+// These give different answers to one patch. The last has no timing rows at all.
+fn panels() -> List<plain.Panel> {
+  slow_timing = [
+    RequiredDelay { after_code: 0x11, min_ms: 150 },
+    RequiredDelay { after_code: 0xE0, min_ms: 120 },
+    RequiredDelay { after_code: 0x11, min_ms: 5 },
+  ]
+  slow_steps = [
+    command("sleep_out", 0x11),
+    delay("wake_wait", 150),
+    command("gamma", 0xE0, [1]),
+    delay("gamma_wait", 120),
+    command("display_on", 0x29),
+  ]
+  [
+    plain.Panel { name: "TFT-240", steps: base(), timing: timing() },
+    plain.Panel { name: "OLED-128", steps: slow_steps, timing: slow_timing },
+    plain.Panel { name: "LCD-16", steps: base()[2..], timing: [] },
+  ]
+}
+
+// The server, and what it should hold. A row's id is one more than its index here.
+data Factory { admin: TestClient, batches: List<plain.Batch> = [] }
+
+// No batch has its model's id, so that a statement which mixes them up finds the wrong row.
+const model_ids = [2, 1, 2, 3]
+
+fn Factory.new() -> Factory {
+  var factory = Factory { admin: log_in("admin") }
+  for at, panel in panels() {
+    expect post_model(factory.admin, panel.name, panel.steps, panel.timing).int_at("id") == at + 1
+  }
+
+  for at, model_id in model_ids {
+    name = "week {at + 1}"
+    panel = panels()[model_id - 1]
+    expect post_batch(factory.admin, model_id, name).int_at("id") == at + 1
+    factory.batches.push(plain.Batch { name, panel, steps: panel.steps })
+  }
+
+  factory
+}
+
+type BatchId = Int where 1 <= it <= 4
+type Action = post(BatchId, List<Edit>) | restart
+
+fn Factory.act(edit self, action: Action) {
+  match action {
+    :post(id, edits) => {
+      reply = post_patch(@admin, id, edits)
+      allowed = @batches[id - 1].post(edits)
+      expect reply.status() == if allowed.is_empty() { 201 } else { 422 }
+      if allowed.is_empty() {
+        expect reply.int_at("revision") == @batches[id - 1].history.size
+      } else {
+        expect allowed.has(plain.Refused {
+          error: reply.text_at("error"),
+          step: reply.text_at("step"),
+        })
+      }
+    }
+    :restart => {
+      kill()
+      start([])
+    }
+  }
+}
+
+fn Factory.sequence_json(self, id: Int) -> Text {
+  batch = @batches[id - 1]
+  json.object()
+    .put("model", batch.panel.name)
+    .put("batch", batch.name)
+    .put("batch_id", id)
+    .put("revision", batch.history.size)
+    .put("steps", batch.steps)
+    .put("timing", batch.panel.timing)
+    .finish()
+}
+
+// This also fills the cache, so the next patch has an entry to end.
+fn Factory.compare(self) {
+  for at, batch in @batches {
+    expect @admin.get("/batches/{at + 1}/sequence").body == @sequence_json(at + 1)
+    listed = @admin.get("/batches/{at + 1}/patches")
+    expect listed.int_at("items.size") == batch.history.size
+    for done, edits in batch.history {
+      expect listed.int_at("items.{done}.revision") == done + 1
+      expect listed.json_at("items.{done}.edits") == json.encode(edits)
+    }
+  }
+}
+
+fn play(actions: [Action]) {
+  with_server(() => {
+    var factory = Factory()
+    factory.compare()
+    for action in actions {
+      factory.act(action)
+      factory.compare()
+    }
+
+    for at, panel in panels() {
+      shown = factory.admin.get("/models/{at + 1}")
+      expect shown.text_at("name") == panel.name
+      expect shown.json_at("steps") == json.encode(panel.steps)
+      expect shown.json_at("timing") == json.encode(panel.timing)
+      listed = factory.admin.get("/batches?model_id={at + 1}")
+      expect listed.int_at("items.size") == model_ids.count(id => id == at + 1)
+    }
+  })
+}
+
+test "each batch is checked against its own model's table, and has only its own patches" {
+  var actions = List<Action>()
+  for change in [
+    replacing("wake_wait", delay("wake_wait", 120)),
+    removing("wake_wait"),
+    removing("gamma"),
+  ] {
+    for id in 1..=4 { actions.push(:post(id, [change])) }
+  }
+
+  play(actions + [:restart])
+}
+
+// With so few names and values, drawn edits often meet each other and the timing rows' edges.
+type Word = gamma | sleep_out | wake_wait | display_on | extra
+type NewName = targets | extra | spare
+type Content = write(u8) | reset | gamma | sleep_out | display_on | wait(Length)
+
+table Length | ms: Milliseconds {
+  brief      | 119
+  usual      | 120
+  long       | 150
+}
+
+type Op = replace | insert_before | insert_after | remove
+data DrawnEdit { op: Op, target: Word, name: NewName, content: Content }
+
+fn DrawnEdit.to_edit(self) -> Edit {
+  target: Name = @target.name
+  name: Name = if @name is :targets { target } else { @name.name }
+  step = match @content {
+    :write(value) => command(name, 0xB0, [value])
+    :reset => command(name, 0x01)
+    :gamma => command(name, 0xE0)
+    :sleep_out => command(name, 0x11)
+    :display_on => command(name, 0x29)
+    :wait(length) => delay(name, length.ms)
+  }
+
+  match @op {
+    :replace => replacing(target, step)
+    :insert_before => before(target, step)
+    :insert_after => after(target, step)
+    :remove => removing(target)
+  }
+}
+
+type Drawn = one_edit(BatchId, DrawnEdit) | two_edits(BatchId, DrawnEdit, DrawnEdit) | restart
+type Draws = List<Drawn> where it.size <= 24
+
+test "the server agrees with the plain version, whatever is done to it" (draws: Draws) {
+  play(draws.map(drawn => match drawn {
+    :one_edit(id, only) => Action.post(id, [only.to_edit()])
+    :two_edits(id, first, second) => Action.post(id, [first.to_edit(), second.to_edit()])
+    :restart => Action.restart
+  }))
 }
 
 // ## Every route
