@@ -463,10 +463,19 @@ fn panels() -> List<plain.Panel> {
 }
 
 // The server, and what it should hold. A row's id is one more than its index here.
-data Factory { admin: TestClient, batches: List<plain.Batch> = [] }
+data Factory {
+  admin: TestClient,
+  batches: List<plain.Batch> = [],
+  stations: List<Station> = [],
+  ended_keys: List<Reply> = [],
+}
 
-// No batch has its model's id, so that a statement which mixes them up finds the wrong row.
+// `key` is the reply that issued it.
+data Station { batch_id: Int, key: Reply? = none }
+
+// No row has the id of the one that it refers to, so a statement that mixes them up gets caught.
 const model_ids = [2, 1, 2, 3]
+const first_batch_ids = [3, 4, 1]
 
 fn Factory.new() -> Factory {
   var factory = Factory { admin: log_in("admin") }
@@ -481,11 +490,23 @@ fn Factory.new() -> Factory {
     factory.batches.push(plain.Batch { name, panel, steps: panel.steps })
   }
 
+  for at, batch_id in first_batch_ids {
+    expect post_station(factory.admin, "line {at + 1}", batch_id).int_at("id") == at + 1
+    factory.stations.push(Station { batch_id, key: post_key("admin", at + 1) })
+  }
+
   factory
 }
 
 type BatchId = Int where 1 <= it <= 4
-type Action = post(BatchId, List<Edit>) | restart
+type StationId = Int where 1 <= it <= 3
+
+type Action =
+  | post(BatchId, List<Edit>)
+  | assign(StationId, BatchId)
+  | issue_key(StationId)
+  | revoke_key(StationId)
+  | restart
 
 fn Factory.act(edit self, action: Action) {
   match action {
@@ -502,11 +523,27 @@ fn Factory.act(edit self, action: Action) {
         })
       }
     }
+    :assign(id, batch_id) => {
+      expect assign(@admin, id, batch_id).status() == 204
+      @stations[id - 1].batch_id = batch_id
+    }
+    :issue_key(id) => {
+      @end_key(id)
+      @stations[id - 1].key = post_key("admin", id)
+    }
+    :revoke_key(id) => {
+      expect @admin.delete("/stations/{id}/key").status() == 204
+      @end_key(id)
+    }
     :restart => {
       kill()
       start([])
     }
   }
+}
+
+fn Factory.end_key(edit self, id: StationId) {
+  if @stations[id - 1].key.take() is some(key) { @ended_keys.push(key) }
 }
 
 fn Factory.sequence_json(self, id: Int) -> Text {
@@ -522,7 +559,7 @@ fn Factory.sequence_json(self, id: Int) -> Text {
 }
 
 // This also fills the cache, so the next patch has an entry to end.
-fn Factory.compare(self) {
+fn Factory.compare_batches(self) {
   for at, batch in @batches {
     expect @admin.get("/batches/{at + 1}/sequence").body == @sequence_json(at + 1)
     listed = @admin.get("/batches/{at + 1}/patches")
@@ -532,6 +569,27 @@ fn Factory.compare(self) {
       expect listed.json_at("items.{done}.edits") == json.encode(edits)
     }
   }
+}
+
+fn Factory.compare_stations(self) {
+  listed = @admin.get("/stations")
+  for at, station in @stations {
+    expect listed.int_at("items.{at}.batch_id") == station.batch_id
+    shown = @admin.get("/stations/{at + 1}/key")
+    if station.key is some(key) {
+      expect fetch(with_key(key)).body == @sequence_json(station.batch_id)
+      expect shown.text_at("id") == key.text_at("id") and shown.text_at("label") == "line {at + 1}"
+    } else {
+      expect shown.status() == 404
+    }
+  }
+
+  for key in @ended_keys { expect fetch(with_key(key)).status() == 401 }
+}
+
+fn Factory.compare(self) {
+  @compare_batches()
+  @compare_stations()
 }
 
 fn play(actions: [Action]) {
@@ -565,6 +623,17 @@ test "each batch is checked against its own model's table, and has only its own 
   }
 
   play(actions + [:restart])
+}
+
+test "moving a station, or ending its key, leaves the other stations alone" {
+  play([
+    :assign(2, 2),
+    :post(2, [removing("gamma")]),
+    :issue_key(2),
+    :revoke_key(2),
+    :issue_key(2),
+    :restart,
+  ])
 }
 
 // With so few names and values, drawn edits often meet each other and the timing rows' edges.
@@ -601,13 +670,23 @@ fn DrawnEdit.to_edit(self) -> Edit {
   }
 }
 
-type Drawn = one_edit(BatchId, DrawnEdit) | two_edits(BatchId, DrawnEdit, DrawnEdit) | restart
+type Drawn =
+  | one_edit(BatchId, DrawnEdit)
+  | two_edits(BatchId, DrawnEdit, DrawnEdit)
+  | assign(StationId, BatchId)
+  | issue_key(StationId)
+  | revoke_key(StationId)
+  | restart
+
 type Draws = List<Drawn> where it.size <= 24
 
 test "the server agrees with the plain version, whatever is done to it" (draws: Draws) {
   play(draws.map(drawn => match drawn {
     :one_edit(id, only) => Action.post(id, [only.to_edit()])
     :two_edits(id, first, second) => Action.post(id, [first.to_edit(), second.to_edit()])
+    :assign(id, batch_id) => Action.assign(id, batch_id)
+    :issue_key(id) => Action.issue_key(id)
+    :revoke_key(id) => Action.revoke_key(id)
     :restart => Action.restart
   }))
 }
