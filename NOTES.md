@@ -46,3 +46,5 @@
   most 1 MiB, and 256 timing rows.
 - A name is 1 to 100 bytes, a command has up to 4,096 bytes of data, and a delay is 1 ms to 10
   minutes.
+- A request past one of those sizes, or a base past 2,000 steps, gets 400, or 413 for its body's
+  size. An unknown field gets 400 too, as does a NUL in a name or a note that would be stored.

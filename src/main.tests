@@ -439,6 +439,119 @@ test "a station gets an error, and no sequence, if its batch was tampered with" 
   })
 }
 
+// ## Limits
+// The numbers are written out, as NOTES.md gives them, so that these notice if the code's change.
+
+fn waits(count: Size) -> List<Step> { List.filled_by(count, n => delay("wait {n}", 1)) }
+
+test "a sequence has at most 2,000 steps, whether a base or a patch makes it" {
+  with_server(() => {
+    admin = log_in("admin")
+    expect post_model(admin, "too long", base() + waits(2_001 - base().size)).status() == 400
+    model = post_model(admin, "longest", base() + waits(2_000 - base().size)).int_at("id")
+    batch = post_batch(admin, model, "week 1").int_at("id")
+
+    one_more = after("gamma", delay("one more", 1))
+    refused = post_patch(admin, batch, [one_more])
+    expect refused.status() == 409 and refused.text_at("error") == "too_many_steps"
+    expect post_patch(admin, batch, [one_more, removing("wait 0")]).int_at("revision") == 1
+  })
+}
+
+test "a batch has at most 100 patches, which don't count against another's" {
+  with_server(() => {
+    (admin, batch) = set_up_batch()
+    same: List<Edit> = [replacing("gamma", new_gamma())]
+    for revision in 1..=100 {
+      expect post_patch(admin, batch, same).int_at("revision") == revision
+    }
+
+    refused = post_patch(admin, batch, same)
+    expect refused.status() == 409 and refused.text_at("error") == "too_many_patches"
+    expect patch_count(admin, batch) == 100
+    expect post_patch(admin, post_batch(admin, 1, "week 2").int_at("id"), same).status() == 201
+  })
+}
+
+test "a model has at most 256 timing rows and 1 MiB" {
+  with_server(() => {
+    admin = log_in("admin")
+    expect post_model(admin, "a", base(), List.filled(256, timing()[0])).status() == 201
+    expect post_model(admin, "b", base(), List.filled(257, timing()[0])).status() == 400
+
+    body = json.object().put("name", "c").put("steps", base()).put("timing", timing()).finish()
+    expect admin.post("/models", body.pad_end(1_048_577)).status() == 413
+    expect admin.post("/models", body.pad_end(1_048_576)).status() == 201
+  })
+}
+
+test "a patch has at most 500 edits, a note of 1,000 bytes and 64 KiB" {
+  with_server(() => {
+    (admin, batch) = set_up_batch()
+    same = replacing("gamma", new_gamma())
+    expect post_patch(admin, batch, List.filled(500, same)).status() == 201
+    expect post_patch(admin, batch, List.filled(501, same)).status() == 400
+
+    path = "/batches/{batch}/patches"
+    for (note, status) in [("é".repeat(500), 201), ("é".repeat(500) + "e", 400)] {
+      body = json.object().put("edits", [same]).put("note", note).finish()
+      expect admin.post(path, body).status() == status
+    }
+
+    unnoted = json.object().put("edits", [same]).finish()
+    expect admin.post(path, unnoted.pad_end(65_536)).status() == 201
+    expect admin.post(path, unnoted.pad_end(65_537)).status() == 413
+    expect patch_count(admin, batch) == 3
+  })
+}
+
+fn command_json(name: Str, code: Int, data: List<Int> = []) -> Text {
+  json.object()
+    .put("type", "command")
+    .put("name", name)
+    .put("code", code)
+    .put("data", data)
+    .finish()
+}
+
+fn delay_json(ms: Int) -> Text {
+  json.object().put("type", "delay").put("name", "wait").put("ms", ms).finish()
+}
+
+test "a step that's out of range is refused, and one at the edge is served unchanged" {
+  at_edge = [
+    command_json("é".repeat(50), 0),
+    command_json("'\"\\", 255, [0, 255]),
+    command_json("a", 0xB0, List.filled(4_096, 1)),
+    delay_json(1),
+    delay_json(600_000),
+  ]
+  past_edge = [
+    command_json("", 0),
+    command_json("é".repeat(50) + "e", 0),
+    command_json("a\0", 0),
+    command_json("a", -1),
+    command_json("a", 0x111),  // Cut to a byte, this would be a second sleep-out.
+    command_json("a", 0xB0, [256]),
+    command_json("a", 0xB0, List.filled(4_097, 1)),
+    command_json("a", 0xB0, [1]).replace("data", "date"),
+    delay_json(0),
+    delay_json(600_001),
+  ]
+  with_server(() => {
+    admin = log_in("admin")
+    model = add_model(admin, "TFT-240")
+    for at, step in at_edge[..] + past_edge {
+      batch = post_batch(admin, model, "week {at}").int_at("id")
+      body = `{"edits":[{"op":"replace","target":"gamma","step":` + step + `}]}`
+      status = admin.post("/batches/{batch}/patches", body).status()
+      third = admin.get("/batches/{batch}/sequence").json_at("steps.2")
+      expect (status, third)
+        == if at < at_edge.size { (201, step) } else { (400, json.encode(base()[2])) }
+    }
+  })
+}
+
 // ## The server against a plain version
 
 // These give different answers to one patch. The last has no timing rows at all.
