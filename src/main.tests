@@ -439,6 +439,48 @@ test "a station gets an error, and no sequence, if its batch was tampered with" 
   })
 }
 
+// ## Pages
+
+// Follows a list's `next` to its end, and returns that field of each item, page by page.
+fn pages_of(client: TestClient, path: Str, field: Str) -> List<List<Int>> {
+  var pages = List<List<Int>>(), reply = client.get(path)
+  loop {
+    page = json.parse(reply.body)
+    pages.push(page.at("items").items().map(item => item.at(field).int()))
+    next = page.at("next").opt_text() else return pages
+    expect pages.size < 10
+    reply = client.get("{path}&after={next}")
+  }
+}
+
+test "a list's pages have each of its rows once, in order" {
+  with_server(() => {
+    admin = log_in("admin")
+
+    // The names sort the other way from the ids.
+    for name in ["e", "d", "c", "b", "a"] {
+      model = add_model(admin, name)
+      batch = post_batch(admin, 2 - model % 2, name).int_at("id")
+      _ = post_station(admin, name, batch)
+    }
+
+    for _ in 0..3 {
+      for batch in [3, 2, 1] {
+        _ = post_patch(admin, batch, [replacing("gamma", new_gamma())])
+      }
+    }
+
+    for list in ["models", "batches", "stations"] {
+      expect pages_of(admin, "/{list}?limit=2", "id") == [[1, 2], [3, 4], [5]]
+    }
+
+    expect pages_of(admin, "/batches?limit=2&model_id=1", "id") == [[1, 3], [5]]
+    expect pages_of(admin, "/batches?limit=2&model_id=2", "id") == [[2, 4]]
+    expect pages_of(admin, "/batches/2/patches?limit=2", "revision") == [[1, 2], [3]]
+    expect admin.get("/models?after=guess").status() == 400
+  })
+}
+
 // ## Limits
 // The numbers are written out, as NOTES.md gives them, so that these notice if the code's change.
 
