@@ -109,8 +109,9 @@ A base or a patch that fails a check gets 422, with one of these as its `error`:
 - The reply to a station can only be built from a sequence that passes the checks.
 
 **Checked at run time:** a sequence is checked again whenever it's read from the database or the
-cache, so a station gets a 500 if someone has stored an unsafe one by hand. The database refuses to
-change a base, or to change or delete a patch.
+cache. A station gets a 500 if someone has stored an unsafe base or patch by hand, and an unsafe
+cache entry is ignored and merged again. The database refuses to change a base, or to change or
+delete a patch.
 
 **Only tested:** loading the right rows, locking and saving them, that the cache ends with each
 patch on every copy of the server, reading and writing JSON, that a base's step names are unique,

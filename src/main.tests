@@ -4,6 +4,7 @@ import json
 import keys { FakeKeys }
 import tasks
 import server/access_test { Customer }
+import server/cached
 import server/db { Schema }
 import server/scenarios { Reply, TestClient, anonymous, as_user, becomes_true, kill, start, wait }
 import server/test_db
@@ -436,6 +437,74 @@ test "a station gets an error, and no sequence, if its batch was tampered with" 
     tamper_with(batch)
     refused = fetch(station)
     expect refused.status() == 500 and not refused.contains("sleep_out")
+  })
+}
+
+// Each of these edits the sample panel's JSON so that it breaks one rule.
+const tamperings: [(Str, Str); 4] = [
+  (`"ms":120`, `"ms":119`),
+  (`"code":17`, `"code":16`),
+  (`"code":224`, `"code":41`),
+  (`"after_code":1,`, `"after_code":224,`),
+]
+
+test "a base that was stored by hand is served only if it passes the checks" {
+  with_server(() => {
+    admin = log_in("admin")
+    sound = json.object().put("steps", base()).put("timing", timing()).finish()
+    for at, stored in [sound] + tamperings.map(((from, to)) => sound.replace(from, to)) {
+      name = "by hand {at}"
+      with db.Pool = db.new_pool(), db.Db = test_db.of_scene() {
+        _ = db.execute(
+          "insert into panel_model (name, base) values ({name}, {stored}::text::jsonb)"
+        )
+      }
+
+      batch = post_batch(admin, at + 1, name).int_at("id")
+      station = with_key(post_key("admin", post_station(admin, name, batch).int_at("id")))
+      expect fetch(station).status() == if stored == sound { 200 } else { 500 }
+      expect fetch(station).contains("sleep_out") == (stored == sound)
+
+      // Not even a patch that would mend the sequence is built on a damaged base.
+      mending = post_patch(admin, batch, [replacing("wake_wait", delay("wake_wait", 120))])
+      expect mending.status() == if stored == sound { 201 } else { 500 }
+    }
+  })
+}
+
+// A cache whose entries a test can edit, as someone could if they were kept in another service.
+shared type OpenCache { entries: Map<Text, Text> = Map() }
+
+OpenCache is cached.Store {
+  fn load(self, key: Str) -> cached.Store.load {
+    :found(Frozen.of(copy @entries.get(key) else return :missing))
+  }
+
+  fn add(edit self, key: Str, text: Frozen<Text>, _ttl: Duration) -> cached.Store.add {
+    if @entries.has(key) { return :taken }
+    @entries[key] = copy text
+    :done
+  }
+}
+
+fn OpenCache.tamper(edit self, from: Str, to: Str) {
+  for _, edit text in @entries { text = text.replace(from, to) }
+}
+
+test "a cache entry that fails the checks is merged again" with cached.Store = OpenCache {} {
+  (from, to) = tamperings[each(0..tamperings.size)]
+  with_server(() => {
+    (admin, batch) = set_up_batch()
+    station = with_key(post_key("admin", post_station(admin, "line 1", batch).int_at("id")))
+    sound = fetch(station)
+    expect sound.json_at("steps") == json.encode(base())
+
+    // A harmless edit shows that the reply does come from this entry.
+    cached.Store.tamper("week 1", "week 2")
+    expect fetch(station).text_at("batch") == "week 2"
+
+    cached.Store.tamper(from, to)
+    expect fetch(station).body == sound.body
   })
 }
 
