@@ -6,8 +6,11 @@ import tasks
 import server/access_test { Customer }
 import server/cached
 import server/db { Schema }
-import server/scenarios { Reply, TestClient, anonymous, as_user, becomes_true, kill, start, wait }
+import server/scenarios {
+  Reply, TestClient, anonymous, as_user, becomes_true, checkpoint, kill, start, wait,
+}
 import server/test_db
+import server/two_worlds
 import ./patch { Edit }
 import ./plain
 import ./samples { after, base, before, command, delay, removing, replacing, timing }
@@ -505,6 +508,46 @@ test "a cache entry that fails the checks is merged again" with cached.Store = O
 
     cached.Store.tamper(from, to)
     expect fetch(station).body == sound.body
+  })
+}
+
+// ## What's kept private
+
+test "neither a stranger nor another batch's station can tell that a batch was patched" {
+  set_time_limit(5m)
+  two_worlds.run(with_server, worlds => {
+    (admin, batch) = set_up_batch()
+    other = post_batch(admin, 1, "week 2").int_at("id")
+    station = with_key(post_key("admin", post_station(admin, "line 1", other).int_at("id")))
+    _ = worlds.secretly(
+      owner: admin,
+      outsiders: [station, anonymous()],
+      () => post_patch(admin, batch, [replacing("gamma", new_gamma())]),
+    )
+  })
+}
+
+test "a key is shown once, and no key, session or password is stored or logged" {
+  with_server(() => {
+    since = checkpoint()
+    (admin, batch) = set_up_batch()
+    id = post_station(admin, "line 1", batch).int_at("id")
+    _ = post_engineer(admin, "ann")
+    session = try_login("ann", password_of("ann"))
+    issued = post_key("ann", id)
+    key = issued.text_at("key")
+
+    // Refusals are where most text gets logged.
+    expect fetch(with_key(issued)).status() == 200
+    expect with_key(issued).get("/stations").status() == 401
+    expect fetch(as_user("ann").with_login(session)).status() == 401
+    expect try_login("admin", password_of("ann")).status() == 401
+
+    for path in ["/stations", "/stations/{id}/key"] { expect not admin.get(path).contains(key) }
+    expect since.places_reached("line 1") == [:peer("sql")]  // So a text that's stored is found.
+    for secret in [key.trim_prefix("station_"), session.text_at("token"), password_of("ann")] {
+      expect since.places_reached(secret).is_empty()
+    }
   })
 }
 
