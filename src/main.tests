@@ -433,6 +433,58 @@ test "of two keys that are issued at once, only one works" {
   })
 }
 
+// A simulation of this tries few orders. So the first fetch starts a little later in each run, and
+// the patch commits at each point from before that fetch until after it.
+test "a station sees a patch from the moment that it's accepted, whatever else is under way" {
+  fetch_starts = 5ms * each(0..60)
+  with_server(() => {
+    (admin, batch) = set_up_batch()
+    other = post_batch(admin, 1, "week 2").int_at("id")
+    station = with_key(post_key("admin", post_station(admin, "line 1", batch).int_at("id")))
+    patched = json.encode(with_new_gamma())
+    _ = tasks.all(
+      () => {
+        wait(fetch_starts)
+        seen = fetch(station)
+        if seen.int_at("revision") == 0 {
+          expect seen.json_at("steps") == json.encode(base())
+        } else {
+          expect seen.json_at("steps") == patched
+        }
+      },
+      () => {
+        wait(150ms)
+        expect post_patch(admin, batch, [replacing("gamma", new_gamma())]).int_at("revision") == 1
+        expect fetch(station).json_at("steps") == patched
+      },
+      () => {
+        wait(150ms)
+        expect post_patch(admin, other, [removing("gamma")]).int_at("revision") == 1
+      },
+    )
+
+    expect fetch(station).json_at("steps") == patched
+    expect steps_of(admin, other) == json.encode(base()[..2] + base()[3..])
+  })
+}
+
+test "whatever fails as a key is replaced, the station is left with just one" {
+  with_server(() => {
+    (admin, batch) = set_up_batch()
+    id = post_station(admin, "line 1", batch).int_at("id")
+    first = post_key("admin", id)
+    confirmation = json.object().put("password", password_of("admin")).finish()
+    second = simulate(() => admin.post("/stations/{id}/key", confirmation))
+    expect becomes_true(1m, () => admin.get("/stations").end is :status(200))
+
+    is_replaced = admin.get("/stations/{id}/key").text_at("id") != first.text_at("id")
+    expect fetch(with_key(first)).status() == if is_replaced { 401 } else { 200 }
+    if second.end is :status(201) {
+      expect is_replaced and fetch(with_key(second)).status() == 200
+    }
+  })
+}
+
 test "a station gets an error, and no sequence, if its batch was tampered with" {
   with_server(() => {
     (admin, batch) = set_up_batch()
