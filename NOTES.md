@@ -35,8 +35,8 @@
 - Models, batches and stations can't be renamed or deleted. To retire a station, revoke its key.
 - Names are compared exactly. A batch's is unique within its model, and a model's or a station's
   across the service. One that's taken gets 409.
-- A station has one key. Issuing another ends the old one at once, and disabling the engineer who
-  issued it doesn't.
+- A station has one key. Issuing another ends the old one at once. It doesn't expire, and it
+  outlasts the password and the account of the engineer who issued it.
 - A station's key gets 401 on an engineer's route, as a session does on the station's.
 - The admin is also an engineer, and can't disable themselves. A forgotten password can't be reset:
   the admin disables the account and adds another, under a new name.

@@ -7,7 +7,7 @@ import server/access_test { Customer }
 import server/cached
 import server/db { Schema }
 import server/scenarios {
-  Reply, TestClient, anonymous, as_user, becomes_true, checkpoint, kill, start, wait,
+  Reply, TestClient, anonymous, as_user, becomes_true, checkpoint, kill, move_clock, start, wait,
 }
 import server/test_db
 import server/two_worlds
@@ -105,6 +105,16 @@ test "only the admin adds and disables engineers" {
     expect try_login("ann", password_of("ann")).status() == 403
     expect admin.get("/batches/{batch}/patches").text_at("items.0.author") == ann_id
     expect admin.get("/engineers").text_at("items.1.id") == ann_id
+  })
+}
+
+test "the admin can't disable themselves, and an engineer can't disable the admin" {
+  with_server(() => {
+    admin = log_in("admin")
+    _ = post_engineer(admin, "ann")
+    path = "/engineers/{admin.get("/engineers").text_at("items.0.id")}"
+    expect admin.delete(path).status() == 403 and log_in("ann").delete(path).status() == 403
+    expect admin.get("/models").status() == 200
   })
 }
 
@@ -367,6 +377,36 @@ fn with_key(issued: Reply) -> TestClient {
 
 fn fetch(station: TestClient) -> Reply { station.get("/station/sequence") }
 
+test "names are compared exactly" {
+  with_server(() => {
+    (admin, batch) = set_up_batch()
+    for name in ["line", "Line", "line "] {
+      expect post_model(admin, name, base()).status() == 201
+      expect post_batch(admin, 1, name).status() == 201
+      expect post_station(admin, name, batch).status() == 201
+    }
+
+    expect post_patch(admin, batch, [removing("Gamma")]).text_at("error") == "unknown_step"
+    expect post_patch(admin, batch, [after("gamma", delay("Gamma", 1))]).status() == 201
+  })
+}
+
+test "an id that's below every row's finds nothing" {
+  with_server(() => {
+    (admin, batch) = set_up_batch()
+    station = post_station(admin, "line 1", batch).int_at("id")
+    for path in ["/models/0", "/batches/0/patches", "/batches/0/sequence", "/stations/0/key"] {
+      expect admin.get(path).status() == 404
+    }
+
+    expect post_batch(admin, 0, "week 2").status() == 404
+    expect post_patch(admin, 0, [removing("gamma")]).status() == 404
+    expect post_station(admin, "line 2", 0).status() == 404
+    expect assign(admin, station, 0).status() == 404 and assign(admin, 0, batch).status() == 404
+    expect post_key("admin", 0).status() == 404 and admin.delete("/stations/0/key").status() == 404
+  })
+}
+
 test "a station fetches its own batch's sequence, and follows its patches and its assignment" {
   with_server(() => {
     (admin, batch) = set_up_batch()
@@ -420,6 +460,18 @@ test "a key needs a password, and works until it's replaced or revoked" {
     expect fetch(first).status() == 401 and fetch(second).status() == 200
     expect admin.delete("/stations/{id}/key").status() == 204
     expect fetch(second).status() == 401
+  })
+}
+
+test "a station's key outlasts its issuer's password, and a year" {
+  with_server(() => {
+    (admin, batch) = set_up_batch()
+    station = with_key(post_key("admin", post_station(admin, "line 1", batch).int_at("id")))
+    change =
+      json.object().put("old_password", password_of("admin")).put("password", "a newer secret")
+    expect admin.post("/password", change.finish()).status() == 200
+    move_clock(24h * 366)
+    expect fetch(station).status() == 200
   })
 }
 
