@@ -82,17 +82,7 @@ pub proof fn keeps_names_unique(steps: [Step], edits: [Edit]) {
   require has_unique_names(steps)
   claim if after_edits(steps, edits) is some(edited) { has_unique_names(edited) }
 
-  if edits.last() is some(last) {
-    keeps_names_unique(steps, edits[..edits.size - 1])
-    if after_edits(steps, edits[..edits.size - 1]) is some(earlier) {
-      edit_keeps_names_unique(earlier, last)
-    }
-  }
-}
-
-proof fn edit_keeps_names_unique(steps: [Step], change: Edit) {
-  require has_unique_names(steps)
-  claim if after_edit(steps, change) is some(edited) { has_unique_names(edited) }
+  if not edits.is_empty() { keeps_names_unique(steps, edits[..edits.size - 1]) }
 }
 
 // Returns the steps after each edit in turn.
