@@ -162,6 +162,14 @@ test "a base that fails a check is refused, and isn't stored" {
   })
 }
 
+test "a base with no display-on is refused without a step" {
+  with_server(() => {
+    refused = post_model(log_in("admin"), "TFT-240", base()[..5])
+    expect refused.status() == 422
+    expect refused.body == `{"error":"no_display_on","message":"there's no display-on"}`
+  })
+}
+
 // A timing table that's forgotten or misspelled mustn't pass for an empty one.
 test "a model has to give its timing table" {
   with_server(() => {
