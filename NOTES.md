@@ -25,7 +25,7 @@
    changes anything.
 
 ## Other rules
-- A base has to pass the same checks as a merged sequence.
+- A base has to pass the same checks as a merged sequence. Its timing table may be empty.
 - A patch's edits apply in order, and only the sequence after the last one is checked.
 - If a sequence has several faults, the refusal gives one: a fault of order before one of timing.
 - If the timing table has several rows for a command, the longest counts. A row applies to each use
@@ -46,5 +46,5 @@
   most 1 MiB, and 256 timing rows.
 - A name is 1 to 100 bytes, a command has up to 4,096 bytes of data, and a delay is 1 ms to 10
   minutes.
-- A request past one of those sizes, or a base past 2,000 steps, gets 400, or 413 for its body's
-  size. An unknown field gets 400 too, as does a NUL in a name or a note that would be stored.
+- A body that's too large gets 413. A value past one of those sizes gets 400, as do a base of over
+  2,000 steps, an unknown field, and a NUL in a name or a note that would be stored.

@@ -87,7 +87,7 @@ A base or a patch that fails a check gets 422, with one of these as its `error`:
 | `error` | `step` names |
 |-|-|
 | `no_sleep_out`, `no_display_on` | The step that the patch removed or replaced. For a base, it's left out |
-| `second_sleep_out`, `second_display_on` | The extra one |
+| `second_sleep_out`, `second_display_on` | The extra one: the patch's, or a later one if neither was there before |
 | `display_on_before_sleep_out` | The display-on |
 | `delay_missing` | The command that needs the delay |
 | `delay_too_short` | The delay |
@@ -99,22 +99,43 @@ A base or a patch that fails a check gets 422, with one of these as its `error`:
 - A sequence passes the checks if, and only if, it has exactly one sleep-out and one display-on,
   sleep-out comes first, and each required delay comes right after its command and is long enough.
   So a panel is never turned on before sleep-out and the wait that the table asks for after it.
+- A base of up to 2,000 steps passes if, and only if, it passes those checks and no two of its steps
+  have one name. A longer one never gets that far. No patch can then give two steps one name.
 - Merging gives the base with exactly the patches that it's given, applied in order.
-- A patch is accepted if, and only if, its edits apply and the merged sequence passes and is within
-  the limits. Accepting one adds it whole as the next revision, and leaves the earlier ones alone.
-  Refusing one changes nothing.
-- A patch that's refused by a check gets a step's name. If the fault is one of order or timing,
-  that step is one which the fault is about. The error's code and wording, and the name for an
-  unknown or a duplicate step, are only tested.
-- The reply to a station can only be built from a sequence that passes the checks.
+- A patch is accepted if, and only if, the batch's earlier patches merge safely, its edits apply,
+  and the result passes and is within 2,000 steps and 100 patches. Accepting one adds it whole as
+  the next revision, and leaves the earlier ones alone. Refusing one changes nothing.
+- When a check refuses a base or a patch, the rule that it gives is really broken, at the step that
+  the table above says. A patch's refusal always names a step. Of two sleep-outs or display-ons, it
+  never names the one that was already there, given that the base's names are unique.
 
-**Checked at run time:** a sequence is checked again whenever it's read from the database or the
-cache. A station gets a 500 if someone has stored an unsafe base or patch by hand, and an unsafe
-cache entry is ignored and merged again. The database refuses to change a base, or to change or
-delete a patch.
+**Proved of the routes:**
+- The reply to a station can only be built from a sequence that passes the checks, against the
+  timing table in that reply. It's asked for by the batch that was looked up for the station.
+- A freshly merged sequence is labeled with the batch that was asked for, and with the number of
+  patches that went into it.
+- Saving a patch succeeds only if it was accepted, and the cache was told to end its batch's entry.
+- Every route but `POST /login` and `GET /healthz` asks for a session or a key.
 
-**Only tested:** loading the right rows, locking and saving them, that the cache ends with each
-patch on every copy of the server, reading and writing JSON, that a base's step names are unique,
-and who may call what. The tests include races, crashes and lost replies, and test/two_servers.py
-races two real servers. In slow/full_batch.sh, the largest batch takes about 0.4 s to patch or to
-merge.
+**Where the proofs stop:** they don't see what a SQL statement finds or changes, and they trust the
+libraries for locking, caching, signing in and HTTP. So they hold for the base, the patches and the
+station's batch that were loaded. That those are the right ones is only tested.
+
+**Checked at run time:** a sequence's order and timing are checked again whenever it's read from the
+database or the cache, though its names aren't. A station gets a 500 if someone has stored an unsafe
+base or patch by hand, and an unsafe cache entry is ignored and merged again. The database refuses
+to change a base or a batch's model, or to change or delete a patch.
+
+**Only tested:**
+- Loading and saving the right rows, and ending the right cache entry. The server is compared with a
+  plain version (src/plain.tests) over drawn patches to four batches of three models, as stations
+  move, keys change and the server restarts.
+- Locking, and that a patch shows at once on every copy of the server. The tests include races,
+  crashes and lost replies, and test/two_servers.py races two real servers.
+- Who may call what, that a station or a stranger can't tell that another batch was patched, and
+  that no key, session token or password is stored or logged as it was sent.
+- Reading and writing JSON, statuses, a refusal's wording, which of several faults it gives, pages,
+  and the other limits in NOTES.md.
+
+In slow/full_batch.sh, the largest batch takes about 0.4 s to patch or to merge, or about 3 s in a
+test build.
