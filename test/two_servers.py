@@ -3,67 +3,13 @@
 
 The argument is how many of the largest patches to post. slow/full_batch.sh posts all that fit.
 """
-import json
-import os
-import subprocess
 import sys
 import time
-import urllib.error
-import urllib.request
 from concurrent.futures import ThreadPoolExecutor
 
-PORTS = [int(os.environ["PORT"]), int(os.environ["PORT"]) + 1]
+from harness import TIMING, WAKE_UP, call, command, set_up, two_servers
+
 PATCH_COUNT = int(sys.argv[1]) if len(sys.argv) > 1 else 30
-PASSWORD = "the admin's password"
-
-
-def call(server, method, path, token=None, body=None, status=200):
-    request = urllib.request.Request(
-        f"http://127.0.0.1:{PORTS[server % 2]}{path}",
-        method=method,
-        data=None if body is None else json.dumps(body, separators=(",", ":")).encode(),
-        headers={"content-type": "application/json"},
-    )
-    if token:
-        request.add_header("authorization", f"Bearer {token}")
-    try:
-        reply = urllib.request.urlopen(request, timeout=60)
-    except urllib.error.HTTPError as refusal:
-        reply = refusal
-    text = reply.read()
-    assert reply.status == status, (method, path, reply.status, text[:300])
-    return json.loads(text) if text else None
-
-
-def wait_until_up(server):
-    for _ in range(600):
-        try:
-            return urllib.request.urlopen(f"http://127.0.0.1:{PORTS[server]}/healthz").read()
-        except OSError:
-            time.sleep(0.1)
-    raise SystemExit("the server didn't start")
-
-
-def command(name, code, data=()):
-    return {"type": "command", "name": name, "code": code, "data": list(data)}
-
-
-WAKE_UP = [
-    command("sleep_out", 0x11),
-    {"type": "delay", "name": "wake_wait", "ms": 120},
-    command("display_on", 0x29),
-]
-TIMING = [{"after_code": 0x11, "min_ms": 120}]
-
-
-def set_up(token, name, steps, timing):
-    """Returns the path of a new batch's patches, and the key of a station that works on it."""
-    model = call(0, "POST", "/models", token, {"name": name, "steps": steps, "timing": timing}, 201)
-    assert call(1, "GET", f"/models/{model['id']}", token)["steps"] == steps
-    batch = call(0, "POST", "/batches", token, {"model_id": model["id"], "name": name}, 201)
-    station = call(0, "POST", "/stations", token, {"name": name, "batch_id": batch["id"]}, 201)
-    key = call(0, "POST", f"/stations/{station['id']}/key", token, {"password": PASSWORD}, 201)
-    return f"/batches/{batch['id']}/patches", key["key"]
 
 
 def race(token):
@@ -113,17 +59,6 @@ def largest(token):
         print(f"the {kind} fetch took {time.time() - began:.2f} s")
 
 
-settings = {**os.environ, "ADMIN_NAME": "admin", "ADMIN_PASSWORD": PASSWORD}
-servers = [
-    subprocess.Popen([os.environ["PROGRAM"]], env={**settings, "PORT": str(port)}) for port in PORTS
-]
-try:
-    wait_until_up(0)
-    wait_until_up(1)
-    session = call(0, "POST", "/login", body={"name": "admin", "password": PASSWORD})["token"]
+with two_servers() as session:
     race(session)
     largest(session)
-finally:
-    for process in servers:
-        process.terminate()
-        process.wait()

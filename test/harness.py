@@ -1,0 +1,78 @@
+"""What the scripts share: copies of the built server on one database, and calls to them."""
+import contextlib
+import json
+import os
+import subprocess
+import time
+import urllib.error
+import urllib.request
+
+PORTS = [int(os.environ["PORT"]), int(os.environ["PORT"]) + 1]
+PASSWORD = "the admin's password"
+
+
+def call(server, method, path, token=None, body=None, status=200):
+    request = urllib.request.Request(
+        f"http://127.0.0.1:{PORTS[server % 2]}{path}",
+        method=method,
+        data=None if body is None else json.dumps(body, separators=(",", ":")).encode(),
+        headers={"content-type": "application/json"},
+    )
+    if token:
+        request.add_header("authorization", f"Bearer {token}")
+    try:
+        reply = urllib.request.urlopen(request, timeout=60)
+    except urllib.error.HTTPError as refusal:
+        reply = refusal
+    text = reply.read()
+    assert reply.status == status, (method, path, reply.status, text[:300])
+    return json.loads(text) if text else None
+
+
+def wait_until_up(server):
+    for _ in range(600):
+        try:
+            return urllib.request.urlopen(f"http://127.0.0.1:{PORTS[server]}/healthz").read()
+        except OSError:
+            time.sleep(0.1)
+    raise SystemExit("the server didn't start")
+
+
+@contextlib.contextmanager
+def two_servers(**settings):
+    """Starts servers 0 and 1, and gives the admin's token. Only server 1 gets `settings`."""
+    shared = {**os.environ, "ADMIN_NAME": "admin", "ADMIN_PASSWORD": PASSWORD}
+    servers = [
+        subprocess.Popen([os.environ["PROGRAM"]], env={**shared, **own, "PORT": str(port)})
+        for port, own in zip(PORTS, [{}, settings])
+    ]
+    try:
+        wait_until_up(0)
+        wait_until_up(1)
+        yield call(0, "POST", "/login", body={"name": "admin", "password": PASSWORD})["token"]
+    finally:
+        for process in servers:
+            process.terminate()
+            process.wait()
+
+
+def command(name, code, data=()):
+    return {"type": "command", "name": name, "code": code, "data": list(data)}
+
+
+WAKE_UP = [
+    command("sleep_out", 0x11),
+    {"type": "delay", "name": "wake_wait", "ms": 120},
+    command("display_on", 0x29),
+]
+TIMING = [{"after_code": 0x11, "min_ms": 120}]
+
+
+def set_up(token, name, steps, timing):
+    """Returns the path of a new batch's patches, and the key of a station that works on it."""
+    model = call(0, "POST", "/models", token, {"name": name, "steps": steps, "timing": timing}, 201)
+    assert call(1, "GET", f"/models/{model['id']}", token)["steps"] == steps
+    batch = call(0, "POST", "/batches", token, {"model_id": model["id"], "name": name}, 201)
+    station = call(0, "POST", "/stations", token, {"name": name, "batch_id": batch["id"]}, 201)
+    key = call(0, "POST", f"/stations/{station['id']}/key", token, {"password": PASSWORD}, 201)
+    return f"/batches/{batch['id']}/patches", key["key"]
