@@ -1,0 +1,62 @@
+#!/usr/bin/env python3
+"""Sends one core of the built server several seconds of work at once, all of which has to succeed.
+
+Server 0 fills the batches. Server 1 has one core, and nothing in its cache.
+"""
+import os
+import subprocess
+import time
+from concurrent.futures import ThreadPoolExecutor
+
+from harness import TIMING, WAKE_UP, call, command, set_up, two_servers
+
+BATCH_COUNT = 8
+SECONDS_OF_WORK = 8  # in each burst, however fast this machine and this build are
+
+
+class Batch:
+    """A batch that's slow to merge, since each edit searches to the end of 2,000 long names."""
+
+    def __init__(self, token, name, patch_count):
+        self.token, self.revision = token, patch_count
+        self.steps = WAKE_UP + [command(f"{n:0100}", 0xB0) for n in range(1997)]
+        self.patches, self.key = set_up(token, name, self.steps, TIMING)
+        last, other = self.steps[-1], command(f"{2000:0100}", 0xB0)
+        there_and_back = [
+            {"op": "replace", "target": last["name"], "step": other},
+            {"op": "replace", "target": other["name"], "step": last},
+        ]
+        call(0, "POST", self.patches, token, {"edits": there_and_back * 110}, 201)
+
+        # Posting each repeat of that patch would replay all of the earlier ones.
+        batch_id = int(self.patches.split("/")[2])
+        repeat = f"""
+            insert into patch (batch_id, revision, edits, note, author)
+            select batch_id, n, edits, note, author from patch, generate_series(2, {patch_count}) n
+            where batch_id = {batch_id}"""
+        subprocess.run(["psql", "-qc", repeat, os.environ["DATABASE_URL"]], check=True)
+
+    def fetch(self):
+        assert call(1, "GET", "/station/sequence", self.key)["steps"] == self.steps
+
+    def patch(self):
+        self.revision += 1
+        self.steps[-2] = command(self.steps[-2]["name"], 0xB0, [self.revision])
+        edit = {"op": "replace", "target": self.steps[-2]["name"], "step": self.steps[-2]}
+        added = call(1, "POST", self.patches, self.token, {"edits": [edit]}, 201)
+        assert added["revision"] == self.revision
+
+
+def seconds_for(work):
+    began = time.time()
+    work()
+    return time.time() - began
+
+
+with two_servers(STET_CORES="1") as session:
+    per_patch = seconds_for(Batch(session, "sample", 20).fetch) / 20
+    patch_count = max(1, min(90, round(SECONDS_OF_WORK / BATCH_COUNT / per_patch)))
+    batches = [Batch(session, f"batch {n}", patch_count) for n in range(BATCH_COUNT)]
+    with ThreadPoolExecutor(BATCH_COUNT) as pool:
+        took = seconds_for(lambda: list(pool.map(Batch.patch, batches)))
+    print(f"the patches took {took:.1f} s, with {patch_count} patches in each batch")
