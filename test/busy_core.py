@@ -1,9 +1,10 @@
 #!/usr/bin/env python3
-"""Sends one core of the built server several seconds of work at once, all of which has to succeed.
+"""Sends one core of the built server several seconds of work at once, and checks every answer.
 
 Server 0 fills the batches. Server 1 has one core, and nothing in its cache.
 """
 import os
+import random
 import subprocess
 import time
 from concurrent.futures import ThreadPoolExecutor
@@ -46,6 +47,15 @@ class Batch:
         added = call(1, "POST", self.patches, self.token, {"edits": [edit]}, 201)
         assert added["revision"] == self.revision
 
+    def refused_patch(self):
+        edit = {"op": "remove", "target": "wake_wait"}
+        refusal = call(1, "POST", self.patches, self.token, {"edits": [edit]}, 422)
+        assert refusal["error"] == "delay_missing"
+
+    def show(self):
+        shown = call(1, "GET", self.patches.replace("patches", "sequence"), self.token)
+        assert (shown["revision"], shown["steps"]) == (self.revision, self.steps)
+
 
 def seconds_for(work):
     began = time.time()
@@ -53,10 +63,20 @@ def seconds_for(work):
     return time.time() - began
 
 
+def burst(batches, requests):
+    """Sends each batch its request, all at once."""
+    print("sending", [request.__name__ for request in requests], flush=True)
+    with ThreadPoolExecutor(len(batches)) as pool:
+        list(pool.map(lambda batch, request: request(batch), batches, requests))
+
+
 with two_servers(STET_CORES="1") as session:
     per_patch = seconds_for(Batch(session, "sample", 20).fetch) / 20
     patch_count = max(1, min(90, round(SECONDS_OF_WORK / BATCH_COUNT / per_patch)))
     batches = [Batch(session, f"batch {n}", patch_count) for n in range(BATCH_COUNT)]
-    with ThreadPoolExecutor(BATCH_COUNT) as pool:
-        took = seconds_for(lambda: list(pool.map(Batch.patch, batches)))
-    print(f"the patches took {took:.1f} s, with {patch_count} patches in each batch")
+
+    # Every kind of request that merges a batch, in a drawn order.
+    mixed = [Batch.patch, Batch.refused_patch, Batch.fetch, Batch.show] * (BATCH_COUNT // 4)
+    burst(batches, random.sample(mixed, BATCH_COUNT))
+    burst(batches, [Batch.patch] * BATCH_COUNT)
+    burst(batches, [Batch.fetch] * BATCH_COUNT)
