@@ -46,5 +46,7 @@
   most 1 MiB, and 256 timing rows.
 - A name is 1 to 100 bytes, a command has up to 4,096 bytes of data, and a delay is 1 ms to 10
   minutes.
+- A request has 30 s. A copy of the server that freezes during a patch can hold up other patches
+  to that model for as long.
 - A body that's too large gets 413. A value past one of those sizes gets 400, as do a base of over
   2,000 steps, an unknown field, and a NUL in a name or a note that would be stored.

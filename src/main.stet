@@ -60,6 +60,10 @@ fn main() {
   session.bearer_only()
 
   var opened = db.open_from_settings(db.all_serializable())
+
+  // A transaction is idle while it merges a batch, and while it waits for a core that's merging
+  // others. That can take seconds, so it gets all of a request's time.
+  opened.idle_transaction_timeout = http_config.time_limit
   opened.track_changes()
   opened.migrate<database.Migrations>()
 
