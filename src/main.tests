@@ -623,6 +623,49 @@ test "a cache entry that fails the checks is merged again" with cached.Store = O
   })
 }
 
+// ## Patches that are slow
+
+// Runs `posts` while no patch can be saved, as if each had a large batch to merge. `meanwhile`
+// begins once they've all arrived, and the patches go on when it's done.
+fn with_patches_held(
+  posts: concurrent fn() -> List<Reply>,
+  meanwhile: concurrent fn(),
+) -> List<Reply> {
+  var holder = test_db.of_scene()
+  holder.idle_transaction_timeout = none
+  with db.Pool = db.new_pool(), db.Db = holder {
+    (replies, _) = tasks.all(
+      () => {
+        wait(1s)
+        posts()
+      },
+      () => db.transaction_no_retry(tx => {
+        _ = tx.execute_and_count("lock table patch in share mode")
+        wait(5s)
+        meanwhile()
+      }),
+    )
+    replies
+  }
+}
+
+test "a station doesn't wait for a queue of patches to another model" {
+  with_server(() => {
+    (admin, batch) = set_up_batch()
+    other = post_batch(admin, add_model(admin, "TFT-320"), "week 1").int_at("id")
+    station = with_key(post_key("admin", post_station(admin, "line 1", other).int_at("id")))
+    replies = with_patches_held(
+      () => tasks.map_index(20, _ => post_patch(admin, batch, [replacing("gamma", new_gamma())])),
+      () => {
+        asked = Clock.monotonic()
+        expect fetch(station).json_at("steps") == json.encode(base())
+        expect Clock.monotonic() - asked < 1s
+      },
+    )
+    expect replies.map(reply => reply.int_at("revision")).sorted() == List.filled_by(20, i => i + 1)
+  })
+}
+
 // ## What's kept private
 
 test "neither a stranger nor another batch's station can tell that a batch was patched" {
