@@ -1113,6 +1113,44 @@ test "the server agrees with the plain version, whatever is done to it" (draws: 
   }))
 }
 
+// Each of these patches is safe or unsafe in any order, and on any of the panels.
+data Queued { by_admin: Bool, batch: BatchId, is_safe: Bool }
+type Queue = List<Queued> where 16 <= it.size <= 32
+
+test "whatever patches are waiting, everything else is answered at once" (queue: Queue) {
+  with_server(() => {
+    var factory = Factory()
+    _ = post_engineer(factory.admin, "ann")
+    (admin, ann) = (log_in("admin"), log_in("ann"))
+    rewrite: List<Edit> = [replacing("display_on", command("display_on", 0x29, [0]))]
+    replies = with_patches_held(
+      () => tasks.map(
+        queue,
+        queued => post_patch(
+          if queued.by_admin { admin } else { ann },
+          queued.batch,
+          if queued.is_safe { rewrite } else { [removing("display_on")] },
+        ),
+      ),
+      () => {
+        began = Clock.monotonic()
+        var changed = copy factory
+        for action in [Action.assign(2, 2), :revoke_key(1), :issue_key(3)] { changed.act(action) }
+        changed.compare()
+        _ = post_batch(ann, add_model(ann, "TFT-320"), "week 1").int_at("id")
+        expect Clock.monotonic() - began < 5s
+      },
+    )
+
+    for at, queued in queue {
+      expect replies[at].status() == if queued.is_safe { 201 } else { 422 }
+      if queued.is_safe { _ = factory.batches[queued.batch - 1].post(rewrite) }
+    }
+
+    factory.compare_batches()
+  })
+}
+
 // ## Every route
 
 fn set_up_factory(name: Str) -> Customer {
