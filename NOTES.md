@@ -23,6 +23,7 @@
 5. A station never receives a sequence that failed these checks.
 6. A station's key fetches its own batch's sequence and does nothing else. Only a signed-in engineer
    changes anything.
+7. Patches that are waiting for their turn don't hold up a station, or any other request.
 
 ## Other rules
 - A base has to pass the same checks as a merged sequence. Its timing table may be empty.
@@ -46,7 +47,9 @@
   most 1 MiB, and 256 timing rows.
 - A name is 1 to 100 bytes, a command has up to 4,096 bytes of data, and a delay is 1 ms to 10
   minutes.
+- Each copy of the server works on two patches at a time, and engineers take turns. A patch that
+  has waited 20 s for its turn gets 503, and isn't saved.
 - A request has 30 s. A copy of the server that freezes during a patch can hold up other patches
-  to that model for as long.
+  for as long.
 - A body that's too large gets 413. A value past one of those sizes gets 400, as do a base of over
   2,000 steps, an unknown field, and a NUL in a name or a note that would be stored.

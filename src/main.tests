@@ -666,6 +666,50 @@ test "a station doesn't wait for a queue of patches to another model" {
   })
 }
 
+test "a patch that's waiting isn't saved once its author is disabled" {
+  with_server(() => {
+    (admin, batch) = set_up_batch()
+    ann_id = post_engineer(admin, "ann").text_at("id")
+    posters = [admin, admin, log_in("ann")]
+    replies = with_patches_held(
+      () => tasks.map_index(3, i => {
+        wait(1s * i)
+        post_patch(posters[i], batch, [replacing("gamma", new_gamma())])
+      }),
+      () => { expect admin.delete("/engineers/{ann_id}").status() == 204 },
+    )
+    expect replies.map(reply => reply.status()) == [201, 201, 401]
+    expect patch_count(admin, batch) == 2
+  })
+}
+
+test "retries that wait beside their first try don't apply it again" {
+  with_server(() => {
+    (admin, batch) = set_up_batch()
+    retrying = admin.with_header("idempotency-key", "k")
+    replies = with_patches_held(
+      () => tasks.map_index(4, _ => post_patch(retrying, batch, [replacing("gamma", new_gamma())])),
+      () => {},
+    )
+    expect replies.all(reply => reply.status() == 201 and reply.body == `{"revision":1}`)
+    expect post_patch(retrying, batch, [removing("gamma")]).text_at("error") == "key_reused"
+    expect patch_count(admin, batch) == 1
+  })
+}
+
+test "a patch that gets no turn in 20 s is told to try again, and isn't saved" {
+  with_server(() => {
+    (admin, batch) = set_up_batch()
+    replies = with_patches_held(
+      () => tasks.map_index(3, _ => post_patch(admin, batch, [replacing("gamma", new_gamma())])),
+      () => wait(17s),
+    )
+    expect replies.map(reply => reply.status()).sorted() == [201, 201, 503]
+    expect replies.all(reply => reply.status() == 201 or reply.contains("retry-after"))
+    expect patch_count(admin, batch) == 2
+  })
+}
+
 // ## What's kept private
 
 test "neither a stranger nor another batch's station can tell that a batch was patched" {

@@ -4,7 +4,9 @@ import json { Json }
 import sql { Row }
 import server/db { Page, Tx }
 import server/db_group
-import server/http { Created }
+import server/http { Request, Response }
+import server/idempotency_sql
+import server/slots
 import server/verbs { Verbs }
 import ./access { Engineer, Paging }
 import ./merged
@@ -16,7 +18,7 @@ import ./sequence { Checked }
 
 pub fn add_routes(edit router: http.Router<Text>) {
   router.with(merged.limits, group => {
-    group.change("POST /batches/:id/patches", add)
+    group.write("POST /batches/:id/patches", post)
     group.query("GET /batches/:id/patches", list)
   })
 }
@@ -27,7 +29,20 @@ type Note = Text where it.size <= 1_000
 data NewPatch is Json { edits: Edits, note: Note = "" }
 data Added is Json { revision: Int }
 
-fn add(engineer: Engineer, edit tx: Tx, id: Int, new: NewPatch) -> Created<Added> {
+// A patch keeps a database connection while it waits for its model's lock, and a core while it
+// merges. So each copy of the server lets in only this many, and leaves the rest for stations.
+const max_at_once = 2
+
+// The wait for a turn leaves the patch 10 of its request's 30 s.
+fn post(engineer: Engineer, request: Request, id: Int, new: NewPatch) -> Response {
+  slots.run_when_free("patches", () => max_at_once, 20s, () => {
+    idempotency_sql.write(request, engineer, tx => {
+      http.json(201, json.encode(add(engineer, edit tx, id, new))).any_repeat()
+    })
+  }) else fail error.unavailable("too many patches are waiting")
+}
+
+fn add(engineer: Engineer, edit tx: Tx, id: Int, new: NewPatch) -> Added {
   model_id = model_of(engineer, edit tx, id)
   posted = Patch { edits: json.AsText(new.edits), note: new.note, author: engineer.id }
   revision = save(edit tx, model_id, id, posted) catch e {
@@ -39,7 +54,7 @@ fn add(engineer: Engineer, edit tx: Tx, id: Int, new: NewPatch) -> Created<Added
     }
   }
 
-  Created(Added { revision })
+  Added { revision }
 }
 
 fn model_of(engineer: Engineer, edit tx: Tx, batch_id: Int) -> Int {
