@@ -7,7 +7,8 @@ import server/access_test { Customer }
 import server/cached
 import server/db { Schema }
 import server/scenarios {
-  Reply, TestClient, anonymous, as_user, becomes_true, checkpoint, kill, move_clock, start, wait,
+  Reply, TestClient, anonymous, as_user, becomes_true, checkpoint, kill, move_clock, set_peer,
+  start, wait,
 }
 import server/test_db
 import server/two_worlds
@@ -525,6 +526,31 @@ test "a station sees a patch from the moment that it's accepted, whatever else i
 
     expect fetch(station).json_at("steps") == patched
     expect steps_of(admin, other) == json.encode(base()[..2] + base()[3..])
+  })
+}
+
+// The database answers slowly. In each run a different one of the fetch's statements is held up for
+// longer, and meanwhile the station is moved and its old batch is patched.
+test "a station never gets a patch that was accepted after it left the batch" {
+  stalls_at = 100ms * each(0..=8)
+  with_server(() => {
+    (admin, batch) = set_up_batch()
+    other = post_batch(admin, 1, "week 2").int_at("id")
+    station = with_key(post_key("admin", post_station(admin, "line 1", batch).int_at("id")))
+    _ = fetch(station)
+    set_peer("sql", :slow(100ms), optional: true)
+    (seen, _) = tasks.all(
+      () => fetch(station),
+      () => {
+        wait(stalls_at)
+        set_peer("sql", :slow(2s), optional: true)
+        wait(100ms)
+        set_peer("sql", :ok)
+        expect assign(admin, 1, other).status() == 204
+        expect post_patch(admin, batch, [replacing("gamma", new_gamma())]).status() == 201
+      },
+    )
+    expect seen.json_at("steps") == json.encode(base())
   })
 }
 
