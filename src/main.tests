@@ -529,15 +529,17 @@ test "a station sees a patch from the moment that it's accepted, whatever else i
   })
 }
 
+type Loss = moved | key_revoked | key_replaced
+
 // The database answers slowly. In each run a different one of the fetch's statements is held up for
-// longer, and meanwhile the station is moved and its old batch is patched.
-test "a station never gets a patch that was accepted after it left the batch" {
-  stalls_at = 100ms * each(0..=8)
+// longer, and meanwhile the station loses its batch, which is then patched.
+test "a station never gets a patch that was accepted after it lost the batch" {
+  (loss, stalls_at) = (each(Loss.all), 100ms * each(0..=8))
   with_server(() => {
     (admin, batch) = set_up_batch()
     other = post_batch(admin, 1, "week 2").int_at("id")
     station = with_key(post_key("admin", post_station(admin, "line 1", batch).int_at("id")))
-    _ = fetch(station)
+    earlier = fetch(station)
     set_peer("sql", :slow(100ms), optional: true)
     (seen, _) = tasks.all(
       () => fetch(station),
@@ -546,11 +548,22 @@ test "a station never gets a patch that was accepted after it left the batch" {
         set_peer("sql", :slow(2s), optional: true)
         wait(100ms)
         set_peer("sql", :ok)
-        expect assign(admin, 1, other).status() == 204
+        match loss {
+          :moved => { expect assign(admin, 1, other).status() == 204 }
+          :key_revoked => { expect admin.delete("/stations/1/key").status() == 204 }
+          :key_replaced => { expect post_key("admin", 1).status() == 201 }
+        }
+
         expect post_patch(admin, batch, [replacing("gamma", new_gamma())]).status() == 201
       },
     )
-    expect seen.json_at("steps") == json.encode(base())
+
+    // It's answered as if it came first or last. The runs go from one to the other.
+    later = fetch(station)
+    came_first = seen.body == earlier.body
+    expect came_first or if loss is :moved { seen.body == later.body } else { seen.status() == 401 }
+    if stalls_at == 0s { expect not came_first }
+    if stalls_at == 800ms { expect came_first }
   })
 }
 
