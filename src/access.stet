@@ -30,10 +30,18 @@ pub fn sign_in(request: http.SignInRequest) -> auth.SignIn<Text> {
 // These routes take a station's key, and no session.
 pub const for_stations = http.Options { caller_kinds: ["device"] }
 
+// Only a live key gives one of these.
+pub check Station { id: Int }
+
+// Fails with 401 if the caller's key has ended, even since the request began.
+pub fn station_of(caller: http.SignedIn<Text>) -> Station {
+  id = api_keys_sql.device_of(caller).to_int() else panic("a key's device is a station's id")
+  Station { id }
+}
+
 // A station never names a batch, so it can't ask for another's.
-pub fn batch_of_station(station: http.SignedIn<Text>) -> Int {
-  id = api_keys_sql.device_of(station).to_int() else panic("a key's device is a station's id")
-  row.required(db.one<Int>("select batch_id from {Stations.rows()} where id = {id}"))
+pub fn batch_of_station(edit tx: db.Tx, station: Station) -> Int {
+  row.required(tx.one<Int>("select batch_id from {Stations.rows()} where id = {station.id}"))
 }
 
 // ## Tables

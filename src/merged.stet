@@ -23,18 +23,26 @@ pub fn add_routes(edit router: http.Router<Text>) {
   })
 }
 
-fn fetch(station: http.SignedIn<Text>) -> Merged {
+fn fetch(caller: http.SignedIn<Text>) -> Merged {
   // Merged's type gives this today. The claim keeps it true if the reply changes shape.
   claim if succeeds {
     is_safe(result.sequence.value.steps, result.sequence.value.timing)
   }
 
   claim before of_batch(_, asked) {
-    any access.batch_of_station(_) returned own { own == asked }
+    any access.batch_of_station(_, _) returned own { own == asked }
   }
 
-  batch_id = access.batch_of_station(station)
-  db.snapshot(tx => of_batch(edit tx, batch_id))
+  // The station's batch and its sequence are read at one moment, and the key has to outlast that.
+  // So a station that loses the batch meanwhile never sees a later patch.
+  station = access.station_of(caller)
+  found = db.snapshot(tx => {
+    batch_id = access.batch_of_station(edit tx, station)
+    of_batch(edit tx, batch_id)
+  })
+
+  _ = access.station_of(caller)
+  found
 }
 
 fn show(_: Engineer, edit tx: Tx, id: Int) -> Merged { of_batch(edit tx, id) }
