@@ -705,6 +705,17 @@ test "a station doesn't wait for a queue of patches to another model" {
   })
 }
 
+test "a patch isn't crowded out by the ones that queue behind it" {
+  with_server(() => {
+    (admin, batch) = set_up_batch()
+    replies = with_patches_held(
+      () => tasks.map_index(60, _ => post_patch(admin, batch, [replacing("gamma", new_gamma())])),
+      () => {},
+    )
+    expect replies.all(reply => reply.status() == 201)
+  })
+}
+
 test "a patch that's waiting isn't saved once its author is disabled" {
   with_server(() => {
     (admin, batch) = set_up_batch()
