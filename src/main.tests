@@ -1245,6 +1245,24 @@ test "whatever patches are waiting, everything else is answered at once" (queue:
   })
 }
 
+// The patches go to each of these batches in turn.
+type Round = List<BatchId> where 1 <= it.size <= 5
+
+test "however a long queue is shared among batches, each patch gets through" (round: Round) {
+  with_server(() => {
+    var factory = Factory()
+    admin = log_in("admin")
+    ids = List.filled_by(60, n => round[n % round.size])
+    rewrite: List<Edit> = [replacing("display_on", command("display_on", 0x29, [0]))]
+    replies =
+      with_patches_held(() => tasks.map(ids, id => post_patch(admin, id, rewrite)), () => {})
+    expect replies.all(reply => reply.status() == 201)
+
+    for id in ids { _ = factory.batches[id - 1].post(rewrite) }
+    factory.compare_batches()
+  })
+}
+
 // ## Every route
 
 fn set_up_factory(name: Str) -> Customer {
