@@ -64,6 +64,9 @@ fn main() {
   // A transaction is idle while it merges a batch, and while it waits for a core that's merging
   // others. That can take seconds, so it gets all of a request's time.
   opened.idle_transaction_timeout = http_config.time_limit
+
+  // A patch can lose to each new one from the queue, so only its request's time limits its tries.
+  opened.max_attempts = system.no_limit
   opened.track_changes()
   opened.migrate<database.Migrations>()
 
