@@ -955,6 +955,15 @@ test "a step that's out of range is refused, and one at the edge is served uncha
   })
 }
 
+test "a patch that has a NUL in a step's name is told where" {
+  with_server(() => {
+    (admin, batch) = set_up_batch()
+    body = `{"edits":[{"op":"replace","target":"gamma","step":` + command_json("a\0", 0) + `}]}`
+    refused = admin.post("/batches/{batch}/patches", body)
+    expect refused.status() == 400 and refused.text_at("field") == "edits[0].step.name"
+  })
+}
+
 // ## The server against a plain version
 
 // These give different answers to one patch. The last has no timing rows at all.
