@@ -964,6 +964,43 @@ test "a patch that has a NUL in a step's name is told where" {
   })
 }
 
+// Each @ is a text that's stored, and has its field listed in the same order.
+const stored_texts: [(Str, Str, Str); 4] = [
+  (
+    "/models",
+    `{"name":"@","timing":[],"steps":[{"type":"command","name":"on@","code":17},`
+      + `{"type":"delay","name":"wait@","ms":1},{"type":"command","name":"lit","code":41}]}`,
+    "name steps[0].name steps[1].name",
+  ),
+  ("/batches", `{"model_id":1,"name":"@"}`, "name"),
+  ("/stations", `{"batch_id":1,"name":"@"}`, "name"),
+  (
+    "/batches/1/patches",
+    `{"note":"@","edits":[{"op":"insert_before","target":"reset","step":`
+      + `{"type":"delay","name":"@","ms":1}},{"op":"remove","target":"@"}]}`,
+    "note edits[0].step.name edits[1].target",
+  ),
+]
+
+test "any text is either stored or refused by its field, and never left for the database to refuse" {
+  (path, body, fields) = stored_texts[each(0..stored_texts.size)]
+  with_server(() => {
+    (admin, _) = set_up_batch()
+    since = checkpoint()
+    parts = body.split('@').list()
+    for at, field in fields.words().list() {
+      refused = admin.post(path, parts[..at + 1].join("a") + `a\u0000` + parts[at + 1..].join("a"))
+      expect refused.status() == 400 and refused.text_at("field") == field
+    }
+
+    for odd in [`\u0001`, `\n`, `\u007f`, `\uffff`, `\ud83d\ude00`, `\\u0000`] {
+      expect admin.post(path, parts.join(odd)).status() == 201
+    }
+
+    expect not since.was_logged("postgres")
+  })
+}
+
 // ## The server against a plain version
 
 // These give different answers to one patch. The last has no timing rows at all.
