@@ -52,4 +52,4 @@
 - A request has 30 s. A copy of the server that freezes during a patch can hold up other patches
   for as long.
 - A body that's too large gets 413. A value past one of those sizes gets 400, as do a base of over
-  2,000 steps, an unknown field, and a NUL in a name or a note that would be stored.
+  2,000 steps, an unknown field, and a NUL in a name, a target or a note.

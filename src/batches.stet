@@ -7,14 +7,14 @@ import server/http { Created }
 import server/row_ids { Id }
 import server/verbs { Verbs }
 import ./access { Batches, Engineer, Paging }
-import ./sequence { Name }
+import ./sequence { NewName }
 
 pub fn add_routes(edit router: http.Router<Text>) {
   router.change("POST /batches", add)
   router.read("GET /batches", list)
 }
 
-data NewBatch is Json { model_id: Int, name: Name }
+data NewBatch is Json { model_id: Int, name: NewName }
 data Batch is Json, Row { id: Id<Batches>, model_id: Int, name: Text }
 
 fn add(engineer: Engineer, edit tx: Tx, new: NewBatch) -> Created<Batch> {

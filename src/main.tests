@@ -960,7 +960,7 @@ test "a patch that has a NUL in a step's name is told where" {
     (admin, batch) = set_up_batch()
     body = `{"edits":[{"op":"replace","target":"gamma","step":` + command_json("a\0", 0) + `}]}`
     refused = admin.post("/batches/{batch}/patches", body)
-    expect refused.status() == 400 and refused.text_at("field") == "edits[0].step.name"
+    expect refused.status() == 400 and refused.text_at("field") == "edits[0]"
   })
 }
 
@@ -970,7 +970,7 @@ const stored_texts: [(Str, Str, Str); 4] = [
     "/models",
     `{"name":"@","timing":[],"steps":[{"type":"command","name":"on@","code":17},`
       + `{"type":"delay","name":"wait@","ms":1},{"type":"command","name":"lit","code":41}]}`,
-    "name steps[0].name steps[1].name",
+    "name steps[0] steps[1]",
   ),
   ("/batches", `{"model_id":1,"name":"@"}`, "name"),
   ("/stations", `{"batch_id":1,"name":"@"}`, "name"),
@@ -978,7 +978,7 @@ const stored_texts: [(Str, Str, Str); 4] = [
     "/batches/1/patches",
     `{"note":"@","edits":[{"op":"insert_before","target":"reset","step":`
       + `{"type":"delay","name":"@","ms":1}},{"op":"remove","target":"@"}]}`,
-    "note edits[0].step.name edits[1].target",
+    "note edits[0] edits[1]",
   ),
 ]
 

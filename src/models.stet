@@ -9,7 +9,7 @@ import server/verbs { Verbs }
 import ./access { Engineer, Models, Paging }
 import ./replies
 import ./revision
-import ./sequence { Checked, Name, RequiredDelay, Step }
+import ./sequence { Checked, NewName, NewStep, RequiredDelay, Step }
 
 pub fn add_routes(edit router: http.Router<Text>) {
   router.with(http.Options { max_body: 1 << 20 }, group => group.change("POST /models", add))
@@ -17,12 +17,12 @@ pub fn add_routes(edit router: http.Router<Text>) {
   router.query("GET /models/:id", show)
 }
 
-type Steps = List<Step> where it.size <= revision.max_steps
+type Steps = List<NewStep> where it.size <= revision.max_steps
 
 // There's room for a row for each code.
 type Timing = List<RequiredDelay> where it.size <= 256
 
-data NewModel is Json { name: Name, steps: Steps, timing: Timing }
+data NewModel is Json { name: NewName, steps: Steps, timing: Timing }
 data Summary is Json, Row { id: Id<Models>, name: Text }
 
 fn add(engineer: Engineer, edit tx: Tx, new: NewModel) -> Created<Summary> {

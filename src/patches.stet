@@ -14,7 +14,7 @@ import ./patch { Edit }
 import ./refusal { Refusal }
 import ./replies
 import ./revision { Damaged, OverLimit, Patch, Patches }
-import ./sequence { Checked }
+import ./sequence { Checked, is_storable }
 
 pub fn add_routes(edit router: http.Router<Text>) {
   router.with(merged.limits, group => {
@@ -23,8 +23,18 @@ pub fn add_routes(edit router: http.Router<Text>) {
   })
 }
 
-type Edits = List<Edit> where 1 <= it.size <= 500
-type Note = Text where it.size <= 1_000
+type NewEdit = Edit where has_storable_names(it), "can't have a NUL in a name"
+type Edits = List<NewEdit> where 1 <= it.size <= 500
+type ShortText = Text where it.size <= 1_000
+type Note = ShortText where is_storable(it), "can't have a NUL"
+
+fn has_storable_names(change: Edit) -> Bool {
+  match change {
+    :replace(new) | :insert_before(new) | :insert_after(new) =>
+      is_storable(new.target) and is_storable(new.step.name())
+    :remove(gone) => is_storable(gone.target)
+  }
+}
 
 data NewPatch is Json { edits: Edits, note: Note = "" }
 data Added is Json { revision: Int }

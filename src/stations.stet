@@ -7,7 +7,7 @@ import server/http { Created }
 import server/row_ids { Id }
 import server/verbs { Verbs }
 import ./access { Engineer, Paging, Stations }
-import ./sequence { Name }
+import ./sequence { NewName }
 
 pub fn add_routes(edit router: http.Router<Text>) {
   router.change("POST /stations", add)
@@ -15,7 +15,7 @@ pub fn add_routes(edit router: http.Router<Text>) {
   router.change("PUT /stations/:id/batch", assign)
 }
 
-data NewStation is Json { name: Name, batch_id: Int }
+data NewStation is Json { name: NewName, batch_id: Int }
 data Listed is Json, Row { id: Id<Stations>, name: Text, batch_id: Int }
 
 fn add(engineer: Engineer, edit tx: Tx, new: NewStation) -> Created<Listed> {
