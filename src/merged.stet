@@ -56,19 +56,31 @@ pub data Merged is Json {
 }
 
 fn of_batch(edit tx: Tx, batch_id: Int) -> Merged {
+  claim before cached.get<Latest, Text>(_, owner, question) {
+    owner == "{batch_id}" and question.batch_id == batch_id
+  }
+
   cached.get(edit tx, "{batch_id}", Latest { batch_id })
 }
 
 // Ends the batch's entry in every copy of the server, as `tx` commits. The library doesn't do
 // that by itself, since these rows have no owner.
-pub fn forget(edit tx: Tx, batch_id: Int) { cached.forget<Latest, Text>(edit tx, "{batch_id}") }
+pub fn forget(edit tx: Tx, batch_id: Int) {
+  claim any cached.forget<Latest, Text>(_, owner) returned _ { owner == "{batch_id}" }
+
+  cached.forget<Latest, Text>(edit tx, "{batch_id}")
+}
 
 data Latest is Json { batch_id: Int }
 
 Latest is cached.Question<Text> {
   name = "merged_sequence"
   ttl = 1h
-  fn answer(self, _owner: Text, edit tx: Tx) -> Merged { load(edit tx, @batch_id) }
+  fn answer(self, _owner: Text, edit tx: Tx) -> Merged {
+    claim if succeeds { result.batch_id == @batch_id }
+
+    load(edit tx, @batch_id)
+  }
 }
 
 data Base is Row { model: Text, batch: Text, base: json.AsText<Checked> }
