@@ -184,9 +184,9 @@ fn required_after(step: Step, timing: [RequiredDelay]) -> Milliseconds? {
   timing.filter(row => step.sends(row.after_code)).max_by(row => row.min_ms)?.min_ms
 }
 
-// The harm that the checks are there to prevent: whenever a panel is turned on, it has been woken,
-// and has had all the time that it needs to wake.
-pub proof fn is_never_lit_before_it_wakes(steps: [Step], timing: [RequiredDelay], on: Int) {
+// The harm that the checks are there to prevent: display-on always comes after sleep-out and the
+// wait that the table asks for. A reset or a sleep-in between them isn't ruled out (see NOTES.md).
+pub proof fn display_on_follows_the_wait(steps: [Step], timing: [RequiredDelay], on: Int) {
   require is_safe(steps, timing), is_sent_at(steps, on, 0x29)
   claim any wake in 0..on {
     is_sent_at(steps, wake, 0x11) and every row in timing {
