@@ -6,10 +6,11 @@ Server 0 fills the batches. Server 1 has one core, and nothing in its cache.
 import os
 import random
 import subprocess
+import threading
 import time
 from concurrent.futures import ThreadPoolExecutor
 
-from harness import TIMING, WAKE_UP, call, command, set_up, two_servers
+from harness import TIMING, WAKE_UP, call, command, pause, set_up, two_servers
 
 BATCH_COUNT = 8
 SECONDS_OF_WORK = 8  # in each burst, however fast this machine and this build are
@@ -80,3 +81,7 @@ with two_servers(STET_CORES="1") as session:
     burst(batches, random.sample(mixed, BATCH_COUNT))
     burst(batches, [Batch.patch] * BATCH_COUNT)
     burst(batches, [Batch.fetch] * BATCH_COUNT)
+
+    # A burst only sometimes keeps one transaction from its core for long. This always does.
+    threading.Timer(per_patch * patch_count / 2, pause, [1, 4]).start()
+    batches[0].patch()

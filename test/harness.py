@@ -2,6 +2,7 @@
 import contextlib
 import json
 import os
+import signal
 import subprocess
 import time
 import urllib.error
@@ -9,6 +10,7 @@ import urllib.request
 
 PORTS = [int(os.environ["PORT"]), int(os.environ["PORT"]) + 1]
 PASSWORD = "the admin's password"
+servers = []  # their processes
 
 
 def call(server, method, path, token=None, body=None, status=200):
@@ -42,7 +44,7 @@ def wait_until_up(server):
 def two_servers(**settings):
     """Starts servers 0 and 1, and gives the admin's token. Only server 1 gets `settings`."""
     shared = {**os.environ, "ADMIN_NAME": "admin", "ADMIN_PASSWORD": PASSWORD}
-    servers = [
+    servers[:] = [
         subprocess.Popen([os.environ["PROGRAM"]], env={**shared, **own, "PORT": str(port)})
         for port, own in zip(PORTS, [{}, settings])
     ]
@@ -54,6 +56,12 @@ def two_servers(**settings):
         for process in servers:
             process.terminate()
             process.wait()
+
+
+def pause(server, seconds):
+    servers[server].send_signal(signal.SIGSTOP)
+    time.sleep(seconds)
+    servers[server].send_signal(signal.SIGCONT)
 
 
 def command(name, code, data=()):
