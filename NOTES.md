@@ -7,11 +7,20 @@
   whatever data follows. So a controller that uses other codes, or that reuses these two for
   registers on a vendor page, can't be described yet.
 - **Should a reset, a sleep-in or a display-off late in a sequence be refused?** Each can leave a
-  panel dark, but the spec's checks don't mention them, so they're accepted.
+  panel dark, but the spec's checks don't mention them, so they're accepted. That includes a
+  sleep-in just before display-on. The alternative is to refuse a reset or a sleep-in anywhere after
+  sleep-out.
 - **Do two delays in a row add up?** They don't. The one step right after the command has to be
   long enough by itself, which is the stricter reading.
 - **Do several factories share one service?** It's taken to serve one, so every engineer can see
   and patch every batch.
+- **Should a batch be able to take more than 100 patches?** The spec has no limit, but each patch
+  replays the earlier ones. A full batch can't be corrected, so its stations have to move to a new
+  one.
+- **Should disabling an engineer end the keys that they issued?** It doesn't, so that the line keeps
+  running. But one who kept a copy can fetch that station's sequence until its key is replaced.
+- **How is an admin removed?** They can't be. Starting the server with a new ADMIN_NAME adds a
+  second, but neither can disable the other. The alternative is for the newer to outrank the older.
 
 ## Rules that must always hold
 1. A sequence has exactly one sleep-out and one display-on, and sleep-out comes first.
@@ -21,9 +30,10 @@
 4. A batch's sequence is always its model's base with exactly its accepted patches applied in
    order, even if engineers post at the same moment, and from the moment that a patch is accepted.
 5. A station never receives a sequence that failed these checks.
-6. A station's key fetches its own batch's sequence and does nothing else. Only a signed-in engineer
-   changes anything.
-7. Patches that are waiting for their turn don't hold up a station, or any other request.
+6. A station's key fetches its own batch's sequence and does nothing else. It never gets a patch
+   that was accepted after the station moved or the key ended. Only a signed-in engineer changes
+   anything.
+7. Patches that are waiting for their turn don't hold up a station, or any request but a patch.
 
 ## Other rules
 - A base has to pass the same checks as a merged sequence. Its timing table may be empty.

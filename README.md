@@ -71,7 +71,7 @@ Add a station, issue its key, and fetch the sequence as the station does.
 | | `POST /stations/:id/key` | The engineer's `password`. The reply shows the new `key`, once |
 | | `GET /stations/:id/key` | Who issued it, and when it was last used |
 | | `DELETE /stations/:id/key` | Revokes it |
-| | `GET /engineers` | The accounts, whose ids are patches' authors |
+| | `GET /engineers` | The accounts, whose ids are patches' authors. `shut` is true if one is disabled |
 | | `POST /password` | `old_password`, `password`. The reply has a new `token` |
 | | `POST /logout` | Ends the session |
 | The admin | `POST /engineers` | `name`, `password` |
@@ -98,7 +98,8 @@ A base or a patch that fails a check gets 422, with one of these as its `error`:
 **Proved,** for every sequence, timing table and patch:
 - A sequence passes the checks if, and only if, it has exactly one sleep-out and one display-on,
   sleep-out comes first, and each required delay comes right after its command and is long enough.
-  So a panel is never turned on before sleep-out and the wait that the table asks for after it.
+  So display-on never comes before sleep-out and the wait that the table asks for after it. A reset
+  or a sleep-in between them isn't ruled out.
 - A base of up to 2,000 steps passes if, and only if, it passes those checks and no two of its steps
   have one name. A longer one never gets that far. No patch can then give two steps one name.
 - Merging gives the base with exactly the patches that it's given, applied in order.
@@ -111,7 +112,7 @@ A base or a patch that fails a check gets 422, with one of these as its `error`:
 
 **Proved of the routes:**
 - The reply to a station can only be built from a sequence that passes the checks, against the
-  timing table in that reply. It's asked for by the batch that was looked up for the station.
+  timing table in that reply. The cache is asked for the batch that was looked up for the station.
 - A freshly merged sequence is labeled with the batch that was asked for, and with the number of
   patches that went into it.
 - Saving a patch succeeds only if it was accepted, and the cache was told to end its batch's entry.
@@ -132,10 +133,14 @@ to change a base or a batch's model, or to change or delete a patch.
   move, keys change and the server restarts.
 - Locking, and that a patch shows at once on every copy of the server. The tests include races,
   crashes and lost replies, and test/two_servers.py races two real servers.
+- That a fetch which races a move or the end of its key gets no later patch.
+- That waiting patches hold up nothing else and all get through, and that requests survive a core
+  that's busy for seconds (test/busy_core.py, which needs psql).
 - Who may call what, that a station or a stranger can't tell that another batch was patched, and
   that no key, session token or password is stored or logged as it was sent.
 - Reading and writing JSON, statuses, a refusal's wording, which of several faults it gives, pages,
   and the other limits in NOTES.md.
 
-In slow/full_batch.sh, the largest batch takes about 0.4 s to patch or to merge, or about 3 s in a
-test build.
+The full batch in slow/full_batch.sh takes about 0.8 s to patch and 0.6 s to merge. One whose names
+have 100 bytes takes up to 1.4 s. A merge keeps a core for that long, so other requests can wait a
+few seconds if many such batches are fetched at once, as after a restart.
