@@ -10,17 +10,9 @@
   panel dark, but the spec's checks don't mention them, so they're accepted. That includes a
   sleep-in just before display-on. The alternative is to refuse a reset or a sleep-in anywhere after
   sleep-out.
-- **Do two delays in a row add up?** They don't. The one step right after the command has to be
-  long enough by itself, which is the stricter reading.
-- **Do several factories share one service?** It's taken to serve one, so every engineer can see
-  and patch every batch.
-- **Should a batch be able to take more than 100 patches?** The spec has no limit, but each patch
-  replays the earlier ones. A full batch can't be corrected, so its stations have to move to a new
-  one.
-- **Should disabling an engineer end the keys that they issued?** It doesn't, so that the line keeps
-  running. But one who kept a copy can fetch that station's sequence until its key is replaced.
-- **How is an admin removed?** They can't be. Starting the server with a new ADMIN_NAME adds a
-  second, but neither can disable the other. The alternative is for the newer to outrank the older.
+- **Do admins who were already in a database outrank each other?** They're taken to, in the order
+  that they joined, so a second admin from before there were ranks can disable the first. The
+  alternative is to leave them equal until a new admin is added.
 
 ## Rules that must always hold
 1. A sequence has exactly one sleep-out and one display-on, and sleep-out comes first.
@@ -34,25 +26,36 @@
    that was accepted after the station moved or the key ended. Only a signed-in engineer changes
    anything.
 7. Patches that are waiting for their turn don't hold up a station, or any request but a patch.
+8. No admin can disable a later one.
 
 ## Other rules
+- One deployment serves one factory, so every engineer can see and patch every batch.
 - A base has to pass the same checks as a merged sequence. Its timing table may be empty.
 - A patch's edits apply in order, and only the sequence after the last one is checked.
 - If a sequence has several faults, the refusal gives one: a fault of order before one of timing.
 - If the timing table has several rows for a command, the longest counts. A row applies to each use
   of its command, and doesn't make that command required.
+- Delays in a row don't add up. The one step right after a command has to be long enough by itself.
 - A patch doesn't say which revision it was written for. If two replace one step, the later wins.
 - An accepted patch can't be withdrawn. Another patch undoes it.
 - Models, batches and stations can't be renamed or deleted. To retire a station, revoke its key.
 - Names are compared exactly. A batch's is unique within its model, and a model's or a station's
   across the service. One that's taken gets 409.
+- The names in a base that was stored by hand aren't checked again. If two of its steps have one
+  name, an edit finds the first.
 - A station has one key. Issuing another ends the old one at once. It doesn't expire, and it
   outlasts the password and the account of the engineer who issued it.
 - A station's key gets 401 on an engineer's route, as a session does on the station's.
-- The admin is also an engineer, and can't disable themselves. A forgotten password can't be reset:
-  the admin disables the account and adds another, under a new name.
+- An admin is also an engineer. Starting the server with a new ADMIN_NAME adds one who outranks
+  every earlier admin, and can disable them as they would any engineer. An attempt to disable
+  oneself or a later admin gets 403. Until they're disabled, earlier admins keep their powers over
+  engineers.
+- Starting the server with a name that has been used before, by an admin or an engineer, changes
+  nobody's rank or password, and enables nobody.
+- A forgotten password can't be reset: an admin disables the account and adds another, under a new
+  name.
 - A sequence has at most 2,000 steps and a batch 100 patches. A patch that would go past either
-  gets 409, which names no step.
+  gets 409, which names no step. A full batch can't be corrected, so its stations have to move.
 - A patch has 1 to 500 edits in at most 64 KiB, with a note of up to 1,000 bytes. A model has at
   most 1 MiB, and 256 timing rows.
 - A name is 1 to 100 bytes, a command has up to 4,096 bytes of data, and a delay is 1 ms to 10
