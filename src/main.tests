@@ -662,6 +662,81 @@ test "a cache entry that fails the checks is merged again" with cached.Store = O
   })
 }
 
+// ## Sequences that leave the panel dark
+
+fn nap() -> Step { command("nap", 0x10) }
+fn off() -> Step { command("off", 0x28) }
+
+fn refusal_in(reply: Reply) -> (Int, Text, Text) {
+  (reply.status(), reply.text_at("error"), reply.text_at("step"))
+}
+
+fn add_station(admin: TestClient, batch: Int) -> TestClient {
+  with_key(post_key("admin", post_station(admin, "line 1", batch).int_at("id")))
+}
+
+test "a sleep-in after sleep-out is refused, and doesn't reach the station" {
+  with_server(() => {
+    (admin, batch) = set_up_batch()
+    station = add_station(admin, batch)
+    for change in [
+      before("display_on", nap()),
+      before("display_on", command("nap", 0x10, [0])),
+      after("display_on", nap()),
+    ] {
+      expect refusal_in(post_patch(admin, batch, [change]))
+        == (422, "sleep_in_after_sleep_out", "nap")
+    }
+
+    expect fetch(station).int_at("revision") == 0
+    expect refusal_in(post_model(admin, "TFT-320", base() + [nap()]))
+      == (422, "sleep_in_after_sleep_out", "nap")
+    expect admin.get("/models").int_at("items.size") == 1
+  })
+}
+
+test "a reset after sleep-out is refused as that, with or without its delay" {
+  with_server(() => {
+    (admin, batch) = set_up_batch()
+    again: List<Edit> = [before("display_on", command("again", 0x01))]
+    for edits in [again, again + [after("again", delay("again_wait", 5))]] {
+      expect refusal_in(post_patch(admin, batch, edits)) == (422, "reset_after_sleep_out", "again")
+    }
+  })
+}
+
+test "of two steps that leave the panel dark, the refusal names the earlier in the sequence" {
+  with_server(() => {
+    (admin, batch) = set_up_batch()
+    refused = post_patch(admin, batch, [after("display_on", nap()), after("display_on", off())])
+    expect refusal_in(refused) == (422, "display_off_after_display_on", "off")
+  })
+}
+
+test "an early sleep-in or display-off is fine, until a patch moves sleep-out ahead of it" {
+  with_server(() => {
+    (admin, batch) = set_up_batch()
+    early = post_patch(admin, batch, [before("gamma", nap()), before("display_on", off())])
+    expect early.status() == 201 and early.int_at("revision") == 1
+
+    moved = post_patch(admin, batch, [
+      removing("sleep_out"),
+      removing("wake_wait"),
+      before("nap", command("sleep_out", 0x11)),
+      before("nap", delay("wake_wait", 120)),
+    ])
+    expect refusal_in(moved) == (422, "sleep_in_after_sleep_out", "nap")
+  })
+}
+
+test "a missing display-on is given before a late sleep-in" {
+  with_server(() => {
+    (admin, batch) = set_up_batch()
+    refused = post_patch(admin, batch, [before("display_on", nap()), removing("display_on")])
+    expect refusal_in(refused) == (422, "no_display_on", "display_on")
+  })
+}
+
 // ## Patches that are slow
 
 // Runs `posts` while no patch can be saved, as if each had a large batch to merge. `meanwhile`
