@@ -1276,7 +1276,16 @@ test "moving a station, or ending its key, leaves the other stations alone" {
 // With so few names and values, drawn edits often meet each other and the timing rows' edges.
 type Word = gamma | sleep_out | wake_wait | display_on | extra
 type NewName = targets | extra | spare
-type Content = write(u8) | reset | gamma | sleep_out | display_on | wait(Length)
+
+type Content =
+  | write(u8)
+  | reset
+  | gamma
+  | sleep_in
+  | sleep_out
+  | display_off
+  | display_on
+  | wait(Length)
 
 table Length | ms: Milliseconds {
   brief      | 119
@@ -1294,7 +1303,9 @@ fn DrawnEdit.to_edit(self) -> Edit {
     :write(value) => command(name, 0xB0, [value])
     :reset => command(name, 0x01)
     :gamma => command(name, 0xE0)
+    :sleep_in => command(name, 0x10)
     :sleep_out => command(name, 0x11)
+    :display_off => command(name, 0x28)
     :display_on => command(name, 0x29)
     :wait(length) => delay(name, length.ms)
   }

@@ -15,6 +15,7 @@ pub fn Batch.post(edit self, edits: List<Edit>) -> List<Refused> {
   }
 
   var faults = order_faults(steps, @steps)
+  if faults.is_empty() { faults = dark_faults(steps) }
   if faults.is_empty() { faults = timing_faults(steps, @panel.timing) }
   if faults.is_empty() {
     @steps = steps
@@ -79,6 +80,23 @@ fn order_faults(steps: [Step], before: [Step]) -> List<Refused> {
   }
 
   faults
+}
+
+// Only the earliest may be given.
+fn dark_faults(steps: [Step]) -> List<Refused> {
+  for at, step in steps {
+    for (code, earlier, error) in [
+      (0x01, 0x11, "reset_after_sleep_out"),
+      (0x10, 0x11, "sleep_in_after_sleep_out"),
+      (0x28, 0x29, "display_off_after_display_on"),
+    ] {
+      if code_of(step) == code and not senders_of(steps[..at], earlier).is_empty() {
+        return [Refused { error, step: name_of(step) }]
+      }
+    }
+  }
+
+  []
 }
 
 fn timing_faults(steps: [Step], timing: [RequiredDelay]) -> List<Refused> {

@@ -1,5 +1,7 @@
+import ./plain
 import ./refusal { Rule }
 import ./samples { after, base, before, command, delay, removing, replacing, timing }
+import ./sequence { Byte }
 
 fn model() -> Checked { check_base(base(), timing()) }
 
@@ -81,6 +83,24 @@ test "the extra sleep-out is the patch's, even if it has an old step's name or t
 
 test "only the sequence after a patch's last edit has to pass" {
   expect refusal_of([removing("wake_wait"), after("sleep_out", delay("settle", 120))]) is none
+}
+
+// The five that the checks know, and one that they don't.
+const codes: [Byte; 6] = [0x01, 0x10, 0x11, 0x28, 0x29, 0xB0]
+
+test "any two commands, put anywhere, are judged as the plain version judges them" {
+  edits: List<Edit> = [
+    after(base()[each(0..6)].name(), command("first", codes[each(0..6)])),
+    after(base()[each(0..6)].name(), command("second", codes[each(0..6)])),
+  ]
+  panel = plain.Panel { name: "TFT-240", steps: base(), timing: timing() }
+  var batch = plain.Batch { name: "week 1", panel, steps: base() }
+  allowed = batch.post(edits)
+  if refusal_of(edits) is some((rule, step)) {
+    expect allowed.has(plain.Refused { error: rule.name, step })
+  } else {
+    expect allowed.is_empty()
+  }
 }
 
 test "a batch takes patches up to its limit" {

@@ -194,3 +194,32 @@ pub proof fn display_on_follows_the_wait(steps: [Step], timing: [RequiredDelay],
     }
   }
 }
+
+// ## What a panel does with a sequence
+// This follows the controller from one step to the next, and knows nothing of the rules above.
+
+// Whether it's out of sleep once it has been sent `count` steps. A reset puts it back to sleep.
+spec fn is_awake_after(steps: [Step], count: Int) -> Bool {
+  if count <= 0 { return false }
+  if is_sent_at(steps, count - 1, 0x01) or is_sent_at(steps, count - 1, 0x10) { return false }
+  is_sent_at(steps, count - 1, 0x11) or is_awake_after(steps, count - 1)
+}
+
+// A reset also turns the display off.
+spec fn is_on_after(steps: [Step], count: Int) -> Bool {
+  if count <= 0 { return false }
+  if is_sent_at(steps, count - 1, 0x01) or is_sent_at(steps, count - 1, 0x28) { return false }
+  is_sent_at(steps, count - 1, 0x29) or is_on_after(steps, count - 1)
+}
+
+// The other harm: a good panel is dark when it's tested. From a safe sequence's display-on to its
+// end, the panel is awake and on.
+pub proof fn panel_is_lit(steps: [Step], timing: [RequiredDelay], count: Int) {
+  require is_safe(steps, timing)
+  claim if any at in 0..count { is_sent_at(steps, at, 0x11) } { is_awake_after(steps, count) }
+  claim if any at in 0..count { is_sent_at(steps, at, 0x29) } {
+    is_awake_after(steps, count) and is_on_after(steps, count)
+  }
+
+  if count > 0 { panel_is_lit(steps, timing, count - 1) }
+}
