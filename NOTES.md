@@ -3,13 +3,9 @@
 ## Open questions about the spec
 - **Can a base or a timing table be revised?** The spec only has patches change a sequence, so
   neither can be. A new base is a new model, and running batches keep the one that they began with.
-- **Which commands are sleep-out and display-on?** They're taken to be MIPI DCS's 0x11 and 0x29,
-  whatever data follows. So a controller that uses other codes, or that reuses these two for
-  registers on a vendor page, can't be described yet.
-- **Should a reset, a sleep-in or a display-off late in a sequence be refused?** Each can leave a
-  panel dark, but the spec's checks don't mention them, so they're accepted. That includes a
-  sleep-in just before display-on. The alternative is to refuse a reset or a sleep-in anywhere after
-  sleep-out.
+- **What about a controller with other codes, or with vendor pages?** Reset, sleep-in, sleep-out,
+  display-off and display-on are taken to be MIPI DCS's, whatever data follows. So a controller that
+  uses other codes, or that reuses these five for registers on a vendor page, can't be described yet.
 - **Do admins who were already in a database outrank each other?** They're taken to, in the order
   that they joined, so a second admin from before there were ranks can disable the first. The
   alternative is to leave them equal until a new admin is added.
@@ -27,12 +23,15 @@
    anything.
 7. Patches that are waiting for their turn don't hold up a station, or any request but a patch.
 8. No admin can disable a later one.
+9. A station never receives a sequence with a reset or a sleep-in after sleep-out, or a display-off
+   after display-on, whenever it was stored. Before those commands, they're allowed.
 
 ## Other rules
 - One deployment serves one factory, so every engineer can see and patch every batch.
 - A base has to pass the same checks as a merged sequence. Its timing table may be empty.
 - A patch's edits apply in order, and only the sequence after the last one is checked.
-- If a sequence has several faults, the refusal gives one: a fault of order before one of timing.
+- If a sequence has several faults, the refusal gives one. Faults of order come first, then the
+  earliest step that leaves the panel dark, and then faults of timing.
 - If the timing table has several rows for a command, the longest counts. A row applies to each use
   of its command, and doesn't make that command required.
 - Delays in a row don't add up. The one step right after a command has to be long enough by itself.

@@ -2,8 +2,9 @@
 
 An HTTP service on Postgres that stores each panel model's base init sequence, with patches for each
 production batch. It accepts a patch only if the merged sequence still has one sleep-out, then one
-display-on, and every delay that the model's timing table requires. Test stations fetch their
-batch's merged sequence with their own keys. NOTES.md has the open questions and the finer rules.
+display-on, every delay that the model's timing table requires, and nothing that leaves the panel
+dark. Test stations fetch their batch's merged sequence with their own keys. NOTES.md has the open
+questions and the finer rules.
 
 ## Running it
 Build it with `stet build`, which writes tmp/main, or for production with `stet release`. It needs
@@ -89,10 +90,17 @@ A base or a patch that fails a check gets 422, with one of these as its `error`:
 | `no_sleep_out`, `no_display_on` | The step that the patch removed or replaced. For a base, it's left out |
 | `second_sleep_out`, `second_display_on` | The extra one: the patch's, or a later one if neither was there before |
 | `display_on_before_sleep_out` | The display-on |
+| `reset_after_sleep_out` | The reset, even if the patch moved another step past it |
+| `sleep_in_after_sleep_out` | The sleep-in, likewise |
+| `display_off_after_display_on` | The display-off, likewise |
 | `delay_missing` | The command that needs the delay |
 | `delay_too_short` | The delay |
 | `unknown_step` | The target that isn't there |
 | `name_taken` | The name that two steps would have |
+
+The checks know five commands: reset (0x01), sleep-in (0x10), sleep-out (0x11), display-off (0x28)
+and display-on (0x29). The code alone decides, whatever data follows. So a vendor page's register
+with one of these five codes counts as the command.
 
 ## What's proved, and what's tested
 **Proved,** for every sequence, timing table and patch:

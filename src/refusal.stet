@@ -1,6 +1,8 @@
 // Why a base or a patch was refused, in an engineer's terms.
 import ./patch { Edit, EditError }
-import ./sequence { Byte, Fault, Name, RequiredDelay, Step, is_sent_at, waits_at }
+import ./sequence {
+  Byte, Fault, Name, RequiredDelay, Step, is_sent_after, is_sent_at, stays_lit, waits_at,
+}
 
 pub type Rule =
   | no_sleep_out
@@ -8,6 +10,9 @@ pub type Rule =
   | second_sleep_out
   | second_display_on
   | display_on_before_sleep_out
+  | reset_after_sleep_out
+  | sleep_in_after_sleep_out
+  | display_off_after_display_on
   | delay_missing
   | delay_too_short
   | unknown_step
@@ -63,6 +68,21 @@ pub fn of_fault(fault: Fault, steps: [Step], before: [Step]) -> Refusal {
       step: steps[at].name(),
       message: "{steps[at].name()} turns the display on before sleep-out",
     }
+    :late_reset(at) => Refusal {
+      rule: :reset_after_sleep_out,
+      step: steps[at].name(),
+      message: "{steps[at].name()} resets the panel after sleep-out",
+    }
+    :late_sleep_in(at) => Refusal {
+      rule: :sleep_in_after_sleep_out,
+      step: steps[at].name(),
+      message: "{steps[at].name()} puts the panel back to sleep after sleep-out",
+    }
+    :late_display_off(at) => Refusal {
+      rule: :display_off_after_display_on,
+      step: steps[at].name(),
+      message: "{steps[at].name()} turns the display off after display-on",
+    }
     :delay_missing(at, min_ms) => Refusal {
       rule: :delay_missing,
       step: steps[at].name(),
@@ -105,6 +125,9 @@ pub spec fn explains(
         and is_sent_at(steps, at, 0x29)
         and every earlier in 0..at { not is_sent_at(steps, earlier, 0x11) }
     }
+    :reset_after_sleep_out => is_first_to_darken(refused.step, 0x01, 0x11, steps)
+    :sleep_in_after_sleep_out => is_first_to_darken(refused.step, 0x10, 0x11, steps)
+    :display_off_after_display_on => is_first_to_darken(refused.step, 0x28, 0x29, steps)
     :delay_missing => any at in 0..steps.size {
       refused.step == steps[at].name()
         and not waits_at(steps, at + 1, 0)
@@ -151,6 +174,15 @@ spec fn is_extra(steps: [Step], at: Int, code: Int, before: [Step]) -> Bool {
       and is_sent_at(steps, other, code)
       and (is_sent_by(before, steps[other].name(), code)
         or (other < at and not is_sent_by(before, steps[at].name(), code)))
+  }
+}
+
+// The step called `name` sends `code` after `earlier_code`, and none before it darkens the panel.
+spec fn is_first_to_darken(name: Name?, code: Int, earlier_code: Int, steps: [Step]) -> Bool {
+  any at in 0..steps.size {
+    name == steps[at].name()
+      and is_sent_after(steps, at, code, earlier_code)
+      and stays_lit(steps, at)
   }
 }
 

@@ -3,7 +3,7 @@ import json
 import sql { Row }
 import ./patch { Edit }
 import ./refusal { Refusal }
-import ./sequence { Checked, RequiredDelay, Step, has_unique_names, is_safe }
+import ./sequence { Checked, RequiredDelay, Step, has_unique_names, is_safe, is_well_formed }
 
 // A patch reads and replays all of its batch's earlier ones, so these bound its work.
 pub const max_steps = 2_000
@@ -17,7 +17,7 @@ pub type Patches = Map<Int, Patch>
 
 pub type OverLimit = too_many_steps | too_many_patches
 
-// The patches don't make a safe sequence. Only a write from outside this program can cause that.
+// The patches don't make a well-formed sequence. Only a write from outside can cause that.
 pub data Damaged {}
 
 // The base with exactly the patches from 1 to `revision` applied in order.
@@ -25,6 +25,10 @@ pub spec fn steps_at(base: [Step], patches: Patches, revision: Int) -> [Step]? {
   if revision <= 0 { return base }
   latest = try patches.get(revision)
   patch.after_edits(try steps_at(base, patches, revision - 1), latest.edits.value)
+}
+
+pub spec fn is_undamaged(base: Checked, patches: Patches) -> Bool {
+  steps_at(base.steps, patches, patches.size) is some(steps) and is_well_formed(steps, base.timing)
 }
 
 pub spec fn merges_safely(base: Checked, patches: Patches) -> Bool {
@@ -68,7 +72,7 @@ pub fn check_base(steps: [Step], timing: [RequiredDelay]) -> Checked {
 }
 
 pub fn merge(base: Checked, patches: Patches) -> Checked {
-  claim succeeds == merges_safely(base, patches)
+  claim succeeds == is_undamaged(base, patches)
   claim if succeeds {
     steps_at(base.steps, patches, patches.size) == some(result.steps)
       and result.timing == base.timing
@@ -83,7 +87,7 @@ pub fn merge(base: Checked, patches: Patches) -> Checked {
     steps = patch.apply(steps, next.edits.value) catch _ { fail Damaged {} }
   }
 
-  sequence.check(steps, base.timing) catch _ { fail Damaged {} }
+  sequence.check_stored(steps, base.timing) catch _ { fail Damaged {} }
 }
 
 // Once one patch doesn't apply, no later revision exists.
@@ -108,7 +112,7 @@ pub fn accept(base: Checked, edit patches: Patches, new: Patch) {
 
   // A patch is accepted just if it leaves a safe sequence, within the limits.
   claim succeeds
-    == (merges_safely(base, old patches)
+    == (is_undamaged(base, old patches)
       and revision <= 100
       and proposed is some(steps)
       and is_safe(steps, base.timing)
@@ -129,7 +133,7 @@ pub fn accept(base: Checked, edit patches: Patches, new: Patch) {
   }
 
   // Within the limits, a refusal names a step, and the rule that's really broken there.
-  claim if fails and merges_safely(base, old patches) and revision <= 100 {
+  claim if fails and is_undamaged(base, old patches) and revision <= 100 {
     fails Refusal or (proposed is some(steps) and steps.size > 2_000)
   }
 

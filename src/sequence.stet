@@ -21,7 +21,10 @@ pub type NewStep = Step where is_storable(it.name()), "can't have a NUL in its n
 pub data RequiredDelay is Json { after_code: Byte, min_ms: Milliseconds }
 
 // The codes of MIPI's Display Command Set.
+pub const reset: Byte = 0x01
+pub const sleep_in: Byte = 0x10
 pub const sleep_out: Byte = 0x11
+pub const display_off: Byte = 0x28
 pub const display_on: Byte = 0x29
 
 pub fn Step.name(self) -> read Name {
@@ -72,8 +75,28 @@ pub spec fn keeps_timing(steps: [Step], timing: [RequiredDelay]) -> Bool {
   }
 }
 
-pub spec fn is_safe(steps: [Step], timing: [RequiredDelay]) -> Bool {
+// Whether the step at `at` sends `code`, and some step before it sends `earlier_code`.
+pub spec fn is_sent_after(steps: [Step], at: Int, code: Int, earlier_code: Int) -> Bool {
+  is_sent_at(steps, at, code) and any earlier in 0..at { is_sent_at(steps, earlier, earlier_code) }
+}
+
+// None of the first `count` steps is a reset or a sleep-in after sleep-out, or a display-off after
+// display-on.
+pub spec fn stays_lit(steps: [Step], count: Int) -> Bool {
+  every at in 0..count {
+    not is_sent_after(steps, at, 0x01, 0x11)
+      and not is_sent_after(steps, at, 0x10, 0x11)
+      and not is_sent_after(steps, at, 0x28, 0x29)
+  }
+}
+
+// Whatever any version of this program has stored is well formed, though it may not stay lit.
+pub spec fn is_well_formed(steps: [Step], timing: [RequiredDelay]) -> Bool {
   wakes_in_order(steps) and keeps_timing(steps, timing)
+}
+
+pub spec fn is_safe(steps: [Step], timing: [RequiredDelay]) -> Bool {
+  is_well_formed(steps, timing) and stays_lit(steps, steps.size)
 }
 
 // This isn't part of `is_safe`, which is tested on every read: comparing each pair would be slow.
@@ -85,14 +108,16 @@ pub spec fn has_unique_names(steps: [Step]) -> Bool {
 
 // ## The checks
 
-// A sequence that has passed the checks, with the table that it was checked against. One that's
-// read from JSON, as from a row or a cache, is checked again.
+// A well-formed sequence, with the table that it was checked against. One that's read from JSON, as
+// from a row or a cache, is checked again. It may leave the panel dark, since old rows have to
+// open.
 pub type Checked { pub readonly steps: List<Step>, pub readonly timing: List<RequiredDelay> }
   // allow(slow-guard): two inner loops run once each, and the third is over a short timing table.
-  claim is_safe(@steps, @timing)
+  claim is_well_formed(@steps, @timing)
 
 pub Checked is Json
 
+// For a new base, or the sequence that a new patch leaves.
 pub fn check(steps: [Step], timing: [RequiredDelay]) -> Checked {
   claim succeeds == is_safe(steps, timing)
   claim if succeeds { result.steps == steps and result.timing == timing }
@@ -102,11 +127,23 @@ pub fn check(steps: [Step], timing: [RequiredDelay]) -> Checked {
   Checked { steps, timing }
 }
 
+// For what was accepted earlier.
+pub fn check_stored(steps: [Step], timing: [RequiredDelay]) -> Checked {
+  claim succeeds == is_well_formed(steps, timing)
+  claim if succeeds { result.steps == steps and result.timing == timing }
+
+  if (find_order_fault(steps) else find_timing_fault(steps, timing)) is some(fault) { fail fault }
+  Checked { steps, timing }
+}
+
 // `at` and `again` are positions in the sequence that was checked.
 pub type Fault =
   | missing(code: Byte)
   | repeated(code: Byte, at: Size, again: Size)
   | display_on_too_early(at: Size)
+  | late_reset(at: Size)
+  | late_sleep_in(at: Size)
+  | late_display_off(at: Size)
   | delay_missing(at: Size, min_ms: Milliseconds)
   | delay_too_short(at: Size, min_ms: Milliseconds)
 
@@ -127,6 +164,9 @@ pub spec fn is_true_of(fault: Fault, steps: [Step], timing: [RequiredDelay]) -> 
       and is_sent_at(steps, again, code)
     :display_on_too_early(at) => is_sent_at(steps, at, 0x29)
       and every earlier in 0..at { not is_sent_at(steps, earlier, 0x11) }
+    :late_reset(at) => is_sent_after(steps, at, 0x01, 0x11) and stays_lit(steps, at)
+    :late_sleep_in(at) => is_sent_after(steps, at, 0x10, 0x11) and stays_lit(steps, at)
+    :late_display_off(at) => is_sent_after(steps, at, 0x28, 0x29) and stays_lit(steps, at)
     :delay_missing(at, min_ms) =>
       asks_for(steps, at, timing, min_ms) and not waits_at(steps, at + 1, 0)
     :delay_too_short(at, min_ms) => asks_for(steps, at - 1, timing, min_ms)
@@ -139,7 +179,7 @@ fn find_fault(steps: [Step], timing: [RequiredDelay]) -> Fault? {
   claim (result is none) == is_safe(steps, timing)
   claim if result is some(fault) { is_true_of(fault, steps, timing) }
 
-  find_order_fault(steps) else find_timing_fault(steps, timing)
+  find_order_fault(steps) else find_dark_fault(steps) else find_timing_fault(steps, timing)
 }
 
 fn find_order_fault(steps: [Step]) -> Fault? {
@@ -156,6 +196,24 @@ fn find_order_fault(steps: [Step]) -> Fault? {
   }
 
   if on < wake { :display_on_too_early(on) } else { none }
+}
+
+fn find_dark_fault(steps: [Step]) -> Fault? {
+  claim (result is none) == stays_lit(steps, steps.size)
+  claim every timing: [RequiredDelay] {
+    if result is some(fault) { is_true_of(fault, steps, timing) }
+  }
+
+  var is_awake = false, is_on = false
+  for at, step in steps {
+    if is_awake and step.sends(reset) { return :late_reset(at) }
+    if is_awake and step.sends(sleep_in) { return :late_sleep_in(at) }
+    if is_on and step.sends(display_off) { return :late_display_off(at) }
+    if step.sends(sleep_out) { is_awake = true }
+    if step.sends(display_on) { is_on = true }
+  }
+
+  none
 }
 
 fn find_timing_fault(steps: [Step], timing: [RequiredDelay]) -> Fault? {
@@ -184,8 +242,8 @@ fn required_after(step: Step, timing: [RequiredDelay]) -> Milliseconds? {
   timing.filter(row => step.sends(row.after_code)).max_by(row => row.min_ms)?.min_ms
 }
 
-// The harm that the checks are there to prevent: display-on always comes after sleep-out and the
-// wait that the table asks for. A reset or a sleep-in between them isn't ruled out (see NOTES.md).
+// One harm that the checks are there to prevent: display-on always comes after sleep-out and the
+// wait that the table asks for.
 pub proof fn display_on_follows_the_wait(steps: [Step], timing: [RequiredDelay], on: Int) {
   require is_safe(steps, timing), is_sent_at(steps, on, 0x29)
   claim any wake in 0..on {

@@ -29,7 +29,13 @@ test "a required delay is the very next step, and is long enough by itself" {
 }
 
 test "each use of a command needs its delay, even as the last step" {
-  expect find_fault(base() + [command("reset_again", 0x01)], timing()) == :delay_missing(6, 5)
+  expect find_fault([command("first_reset", 0x01)] + base(), timing()) == :delay_missing(0, 5)
+  expect find_fault(base()[..2] + [command("again", 0x01)] + base()[2..], timing())
+    == :delay_missing(2, 5)
+  write = command("write", 0xB0)
+  after_writes = [RequiredDelay { after_code: 0xB0, min_ms: 5 }]
+  expect find_fault([write, delay("wait", 5), wake(), on(), write], after_writes)
+    == :delay_missing(4, 5)
 }
 
 test "the longest of a command's rows counts, wherever it's listed" {
