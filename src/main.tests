@@ -298,15 +298,23 @@ test "a patch shows at once in its batch's sequence, and in no other's" {
   })
 }
 
-// Adds a patch that removes the wait after sleep-out, as someone with psql could.
-fn tamper_with(batch: Int) {
-  edits = json.AsText<List<Edit>>([removing("wake_wait")])
+// Adds a batch's first patch without any check, as an earlier version or someone with psql could.
+fn store_patch(batch: Int, edits: List<Edit>) {
+  stored = json.AsText(edits)
   with db.Pool = db.new_pool(), db.Db = test_db.of_scene() {
     _ = db.execute("""
-      insert into patch (batch_id, revision, edits, note, author) values ({batch}, 1, {edits}, '', '')
+      insert into patch (batch_id, revision, edits, note, author) values ({batch}, 1, {stored}, '', '')
       """)
   }
 }
+
+fn store_model(name: Str, base_json: Str) {
+  with db.Pool = db.new_pool(), db.Db = test_db.of_scene() {
+    _ = db.execute("insert into panel_model (name, base) values ({name}, {base_json}::text::jsonb)")
+  }
+}
+
+fn tamper_with(batch: Int) { store_patch(batch, [removing("wake_wait")]) }
 
 test "a sequence is cached, and is checked again when it's next merged" {
   with_server(() => {
@@ -608,12 +616,7 @@ test "a base that was stored by hand is served only if it passes the checks" {
     sound = json.object().put("steps", base()).put("timing", timing()).finish()
     for at, stored in [sound] + tamperings.map(((from, to)) => sound.replace(from, to)) {
       name = "by hand {at}"
-      with db.Pool = db.new_pool(), db.Db = test_db.of_scene() {
-        _ = db.execute(
-          "insert into panel_model (name, base) values ({name}, {stored}::text::jsonb)"
-        )
-      }
-
+      store_model(name, stored)
       batch = post_batch(admin, at + 1, name).int_at("id")
       station = with_key(post_key("admin", post_station(admin, name, batch).int_at("id")))
       expect fetch(station).status() == if stored == sound { 200 } else { 500 }
@@ -734,6 +737,70 @@ test "a missing display-on is given before a late sleep-in" {
     (admin, batch) = set_up_batch()
     refused = post_patch(admin, batch, [before("display_on", nap()), removing("display_on")])
     expect refusal_in(refused) == (422, "no_display_on", "display_on")
+  })
+}
+
+// ## Batches that are held
+
+test "a batch whose stored patch leaves the panel dark is held until a patch mends it" {
+  with_server(() => {
+    (admin, batch) = set_up_batch()
+    other = post_batch(admin, 1, "week 2").int_at("id")
+    station = add_station(admin, batch)
+    stored: List<Edit> = [before("display_on", nap())]
+    store_patch(batch, stored)
+
+    for held in [fetch(station), admin.get("/batches/{batch}/sequence")] {
+      expect refusal_in(held) == (409, "sleep_in_after_sleep_out", "nap")
+      expect held.text_at("message").contains("nap") and not held.contains("steps")
+    }
+
+    expect admin.get("/batches/{batch}/patches").json_at("items.0.edits") == json.encode(stored)
+    expect steps_of(admin, other) == json.encode(base())
+    expect assign(admin, 1, other).status() == 204 and fetch(station).status() == 200
+    expect assign(admin, 1, batch).status() == 204 and fetch(station).status() == 409
+
+    expect refusal_in(post_patch(admin, batch, [replacing("gamma", new_gamma())]))
+      == (422, "sleep_in_after_sleep_out", "nap")
+    mending = post_patch(admin, batch, [removing("nap")])
+    expect mending.status() == 201 and mending.int_at("revision") == 2
+    served = fetch(station)
+    expect served.json_at("steps") == json.encode(base()) and served.int_at("revision") == 2
+  })
+}
+
+test "a model whose stored base leaves the panel dark still opens, and its new batches are held" {
+  with_server(() => {
+    (admin, batch) = set_up_batch()
+    station = add_station(admin, batch)
+    steps = base() + [off()]
+    store_model("TFT-320", json.object().put("steps", steps).put("timing", timing()).finish())
+    expect admin.get("/models/2").json_at("steps") == json.encode(steps)
+
+    added = post_batch(admin, 2, "week 1")
+    expect added.status() == 201 and assign(admin, 1, added.int_at("id")).status() == 204
+    expect refusal_in(fetch(station)) == (409, "display_off_after_display_on", "off")
+
+    expect post_patch(admin, added.int_at("id"), [removing("off")]).status() == 201
+    served = fetch(station)
+    expect served.json_at("steps") == json.encode(base()) and served.int_at("revision") == 1
+  })
+}
+
+test "a dark sequence that's already in the cache is held too" with cached.Store = OpenCache {} {
+  with_server(() => {
+    (admin, batch) = set_up_batch()
+    station = add_station(admin, batch)
+    expect fetch(station).status() == 200
+
+    // This leaves the patch and the entry as the earlier version would have.
+    store_patch(batch, [after("display_on", nap())])
+    last = json.encode(base()[5])
+    cached.Store.tamper(last, "{last},{json.encode(nap())}")
+    cached.Store.tamper(`"revision":0`, `"revision":1`)
+    for held in [fetch(station), admin.get("/batches/{batch}/sequence")] {
+      expect refusal_in(held) == (409, "sleep_in_after_sleep_out", "nap")
+    }
   })
 }
 
