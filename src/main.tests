@@ -14,7 +14,7 @@ import server/test_db
 import server/two_worlds
 import ./patch { Edit }
 import ./plain
-import ./samples { after, base, before, command, delay, removing, replacing, timing }
+import ./samples { after, base, before, codes, command, delay, removing, replacing, timing }
 import ./sequence { Milliseconds, Name, RequiredDelay, Step }
 
 with scenarios
@@ -1338,6 +1338,31 @@ test "moving a station, or ending its key, leaves the other stations alone" {
     :issue_key(2),
     :restart,
   ])
+}
+
+// A late reset is only held where it needs no delay. Elsewhere it fails the older checks.
+test "whatever command was stored, and wherever, a station gets what the plain version says" {
+  panel = panels()[each(0..3)]
+  with_server(() => {
+    admin = log_in("admin")
+    model = post_model(admin, panel.name, panel.steps, panel.timing).int_at("id")
+    station = add_station(admin, post_batch(admin, model, "first").int_at("id"))
+    for target in panel.steps {
+      for code in codes {
+        batch = post_batch(admin, model, "{code} after {target.name()}").int_at("id")
+        change = after(target.name(), command("stored", code))
+        store_patch(batch, [change])
+        _ = assign(admin, 1, batch)
+        for reply in [fetch(station), admin.get("/batches/{batch}/sequence")] {
+          match panel.answer_with(change) {
+            :served(steps) => { expect reply.json_at("steps") == json.encode(steps) }
+            :held(why) => { expect refusal_in(reply) == (409, why.error, why.step) }
+            :damaged => { expect reply.status() == 500 }
+          }
+        }
+      }
+    }
+  })
 }
 
 // With so few names and values, drawn edits often meet each other and the timing rows' edges.

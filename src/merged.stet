@@ -24,7 +24,6 @@ pub fn add_routes(edit router: http.Router<Text>) {
 }
 
 fn fetch(caller: http.SignedIn<Text>) -> Merged {
-  // Merged's type gives this today. The claim keeps it true if the reply changes shape.
   claim if succeeds {
     is_safe(result.sequence.value.steps, result.sequence.value.timing)
   }
@@ -45,7 +44,13 @@ fn fetch(caller: http.SignedIn<Text>) -> Merged {
   found
 }
 
-fn show(_: Engineer, edit tx: Tx, id: Int) -> Merged { of_batch(edit tx, id) }
+fn show(_: Engineer, edit tx: Tx, id: Int) -> Merged {
+  claim if succeeds {
+    is_safe(result.sequence.value.steps, result.sequence.value.timing)
+  }
+
+  of_batch(edit tx, id)
+}
 
 pub data Merged is Json {
   model: Text,

@@ -25,6 +25,18 @@ pub fn Batch.post(edit self, edits: List<Edit>) -> List<Refused> {
   faults
 }
 
+pub type Answer = served(List<Step>) | held(Refused) | damaged
+
+// What a batch's stations get if `change` was stored without being checked.
+pub fn Panel.answer_with(self, change: Edit) -> Answer {
+  steps = edited(@steps, change) catch _ { return :damaged }
+  if not (order_faults(steps, @steps) + timing_faults(steps, @timing)).is_empty() {
+    return :damaged
+  }
+
+  if dark_faults(steps).first() is some(fault) { :held(fault) } else { :served(steps) }
+}
+
 fn edited(steps: [Step], change: Edit) -> List<Step> {
   target = match change {
     :replace(new) | :insert_before(new) | :insert_after(new) => new.target

@@ -1,7 +1,6 @@
 import ./plain
 import ./refusal { Rule }
-import ./samples { after, base, before, command, delay, removing, replacing, timing }
-import ./sequence { Byte }
+import ./samples { after, base, before, codes, command, delay, removing, replacing, timing }
 
 fn model() -> Checked { check_base(base(), timing()) }
 
@@ -84,9 +83,6 @@ test "the extra sleep-out is the patch's, even if it has an old step's name or t
 test "only the sequence after a patch's last edit has to pass" {
   expect refusal_of([removing("wake_wait"), after("sleep_out", delay("settle", 120))]) is none
 }
-
-// The five that the checks know, and one that they don't.
-const codes: [Byte; 6] = [0x01, 0x10, 0x11, 0x28, 0x29, 0xB0]
 
 test "any two commands, put anywhere, are judged as the plain version judges them" {
   edits: List<Edit> = [

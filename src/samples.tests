@@ -8,6 +8,9 @@ pub fn command(name: Name, code: Byte, data: Data = []) -> Step {
 
 pub fn delay(name: Name, ms: Milliseconds) -> Step { :delay(Delay { name, ms }) }
 
+// The five that the checks know, and one that they don't.
+pub const codes: [Byte; 6] = [0x01, 0x10, 0x11, 0x28, 0x29, 0xB0]
+
 pub fn timing() -> List<RequiredDelay> {
   [RequiredDelay { after_code: 0x01, min_ms: 5 }, RequiredDelay { after_code: 0x11, min_ms: 120 }]
 }
