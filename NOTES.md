@@ -32,6 +32,9 @@
 - A patch's edits apply in order, and only the sequence after the last one is checked.
 - If a sequence has several faults, the refusal gives one. Faults of order come first, then the
   earliest step that leaves the panel dark, and then faults of timing.
+- A stored sequence that leaves the panel dark, and also fails a check of order or timing, is
+  damaged and not held. It gets 500, as does any patch to it.
+- A held batch that already has 100 patches can't be mended, so its stations have to move.
 - If the timing table has several rows for a command, the longest counts. A row applies to each use
   of its command, and doesn't make that command required.
 - Delays in a row don't add up. The one step right after a command has to be long enough by itself.

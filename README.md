@@ -102,6 +102,15 @@ The checks know five commands: reset (0x01), sleep-in (0x10), sleep-out (0x11), 
 and display-on (0x29). The code alone decides, whatever data follows. So a vendor page's register
 with one of these five codes counts as the command.
 
+### Held batches
+An earlier version accepted sequences that leave the panel dark. They stay as they were stored, but
+a batch whose merged sequence has one of those three faults is held. Its stations, and
+`GET /batches/:id/sequence`, get 409 with that `error`, a `message` and `step`, and no steps.
+
+Its model and its patches can still be read, and stations can be moved to it and from it. A model
+whose base has the fault can still get new batches, which are held too. A patch to a held batch is
+judged by the sequence that it leaves, like any other, and one that's accepted ends the hold at once.
+
 ## What's proved, and what's tested
 **Proved,** for every sequence, timing table and patch:
 - A sequence passes the checks if, and only if, it has exactly one sleep-out and one display-on,

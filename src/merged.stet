@@ -41,7 +41,7 @@ fn fetch(caller: http.SignedIn<Text>) -> Merged {
   })
 
   _ = access.station_of(caller)
-  found
+  unless_held(found)
 }
 
 fn show(_: Engineer, edit tx: Tx, id: Int) -> Merged {
@@ -49,7 +49,17 @@ fn show(_: Engineer, edit tx: Tx, id: Int) -> Merged {
     is_safe(result.sequence.value.steps, result.sequence.value.timing)
   }
 
-  of_batch(edit tx, id)
+  unless_held(of_batch(edit tx, id))
+}
+
+// This comes after the cache, so it covers an entry of any age, and a held batch's stations don't
+// have it merged again each time that they ask.
+fn unless_held(take found: Merged) -> Merged {
+  claim succeeds == is_safe((old found).sequence.value.steps, (old found).sequence.value.timing)
+  claim if succeeds { result == old found }
+
+  if revision.find_hold(found.sequence.value) is some(why) { fail replies.held(why) }
+  found
 }
 
 pub data Merged is Json {

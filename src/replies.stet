@@ -10,10 +10,14 @@ data RefusalBody is Json { error: Text, message: Text, step: Text? }
 
 const refusal_attachment: Str = "refusal"
 
+pub fn refused(why: Refusal) -> error.Error { with_body(error.new(422, code: "refused"), why) }
+
+pub fn held(why: Refusal) -> error.Error { with_body(error.conflict(code: "held"), why) }
+
 // The body goes in an attachment, since it has the client's own words, which mustn't be logged.
-pub fn refused(why: Refusal) -> error.Error {
+fn with_body(take failure: error.Error, why: Refusal) -> error.Error {
   body = json.encode(RefusalBody { error: why.rule.name, message: why.message, step: why.step })
-  error.with_attachment(error.new(422, code: "refused"), refusal_attachment, body.into_bytes())
+  error.with_attachment(failure, refusal_attachment, body.into_bytes())
 }
 
 pub fn over_limit(limit: OverLimit) -> error.Error {

@@ -90,6 +90,17 @@ pub fn merge(base: Checked, patches: Patches) -> Checked {
   sequence.check_stored(steps, base.timing) catch _ { fail Damaged {} }
 }
 
+// Says why a batch with this merged sequence is held, if it is. Only an earlier version of this
+// program, or a write from outside, can have stored such a sequence.
+pub fn find_hold(merged: Checked) -> Refusal? {
+  claim (result is none) == is_safe(merged.steps, merged.timing)
+  claim if result is some(why) {
+    why.step is not none and refusal.explains(why, merged.steps, merged.timing, before: [])
+  }
+
+  refusal.of_fault(try sequence.find_dark_fault(merged.steps), merged.steps, before: [])
+}
+
 // Once one patch doesn't apply, no later revision exists.
 proof fn stays_damaged(base: [Step], patches: Patches, earlier: Int, later: Int) {
   require earlier <= later

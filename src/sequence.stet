@@ -198,7 +198,7 @@ fn find_order_fault(steps: [Step]) -> Fault? {
   if on < wake { :display_on_too_early(on) } else { none }
 }
 
-fn find_dark_fault(steps: [Step]) -> Fault? {
+pub fn find_dark_fault(steps: [Step]) -> Fault? {
   claim (result is none) == stays_lit(steps, steps.size)
   claim every timing: [RequiredDelay] {
     if result is some(fault) { is_true_of(fault, steps, timing) }
@@ -206,6 +206,9 @@ fn find_dark_fault(steps: [Step]) -> Fault? {
 
   var is_awake = false, is_on = false
   for at, step in steps {
+    invariant is_awake == any earlier in 0..at { is_sent_at(steps, earlier, 0x11) }
+    invariant is_on == any earlier in 0..at { is_sent_at(steps, earlier, 0x29) }
+
     if is_awake and step.sends(reset) { return :late_reset(at) }
     if is_awake and step.sends(sleep_in) { return :late_sleep_in(at) }
     if is_on and step.sends(display_off) { return :late_display_off(at) }
