@@ -17,6 +17,10 @@ Postgres 14 or later, and creates its own tables. Any number of copies can share
 It listens on 127.0.0.1:8080, unless you set HOST or PORT. When you deploy it, set HOSTS to the
 names that it answers to.
 
+To replace an admin, start the server with a new ADMIN_NAME and ADMIN_PASSWORD. The new admin
+outranks every earlier one, and can disable them with `DELETE /engineers/:id`. An account's `role`
+is its rank: 0 for an engineer, 1 for the first admin, and higher for each later one.
+
 ## An example
 Log in, and add a model and a batch. Codes and data are bytes in decimal, so sleep-out (0x11) is 17
 and display-on (0x29) is 41.
@@ -75,8 +79,8 @@ Add a station, issue its key, and fetch the sequence as the station does.
 | | `GET /engineers` | The accounts, whose ids are patches' authors. `shut` is true if one is disabled |
 | | `POST /password` | `old_password`, `password`. The reply has a new `token` |
 | | `POST /logout` | Ends the session |
-| The admin | `POST /engineers` | `name`, `password` |
-| | `DELETE /engineers/:id` | Disables the account |
+| An admin | `POST /engineers` | `name`, `password` |
+| | `DELETE /engineers/:id` | Disables an engineer or an earlier admin |
 | Anyone | `POST /login` | `name`, `password`. The reply has a `token` |
 | | `GET /healthz` | Whether the server is up |
 

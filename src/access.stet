@@ -16,7 +16,8 @@ import server/tables
 // Whoever has a session is an engineer. A key only gets in under `for_stations`.
 pub type Engineer = http.SignedIn<Text>
 
-// The admin is an engineer who also manages the others' accounts.
+// An admin is an engineer who also manages the accounts whose role is below their own. This is the
+// first admin's role, and each later one's is higher.
 pub const admin_role = 1
 
 pub const accounts = members_sql.Accounts { options: members.Options {} }
@@ -85,6 +86,16 @@ pub Stations is row_ids.Table {
 }
 
 pub fn stations(_: Engineer) -> sql.Writable<Stations, sql.Everyone> { Stations.rows() }
+
+type AdminRank {}
+AdminRank is tables.Shared { name = "admin_rank" }
+
+// Returns a role that's higher than any admin has had. Callers take turns, until `tx` ends.
+pub fn take_admin_rank(edit tx: db.Tx) -> Int {
+  row.required(
+    tx.execute_one<Int>("update {AdminRank.rows()} set highest = highest + 1 returning highest")
+  )
+}
 
 pub data RowsToMerge {
   models: sql.Rows<Models>,

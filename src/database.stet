@@ -69,5 +69,19 @@ pub Migrations is db.Schema {
         """,
     ),
     api_keys_sql.create_table,
+
+    // Every admin used to have role 1. Members' ids sort in the order that they joined.
+    db.step(
+      "rank_admins",
+      """
+        update st_member set role = ranked.rank
+        from (
+          select id, row_number() over (order by id collate "C") as rank
+          from st_member where role >= 1) ranked
+        where st_member.id = ranked.id;
+        create table admin_rank (highest bigint not null);
+        insert into admin_rank select coalesce(max(role), 0) from st_member
+        """,
+    ),
   ]
 }

@@ -1,4 +1,4 @@
-// Engineers' accounts. Nobody can sign up: the admin adds each one.
+// Engineers' accounts. Nobody can sign up: an admin adds each one.
 import json { Json }
 import server/account
 import server/db { Tx }
@@ -19,6 +19,23 @@ pub fn add_routes(edit router: http.Router<Text>) {
     group.write("POST /password", change_password)
     group.change_after("POST /engineers", hash, add)
   })
+}
+
+// If ADMIN_NAME is new, this adds an admin who outranks all the others, disabled or not. The rank
+// is given in the transaction that adds them, so two copies that start at once can't give the same
+// one.
+pub fn add_admin_from_env() {
+  members.add_admin_from_env_with(
+    "ADMIN_NAME",
+    "ADMIN_PASSWORD",
+    accounts,
+    access.admin_role,
+    (tx, admin) => {
+      // The library has no permission for a role above everyone's. This only reaches the new admin.
+      rank = access.take_admin_rank(edit tx)
+      members.set_role(edit tx, admin.id, rank, members.allowed_by_app(), accounts)
+    },
+  )
 }
 
 // server/members slows down a guesser itself.
@@ -61,7 +78,8 @@ data Listing is Json { items: List<Member> }
 // Every engineer may see this, since a patch gives its author by id.
 fn list(_: Engineer) -> Listing { Listing { items: members_sql.list().items } }
 
-// The account is kept, so that their patches still have an author.
+// The account is kept, so that their patches still have an author. This gets 403 unless its role is
+// below the caller's.
 fn disable(admin: Staff<Text>, edit tx: Tx, id: Str) {
   members.disable(edit tx, id, members.as_staff(admin), accounts)
 }

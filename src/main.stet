@@ -7,7 +7,6 @@ import system
 import server/config
 import server/db { Db }
 import server/http
-import server/members
 import server/session
 import server/session_sql
 import ./access
@@ -28,6 +27,7 @@ claim never uses Db.write except [
   patches.save,
   stations.add,
   stations.assign,
+  access.take_admin_rank,
 ]
 
 fn add_routes(edit router: http.Router<Text>) {
@@ -71,7 +71,7 @@ fn main() {
   opened.migrate<database.Migrations>()
 
   with Db = opened, session.Sessions = session_sql.in_db() {
-    members.add_admin_from_env("ADMIN_NAME", "ADMIN_PASSWORD", access.accounts, access.admin_role)
+    engineers.add_admin_from_env()
     cores.each(config.core_count(port), _ => {
       http.serve(host, port, http_config, access.sign_in, replies.errors, add_routes)
     })

@@ -41,17 +41,19 @@ def wait_until_up(server):
 
 
 @contextlib.contextmanager
-def two_servers(**settings):
-    """Starts servers 0 and 1, and gives the admin's token. Only server 1 gets `settings`."""
-    shared = {**os.environ, "ADMIN_NAME": "admin", "ADMIN_PASSWORD": PASSWORD}
+def two_servers(admins=("admin", "admin"), **settings):
+    """Starts servers 0 and 1, and gives the token of 0's admin. Only server 1 gets `settings`."""
+    shared = {**os.environ, "ADMIN_PASSWORD": PASSWORD}
     servers[:] = [
-        subprocess.Popen([os.environ["PROGRAM"]], env={**shared, **own, "PORT": str(port)})
-        for port, own in zip(PORTS, [{}, settings])
+        subprocess.Popen(
+            [os.environ["PROGRAM"]], env={**shared, **own, "ADMIN_NAME": admin, "PORT": str(port)}
+        )
+        for admin, port, own in zip(admins, PORTS, [{}, settings])
     ]
     try:
         wait_until_up(0)
         wait_until_up(1)
-        yield call(0, "POST", "/login", body={"name": "admin", "password": PASSWORD})["token"]
+        yield call(0, "POST", "/login", body={"name": admins[0], "password": PASSWORD})["token"]
     finally:
         for process in servers:
             process.terminate()
