@@ -21,6 +21,9 @@ To replace an admin, start the server with a new ADMIN_NAME and ADMIN_PASSWORD. 
 outranks every earlier one, and can disable them with `DELETE /engineers/:id`. An account's `role`
 is its rank: 0 for an engineer, 1 for the first admin, and higher for each later one.
 
+Don't run a version from before ranks and held batches on an upgraded database. It would serve the
+held sequences, and give a new admin the lowest admin's rank.
+
 ## An example
 Log in, and add a model and a batch. Codes and data are bytes in decimal, so sleep-out (0x11) is 17
 and display-on (0x29) is 41.
@@ -118,22 +121,28 @@ judged by the sequence that it leaves, like any other, and one that's accepted e
 ## What's proved, and what's tested
 **Proved,** for every sequence, timing table and patch:
 - A sequence passes the checks if, and only if, it has exactly one sleep-out and one display-on,
-  sleep-out comes first, and each required delay comes right after its command and is long enough.
-  So display-on never comes before sleep-out and the wait that the table asks for after it. A reset
-  or a sleep-in between them isn't ruled out.
+  sleep-out comes first, no reset or sleep-in follows sleep-out, no display-off follows display-on,
+  and each required delay comes right after its command and is long enough. So display-on never
+  comes before sleep-out and the wait that the table asks for after it. And from display-on to the
+  end, the panel is awake and on, as far as those five commands decide that.
 - A base of up to 2,000 steps passes if, and only if, it passes those checks and no two of its steps
   have one name. A longer one never gets that far. No patch can then give two steps one name.
 - Merging gives the base with exactly the patches that it's given, applied in order.
-- A patch is accepted if, and only if, the batch's earlier patches merge safely, its edits apply,
-  and the result passes and is within 2,000 steps and 100 patches. Accepting one adds it whole as
-  the next revision, and leaves the earlier ones alone. Refusing one changes nothing.
+- A patch is accepted if, and only if, the batch's earlier patches merge into a sequence whose order
+  and timing are right, its edits apply, and the result passes and is within 2,000 steps and 100
+  patches. Accepting one adds it whole as the next revision, and leaves the earlier ones alone.
+  Refusing one changes nothing.
 - When a check refuses a base or a patch, the rule that it gives is really broken, at the step that
   the table above says. A patch's refusal always names a step. Of two sleep-outs or display-ons, it
-  never names the one that was already there, given that the base's names are unique.
+  never names the one that was already there, given that the base's names are unique. Of
+  several steps that leave the panel dark, it names the earliest.
+- A merged sequence whose order and timing are right is held if, and only if, it has a step that
+  leaves the panel dark. The reason that's found names a step, and a rule that's really broken there.
 
 **Proved of the routes:**
-- The reply to a station can only be built from a sequence that passes the checks, against the
-  timing table in that reply. The cache is asked for the batch that was looked up for the station.
+- A station, or `GET /batches/:id/sequence`, is only sent a sequence that passes the checks, against
+  the timing table in that reply, whatever is stored or cached. That's because it's checked on every
+  call, as below. The cache is asked for the batch that was looked up for the station.
 - A freshly merged sequence is labeled with the batch that was asked for, and with the number of
   patches that went into it.
 - Saving a patch succeeds only if it was accepted, and the cache was told to end its batch's entry.
@@ -144,9 +153,10 @@ libraries for locking, caching, signing in and HTTP. So they hold for the base, 
 station's batch that were loaded. That those are the right ones is only tested.
 
 **Checked at run time:** a sequence's order and timing are checked again whenever it's read from the
-database or the cache, though its names aren't. A station gets a 500 if someone has stored an unsafe
-base or patch by hand, and an unsafe cache entry is ignored and merged again. The database refuses
-to change a base or a batch's model, or to change or delete a patch.
+database or the cache, though its names aren't. A station gets a 500 if someone has stored a base or
+a patch by hand that fails those checks, and such a cache entry is ignored and merged again. A step
+that leaves the panel dark is looked for just before each reply. The database refuses to change a
+base or a batch's model, or to change or delete a patch.
 
 **Only tested:**
 - Loading and saving the right rows, and ending the right cache entry. The server is compared with a
@@ -157,10 +167,13 @@ to change a base or a batch's model, or to change or delete a patch.
 - That a fetch which races a move or the end of its key gets no later patch.
 - That waiting patches hold up nothing else and all get through, and that requests survive a core
   that's busy for seconds (test/busy_core.py, which needs psql).
+- That rows like an earlier version's still open, and what a held batch's routes answer.
+- Admins' ranks, and who can disable whom. The tests include admins from before there were ranks,
+  and test/new_admins.py starts two real servers at once with new names.
 - Who may call what, that a station or a stranger can't tell that another batch was patched, and
   that no key, session token or password is stored or logged as it was sent.
-- Reading and writing JSON, statuses, a refusal's wording, which of several faults it gives, pages,
-  and the other limits in NOTES.md.
+- Reading and writing JSON, statuses, a refusal's wording, which kind of fault it gives first,
+  pages, and the other limits in NOTES.md.
 
 The full batch in slow/full_batch.sh takes about 0.8 s to patch and 0.6 s to merge. One whose names
 have 100 bytes takes up to 1.4 s. A merge keeps a core for that long, so other requests can wait a
