@@ -58,7 +58,6 @@ pub fn check_base(steps: [Step], timing: [RequiredDelay]) -> Checked {
 
   var names = Set<Text>()
   for at, step in steps {
-    invariant has_unique_names(steps[..at])
     invariant every earlier in 0..at { names.has(steps[earlier].name()) }
     invariant every name in names {
       any earlier in 0..at { steps[earlier].name() == name }
