@@ -5,7 +5,8 @@
   neither can be. A new base is a new model, and running batches keep the one that they began with.
 - **What about a controller with other codes, or with vendor pages?** Reset, sleep-in, sleep-out,
   display-off and display-on are taken to be MIPI DCS's, whatever data follows. So a controller that
-  uses other codes, or that reuses these five for registers on a vendor page, can't be described yet.
+  uses other codes, or that reuses these five for registers on a vendor page, can't be described
+  yet.
 - **Do admins who were already in a database outrank each other?** They're taken to, in the order
   that they joined, so a second admin from before there were ranks can disable the first. The
   alternative is to leave them equal until a new admin is added.
@@ -24,7 +25,8 @@
 7. Patches that are waiting for their turn don't hold up a station, or any request but a patch.
 8. No admin can disable a later one.
 9. A station never receives a sequence with a reset or a sleep-in after sleep-out, or a display-off
-   after display-on, whenever it was stored. Before those commands, they're allowed.
+   after display-on, whenever it was stored. They're allowed earlier, and a base or a patch that
+   has none of them and passes the other checks is accepted.
 
 ## Other rules
 - One deployment serves one factory, so every engineer can see and patch every batch.

@@ -116,7 +116,8 @@ a batch whose merged sequence has one of those three faults is held. Its station
 
 Its model and its patches can still be read, and stations can be moved to it and from it. A model
 whose base has the fault can still get new batches, which are held too. A patch to a held batch is
-judged by the sequence that it leaves, like any other, and one that's accepted ends the hold at once.
+judged by the sequence that it leaves, like any other, and one that's accepted ends the hold at
+once.
 
 ## What's proved, and what's tested
 **Proved,** for every sequence, timing table and patch:
@@ -137,7 +138,8 @@ judged by the sequence that it leaves, like any other, and one that's accepted e
   never names the one that was already there, given that the base's names are unique. Of
   several steps that leave the panel dark, it names the earliest.
 - A merged sequence whose order and timing are right is held if, and only if, it has a step that
-  leaves the panel dark. The reason that's found names a step, and a rule that's really broken there.
+  leaves the panel dark. The reason that's found names a step, and a rule that's really broken
+  there.
 
 **Proved of the routes:**
 - A station, or `GET /batches/:id/sequence`, is only sent a sequence that passes the checks, against
