@@ -1,17 +1,12 @@
 # Notes
 
 ## Open questions about the spec
-- **Can a base or a timing table be revised?** The spec only has patches change a sequence, so
-  neither can be. A new base is a new model, and running batches keep the one that they began with.
-- **What about a controller with other codes, or with vendor pages?** Reset, sleep-in, sleep-out,
-  display-off and display-on are taken to be MIPI DCS's, whatever data follows. So a controller that
-  uses other codes, or that reuses these five for registers on a vendor page, can't be described
-  yet.
-- **Do admins who were already in a database outrank each other?** They're taken to, in the order
-  that they joined, so a second admin from before there were ranks can disable the first. The
-  alternative is to leave them equal until a new admin is added.
+None.
 
 ## Rules that must always hold
+Reset, sleep-in, sleep-out, display-off and display-on count only on the standard page, here and
+below. On any other page, their codes are ordinary registers.
+
 1. A sequence has exactly one sleep-out and one display-on, and sleep-out comes first.
 2. Every delay that the model's timing table requires after a command is there, and is at least as
    long as the table says.
@@ -27,18 +22,31 @@
 9. A station never receives a sequence with a reset or a sleep-in after sleep-out, or a display-off
    after display-on, whenever it was stored. They're allowed earlier, and a base or a patch that
    has none of them and passes the other checks is accepted.
+10. No accepted patch moves a command that keeps its name, other than a select, to another page.
+11. A station only receives a sequence that ends on the standard page, and whose order, lit panel
+    and delays are right, page by page.
+12. A model without `page_select` has only the standard page. No page's rule refuses it, and no
+    reply about it has a `page_select` or a `page`.
 
 ## Other rules
 - One deployment serves one factory, so every engineer can see and patch every batch.
+- A base, its timing table and its `page_select` are final. A new base is a new model.
+- The five commands always have their MIPI codes.
 - A base has to pass the same checks as a merged sequence. Its timing table may be empty.
 - A patch's edits apply in order, and only the sequence after the last one is checked.
-- If a sequence has several faults, the refusal gives one. Faults of order come first, then the
-  earliest step that leaves the panel dark, and then faults of timing.
-- A stored sequence that leaves the panel dark, and also fails a check of order or timing, is
-  damaged and not held. It gets 500, as does any patch to it.
+- If a sequence has several faults, the refusal gives one. After faults of edits and names, the
+  order is `bad_page_select`, `page_changed`, faults of order, the earliest step that leaves the
+  panel dark, `ends_on_vendor_page`, and faults of timing.
+- A stored sequence that has a bad select, ends on a vendor page, or fails a check of order or
+  timing is damaged and not held, even if it also leaves the panel dark. It gets 500, as does any
+  patch to it. So does a model stored by hand whose `page_select` or rows would have got 400.
+- `page_changed` compares a new patch's sequence with the revision just before it. A patch that was
+  stored by hand isn't checked for it.
 - A held batch that already has 100 patches can't be mended, so its stations have to move.
-- If the timing table has several rows for a command, the longest counts. A row applies to each use
-  of its command, and doesn't make that command required.
+- Of the timing rows that apply to a command, the longest counts. A row applies to each use of its
+  code on its page, and doesn't make that command required. Its `page` may be the standard one, or
+  one that the sequence never selects.
+- A select may choose the page that the sequence is already on.
 - Delays in a row don't add up. The one step right after a command has to be long enough by itself.
 - A patch doesn't say which revision it was written for. If two replace one step, the later wins.
 - An accepted patch can't be withdrawn. Another patch undoes it.
@@ -46,7 +54,8 @@
 - Names are compared exactly. A batch's is unique within its model, and a model's or a station's
   across the service. One that's taken gets 409.
 - The names in a base that was stored by hand aren't checked again. If two of its steps have one
-  name, an edit finds the first.
+  name, an edit finds the first. If they're commands on different pages, any patch that leaves a
+  command with that name gets `page_changed`.
 - A station has one key. Issuing another ends the old one at once. It doesn't expire, and it
   outlasts the password and the account of the engineer who issued it.
 - A station's key gets 401 on an engineer's route, as a session does on the station's.
@@ -54,6 +63,7 @@
   every earlier admin, and can disable them as they would any engineer. An attempt to disable
   oneself or a later admin gets 403. Until they're disabled, earlier admins keep their powers over
   engineers.
+- Admins from before ranks outrank each other in the order that they joined.
 - Starting the server with a name that has been used before, by an admin or an engineer, changes
   nobody's rank or password, and enables nobody.
 - A forgotten password can't be reset: an admin disables the account and adds another, under a new
@@ -69,4 +79,5 @@
 - A request has 30 s. A copy of the server that freezes during a patch can hold up other patches
   for as long.
 - A body that's too large gets 413. A value past one of those sizes gets 400, as do a base of over
-  2,000 steps, an unknown field, and a NUL in a name, a target or a note.
+  2,000 steps, an unknown field, a null `page_select` or `page`, and a NUL in a name, a target or a
+  note.
