@@ -15,8 +15,11 @@ import server/test_db
 import server/two_worlds
 import ./patch { Edit }
 import ./plain
-import ./samples { after, base, before, codes, command, delay, removing, replacing, timing }
-import ./sequence { Milliseconds, Name, RequiredDelay, Step }
+import ./samples {
+  after, base, before, codes, command, delay, ili_select, removing, replacing, timing, to_page,
+}
+import ./sequence { Data, Milliseconds, Name, RequiredDelay, Step }
+import ./vendor_pages { PageSelect }
 
 with scenarios
 
@@ -49,11 +52,11 @@ fn post_model(
   name: Str,
   steps: List<Step>,
   rows: List<RequiredDelay> = timing(),
+  select: PageSelect? = none,
 ) -> Reply {
-  client.post(
-    "/models",
-    json.object().put("name", name).put("steps", steps).put("timing", rows).finish(),
-  )
+  var body = json.object().put("name", name).put("steps", steps).put("timing", rows)
+  if select is some(given) { body = body.put("page_select", given) }
+  client.post("/models", body.finish())
 }
 
 fn add_model(client: TestClient, name: Str) -> Int { post_model(client, name, base()).int_at("id") }
@@ -908,6 +911,100 @@ test "a dark sequence that's already in the cache is held too" with cached.Store
     for held in [fetch(station), admin.get("/batches/{batch}/sequence")] {
       expect refusal_in(held) == (409, "sleep_in_after_sleep_out", "nap")
     }
+  })
+}
+
+// ## Vendor pages
+
+// The sample panel, with a write on page 1 before its gamma.
+fn paged_base() -> List<Step> {
+  base()[..2]
+    + [to_page("to_power", 1), command("vcom", 83, [120]), to_page("to_standard", 0)]
+    + base()[2..]
+}
+
+// Returns the admin, and a new batch of a model that has the ILI's `page_select`.
+fn set_up_paged_batch(
+  steps: List<Step>,
+  rows: List<RequiredDelay> = timing(),
+) -> (TestClient, Int) {
+  admin = log_in("admin")
+  model = post_model(admin, "ILI", steps, rows, ili_select()).int_at("id")
+  (admin, post_batch(admin, model, "week 1").int_at("id"))
+}
+
+// The routes that give a model's steps and its rows.
+fn replies_about(admin: TestClient, batch: Int) -> List<Reply> {
+  [admin.get("/models/1"), admin.get("/batches/{batch}/sequence"), fetch(add_station(admin, batch))]
+}
+
+test "a model's page_select comes with its sequence" {
+  with_server(() => {
+    (admin, batch) = set_up_paged_batch(paged_base())
+    for reply in replies_about(admin, batch) {
+      expect reply.json_at("page_select") == `{"code":255,"prefix":[152,129],"standard":0}`
+      expect reply.json_at("steps") == json.encode(paged_base())
+    }
+  })
+}
+
+test "a model without pages has no new fields, and any data may follow code 255" {
+  with_server(() => {
+    (admin, batch) = set_up_batch()
+    expect post_patch(admin, batch, [after("display_on", command("write", 255))]).status() == 201
+    for reply in replies_about(admin, batch) {
+      expect reply.json_at("timing")
+        == `[{"after_code":1,"min_ms":5},{"after_code":17,"min_ms":120}]`
+      expect not reply.body.contains("page")
+    }
+  })
+}
+
+test "a select's data is the prefix and exactly one byte" {
+  wrong: List<Data> = [[152, 128, 3], [152, 129], [152, 129, 3, 0], [3], []]
+  with_server(() => {
+    (admin, batch) = set_up_paged_batch(paged_base())
+    for data in wrong {
+      refused = post_patch(admin, batch, [replacing("to_power", command("to_power", 255, data))])
+      expect refusal_in(refused) == (422, "bad_page_select", "to_power")
+
+      // The earliest is named, and comes before the missing sleep-out.
+      steps = [command("first", 255, data), command("second", 255, data)]
+      expect refusal_in(post_model(admin, "other", steps, [], ili_select()))
+        == (422, "bad_page_select", "first")
+    }
+  })
+}
+
+// The sample panel, with more members.
+fn model_json(members: Str) -> Text {
+  `{"name":"by hand","steps":` + json.encode(base()) + "," + members + "}"
+}
+
+test "a page_select that's out of range makes no model, and one at the edge does" {
+  with_server(() => {
+    admin = log_in("admin")
+    for (select, field) in [
+      (`{"code":1,"standard":0}`, "page_select.code"),
+      (`{"code":16,"standard":0}`, "page_select.code"),
+      (`{"code":17,"prefix":[152,129],"standard":0}`, "page_select.code"),
+      (`{"code":40,"standard":0}`, "page_select.code"),
+      (`{"code":41,"standard":0}`, "page_select.code"),
+      (`{"code":256,"standard":0}`, "page_select.code"),
+      (`{"code":255,"prefix":[1,2,3,4,5,6,7,8,9],"standard":0}`, "page_select.prefix"),
+      (`{"code":255,"prefix":[256],"standard":0}`, "page_select.prefix[0]"),
+      (`{"code":255,"standard":256}`, "page_select.standard"),
+      (`{"code":255}`, "page_select.standard"),
+      ("null", "page_select"),
+    ] {
+      refused = admin.post("/models", model_json(`"timing":[],"page_select":` + select))
+      expect (refused.status(), refused.text_at("field")) == (400, field)
+    }
+
+    expect admin.get("/models").int_at("items.size") == 0
+    at_edge = `{"code":0,"prefix":[1,2,3,4,5,6,7,255],"standard":255}`
+    expect admin.post("/models", model_json(`"timing":[],"page_select":` + at_edge)).status() == 201
+    expect admin.get("/models/1").json_at("page_select") == at_edge
   })
 }
 

@@ -24,10 +24,7 @@ pub fn add_routes(edit router: http.Router<Text>) {
 }
 
 fn fetch(caller: http.SignedIn<Text>) -> Merged {
-  claim if succeeds {
-    is_safe(result.sequence.value.steps, result.sequence.value.timing)
-  }
-
+  claim if succeeds { is_playable(result) }
   claim before of_batch(_, asked) {
     any access.batch_of_station(_, _) returned own { own == asked }
   }
@@ -45,9 +42,7 @@ fn fetch(caller: http.SignedIn<Text>) -> Merged {
 }
 
 fn show(_: Engineer, edit tx: Tx, id: Int) -> Merged {
-  claim if succeeds {
-    is_safe(result.sequence.value.steps, result.sequence.value.timing)
-  }
+  claim if succeeds { is_playable(result) }
 
   unless_held(of_batch(edit tx, id))
 }
@@ -55,7 +50,7 @@ fn show(_: Engineer, edit tx: Tx, id: Int) -> Merged {
 // This comes after the cache, so it covers an entry of any age, and a held batch's stations don't
 // have it merged again each time that they ask.
 fn unless_held(take found: Merged) -> Merged {
-  claim succeeds == is_safe((old found).sequence.value.steps, (old found).sequence.value.timing)
+  claim succeeds == is_playable(old found)
   claim if succeeds { result == old found }
 
   if revision.find_hold(found.sequence.value) is some(why) { fail replies.held(why) }
@@ -68,6 +63,12 @@ pub data Merged is Json {
   batch_id: Int,
   revision: Int,
   sequence: format.Flat<Checked>,
+}
+
+// Whether a reply's steps are safe, by the `page_select` and the timing table that come with them.
+spec fn is_playable(reply: Merged) -> Bool {
+  sent = reply.sequence.value
+  is_safe(sent.steps, sent.page_select, sent.timing)
 }
 
 fn of_batch(edit tx: Tx, batch_id: Int) -> Merged {

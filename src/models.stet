@@ -1,4 +1,5 @@
-// Panel models. Each has a base sequence and a timing table, which never change.
+// Panel models. Each has a base sequence and a timing table, and may have a `page_select`. None of
+// them ever changes.
 import error
 import json { Json }
 import sql { Row }
@@ -10,6 +11,7 @@ import ./access { Engineer, Models, Paging }
 import ./replies
 import ./revision
 import ./sequence { Checked, NewName, NewStep, RequiredDelay, Step }
+import ./vendor_pages { PageSelect }
 
 pub fn add_routes(edit router: http.Router<Text>) {
   router.with(http.Options { max_body: 1 << 20 }, group => group.change("POST /models", add))
@@ -22,11 +24,16 @@ type Steps = List<NewStep> where it.size <= revision.max_steps
 // There's room for a row for each code.
 type Timing = List<RequiredDelay> where it.size <= 256
 
-data NewModel is Json { name: NewName, steps: Steps, timing: Timing }
+data NewModel { name: NewName, steps: Steps, timing: Timing, page_select: PageSelect? = none }
+NewModel is Json { null_is_none = false }
+
 data Summary is Json, Row { id: Id<Models>, name: Text }
 
 fn add(engineer: Engineer, edit tx: Tx, new: NewModel) -> Created<Summary> {
-  base = revision.check_base(new.steps, new.timing) catch why { fail replies.refused(why) }
+  base = revision.check_base(new.steps, new.page_select, new.timing) catch why {
+    fail replies.refused(why)
+  }
+
   Created(
     tx.execute_one<Summary>("""
       insert into {access.models(engineer)} (name, base) values ({new.name}, {json.AsText(base)})
@@ -41,9 +48,23 @@ fn list(engineer: Engineer, paging: Paging) -> Page<Summary> {
 }
 
 data Stored is Row { id: Int, name: Text, base: json.AsText<Checked> }
-data Model is Json { id: Int, name: Text, steps: List<Step>, timing: List<RequiredDelay> }
+
+data Model is Json {
+  id: Int,
+  name: Text,
+  steps: List<Step>,
+  timing: List<RequiredDelay>,
+  page_select: PageSelect?,
+}
 
 fn show(engineer: Engineer, edit tx: Tx, id: Int) -> Model {
   found = error.found(tx.find<Stored>(access.models(engineer), id))
-  Model { id, name: found.name, steps: found.base.value.steps, timing: found.base.value.timing }
+  base = found.base.value
+  Model {
+    id,
+    name: found.name,
+    steps: base.steps,
+    timing: base.timing,
+    page_select: base.page_select,
+  }
 }

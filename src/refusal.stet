@@ -3,8 +3,10 @@ import ./patch { Edit, EditError }
 import ./sequence {
   Byte, Fault, Name, RequiredDelay, Step, is_sent_after, is_sent_at, stays_lit, waits_at,
 }
+import ./vendor_pages { PageSelect, has_good_selects, is_bad_select_at }
 
 pub type Rule =
+  | bad_page_select
   | no_sleep_out
   | no_display_on
   | second_sleep_out
@@ -37,9 +39,11 @@ pub fn of_edit(error: EditError) -> Refusal {
 }
 
 // `steps` is the sequence that has the fault, and `before` is what it was until the patch.
-pub fn of_fault(fault: Fault, steps: [Step], before: [Step]) -> Refusal {
+pub fn of_fault(fault: Fault, steps: [Step], select: PageSelect?, before: [Step]) -> Refusal {
   claim every timing: [RequiredDelay] {
-    if sequence.is_true_of(fault, steps, timing) { explains(result, steps, timing, before) }
+    if sequence.is_true_of(fault, steps, select, timing) {
+      explains(result, steps, select, timing, before)
+    }
   }
 
   claim if fault is not :missing(_) { result.step is not none }
@@ -48,6 +52,11 @@ pub fn of_fault(fault: Fault, steps: [Step], before: [Step]) -> Refusal {
   }
 
   match fault {
+    :bad_select(at) => Refusal {
+      rule: :bad_page_select,
+      step: steps[at].name(),
+      message: "{steps[at].name()} selects a page, so its data has to be the prefix and one byte",
+    }
     :missing(code) => {
       rule: Rule = if code == sequence.sleep_out { :no_sleep_out } else { :no_display_on }
       lost = before.first_where(step => step.sends(code))
@@ -108,10 +117,16 @@ fn title(code: Byte) -> Str {
 pub spec fn explains(
   refused: Refusal,
   steps: [Step],
+  select: PageSelect?,
   timing: [RequiredDelay],
   before: [Step],
 ) -> Bool {
   match refused.rule {
+    :bad_page_select => any at in 0..steps.size {
+      refused.step == steps[at].name()
+        and is_bad_select_at(steps, select, at)
+        and has_good_selects(steps, select, at)
+    }
     :no_sleep_out => is_lost(refused.step, 0x11, steps, before)
     :no_display_on => is_lost(refused.step, 0x29, steps, before)
     :second_sleep_out => any at in 0..steps.size {

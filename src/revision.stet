@@ -4,6 +4,7 @@ import sql { Row }
 import ./patch { Edit }
 import ./refusal { Refusal }
 import ./sequence { Checked, RequiredDelay, Step, has_unique_names, is_safe, is_well_formed }
+import ./vendor_pages { PageSelect }
 
 // A patch reads and replays all of its batch's earlier ones, so these bound its work.
 pub const max_steps = 2_000
@@ -28,11 +29,13 @@ pub spec fn steps_at(base: [Step], patches: Patches, revision: Int) -> [Step]? {
 }
 
 pub spec fn is_undamaged(base: Checked, patches: Patches) -> Bool {
-  steps_at(base.steps, patches, patches.size) is some(steps) and is_well_formed(steps, base.timing)
+  steps_at(base.steps, patches, patches.size) is some(steps)
+    and is_well_formed(steps, base.page_select, base.timing)
 }
 
 pub spec fn merges_safely(base: Checked, patches: Patches) -> Bool {
-  steps_at(base.steps, patches, patches.size) is some(steps) and is_safe(steps, base.timing)
+  steps_at(base.steps, patches, patches.size) is some(steps)
+    and is_safe(steps, base.page_select, base.timing)
 }
 
 // No revision has two steps with one name, unless its base did.
@@ -48,12 +51,15 @@ pub proof fn names_stay_unique(base: [Step], patches: Patches, revision: Int) {
   }
 }
 
-pub fn check_base(steps: [Step], timing: [RequiredDelay]) -> Checked {
+pub fn check_base(steps: [Step], select: PageSelect?, timing: [RequiredDelay]) -> Checked {
   proved require steps.size <= 2_000  // A route has to refuse a longer one as it reads it.
-  claim succeeds == (has_unique_names(steps) and is_safe(steps, timing))
-  claim if succeeds { result.steps == steps and result.timing == timing }
+  claim succeeds == (has_unique_names(steps) and is_safe(steps, select, timing))
+  claim if succeeds {
+    result.steps == steps and result.page_select == select and result.timing == timing
+  }
+
   claim if fails {
-    fails Refusal(refused) and refusal.explains(refused, steps, timing, before: [])
+    fails Refusal(refused) and refusal.explains(refused, steps, select, timing, before: [])
   }
 
   var names = Set<Text>()
@@ -67,13 +73,16 @@ pub fn check_base(steps: [Step], timing: [RequiredDelay]) -> Checked {
     names.add(step.name())
   }
 
-  sequence.check(steps, timing) catch fault { fail refusal.of_fault(fault, steps, before: []) }
+  sequence.check(steps, select, timing) catch fault {
+    fail refusal.of_fault(fault, steps, select, before: [])
+  }
 }
 
 pub fn merge(base: Checked, patches: Patches) -> Checked {
   claim succeeds == is_undamaged(base, patches)
   claim if succeeds {
     steps_at(base.steps, patches, patches.size) == some(result.steps)
+      and result.page_select == base.page_select
       and result.timing == base.timing
   }
 
@@ -86,18 +95,20 @@ pub fn merge(base: Checked, patches: Patches) -> Checked {
     steps = patch.apply(steps, next.edits.value) catch _ { fail Damaged {} }
   }
 
-  sequence.check_stored(steps, base.timing) catch _ { fail Damaged {} }
+  sequence.check_stored(steps, base.page_select, base.timing) catch _ { fail Damaged {} }
 }
 
 // Says why a batch with this merged sequence is held, if it is. Only an earlier version of this
 // program, or a write from outside, can have stored such a sequence.
 pub fn find_hold(merged: Checked) -> Refusal? {
-  claim (result is none) == is_safe(merged.steps, merged.timing)
+  claim (result is none) == is_safe(merged.steps, merged.page_select, merged.timing)
   claim if result is some(why) {
-    why.step is not none and refusal.explains(why, merged.steps, merged.timing, before: [])
+    why.step is not none
+      and refusal.explains(why, merged.steps, merged.page_select, merged.timing, before: [])
   }
 
-  refusal.of_fault(try sequence.find_dark_fault(merged.steps), merged.steps, before: [])
+  fault = try sequence.find_dark_fault(merged.steps)
+  refusal.of_fault(fault, merged.steps, merged.page_select, before: [])
 }
 
 // Once one patch doesn't apply, no later revision exists.
@@ -125,7 +136,7 @@ pub fn accept(base: Checked, edit patches: Patches, new: Patch) {
     == (is_undamaged(base, old patches)
       and revision <= 100
       and proposed is some(steps)
-      and is_safe(steps, base.timing)
+      and is_safe(steps, base.page_select, base.timing)
       and steps.size <= 2_000)
 
   // It's applied whole or not at all, and no earlier patch is lost or changed.
@@ -151,7 +162,7 @@ pub fn accept(base: Checked, edit patches: Patches, new: Patch) {
   claim if fails Refusal(refused) {
     current is some(earlier)
       and if proposed is some(steps) {
-        refusal.explains(refused, steps, base.timing, earlier)
+        refusal.explains(refused, steps, base.page_select, base.timing, earlier)
       } else {
         refusal.explains_edits(refused, earlier, new.edits.value)
       }
@@ -175,8 +186,8 @@ pub fn accept(base: Checked, edit patches: Patches, new: Patch) {
   if patches.size >= max_patches { fail OverLimit.too_many_patches }
   steps = patch.apply(before.steps, new.edits.value) catch e { fail refusal.of_edit(e) }
   if steps.size > max_steps { fail OverLimit.too_many_steps }
-  _ = sequence.check(steps, base.timing) catch fault {
-    fail refusal.of_fault(fault, steps, before.steps)
+  _ = sequence.check(steps, base.page_select, base.timing) catch fault {
+    fail refusal.of_fault(fault, steps, base.page_select, before.steps)
   }
 
   proof next_revision_is_free(base.steps, patches)

@@ -2,7 +2,7 @@ import ./plain
 import ./refusal { Rule }
 import ./samples { after, base, before, codes, command, delay, removing, replacing, timing }
 
-fn model() -> Checked { check_base(base(), timing()) }
+fn model() -> Checked { check_base(base(), none, timing()) }
 
 fn patch_of(edits: List<Edit>) -> Patch {
   Patch { edits: json.AsText(edits), note: "", author: "ann" }
@@ -20,9 +20,14 @@ fn refusal_of(edits: List<Edit>) -> (Rule, Text)? {
 }
 
 test "a base has to pass the checks" {
-  expect check_base(base(), timing()).steps == base()
-  expect check_base(base()[..5], timing()) fails Refusal { rule: :no_display_on, step: none, .. }
-  expect check_base(base() + [command("again", 0x29)], timing()) fails Refusal {
+  expect check_base(base(), none, timing()).steps == base()
+  expect check_base(base()[..5], none, timing()) fails Refusal {
+    rule: :no_display_on,
+    step: none,
+    ..,
+  }
+
+  expect check_base(base() + [command("again", 0x29)], none, timing()) fails Refusal {
     rule: :second_display_on,
     step: some("again"),
     message: "display_on and again are both a display-on",
@@ -31,11 +36,11 @@ test "a base has to pass the checks" {
 
 test "a base needs no timing rows, and no steps but sleep-out and display-on" {
   bare = [command("sleep_out", 0x11), command("display_on", 0x29)]
-  expect check_base(bare, []).steps == bare
+  expect check_base(bare, none, []).steps == bare
 }
 
 test "a base can't have two steps with one name" {
-  expect check_base(base() + [delay("gamma", 1)], timing()) fails Refusal {
+  expect check_base(base() + [delay("gamma", 1)], none, timing()) fails Refusal {
     rule: :name_taken,
     step: some("gamma"),
     ..,

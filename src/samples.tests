@@ -1,6 +1,7 @@
-// A small panel that the tests share.
+// Small panels that the tests share.
 import ./patch { Edit, Placed, Removed }
 import ./sequence { Byte, Command, Data, Delay, Milliseconds, Name, RequiredDelay, Step }
+import ./vendor_pages { PageSelect }
 
 pub fn command(name: Name, code: Byte, data: Data = []) -> Step {
   :command(Command { name, code, data })
@@ -25,6 +26,11 @@ pub fn base() -> List<Step> {
     command("display_on", 0x29),
   ]
 }
+
+// As on an ILI9881C.
+pub fn ili_select() -> PageSelect { PageSelect { code: 255, prefix: [152, 129], standard: 0 } }
+
+pub fn to_page(name: Name, page: Byte) -> Step { command(name, 255, [152, 129, page]) }
 
 pub fn replacing(target: Name, step: Step) -> Edit { :replace(Placed { target, step }) }
 pub fn before(target: Name, step: Step) -> Edit { :insert_before(Placed { target, step }) }

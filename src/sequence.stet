@@ -1,5 +1,6 @@
 // An init sequence, and the checks that it has to pass before a station may play it.
 import json { Json }
+import ./vendor_pages { PageSelect, find_bad_select, has_good_selects, is_bad_select_at }
 
 // A step's name is how a patch finds it, and how a refusal points to it.
 pub type Name = Text where 1 <= it.size <= 100
@@ -91,12 +92,14 @@ pub spec fn stays_lit(steps: [Step], count: Int) -> Bool {
 }
 
 // Whatever any version of this program has stored is well formed, though it may not stay lit.
-pub spec fn is_well_formed(steps: [Step], timing: [RequiredDelay]) -> Bool {
-  wakes_in_order(steps) and keeps_timing(steps, timing)
+pub spec fn is_well_formed(steps: [Step], select: PageSelect?, timing: [RequiredDelay]) -> Bool {
+  has_good_selects(steps, select, steps.size)
+    and wakes_in_order(steps)
+    and keeps_timing(steps, timing)
 }
 
-pub spec fn is_safe(steps: [Step], timing: [RequiredDelay]) -> Bool {
-  is_well_formed(steps, timing) and stays_lit(steps, steps.size)
+pub spec fn is_safe(steps: [Step], select: PageSelect?, timing: [RequiredDelay]) -> Bool {
+  is_well_formed(steps, select, timing) and stays_lit(steps, steps.size)
 }
 
 // This isn't part of `is_safe`, which is tested on every read: comparing each pair would be slow.
@@ -108,36 +111,49 @@ pub spec fn has_unique_names(steps: [Step]) -> Bool {
 
 // ## The checks
 
-// A well-formed sequence, with the table that it was checked against. One that's read from JSON, as
-// from a row or a cache, is checked again. It may leave the panel dark, since old rows have to
-// open.
-pub type Checked { pub readonly steps: List<Step>, pub readonly timing: List<RequiredDelay> }
+// A well-formed sequence, with the table and the pages that it was checked against. One that's read
+// from JSON, as from a row or a cache, is checked again. It may leave the panel dark, since old
+// rows have to open.
+pub type Checked {
+  pub readonly steps: List<Step>,
+  pub readonly timing: List<RequiredDelay>,
+  pub readonly page_select: PageSelect? = none,
+}
   // allow(slow-guard): two inner loops run once each, and the third is over a short timing table.
-  claim is_well_formed(@steps, @timing)
+  claim is_well_formed(@steps, @page_select, @timing)
 
 pub Checked is Json
 
 // For a new base, or the sequence that a new patch leaves.
-pub fn check(steps: [Step], timing: [RequiredDelay]) -> Checked {
-  claim succeeds == is_safe(steps, timing)
-  claim if succeeds { result.steps == steps and result.timing == timing }
-  claim if fails Fault(fault) { is_true_of(fault, steps, timing) }
+pub fn check(steps: [Step], select: PageSelect?, timing: [RequiredDelay]) -> Checked {
+  claim succeeds == is_safe(steps, select, timing)
+  claim if succeeds {
+    result.steps == steps and result.page_select == select and result.timing == timing
+  }
 
-  if find_fault(steps, timing) is some(fault) { fail fault }
-  Checked { steps, timing }
+  claim if fails Fault(fault) { is_true_of(fault, steps, select, timing) }
+
+  if find_fault(steps, select, timing) is some(fault) { fail fault }
+  Checked { steps, timing, page_select: select }
 }
 
 // For what was accepted earlier.
-pub fn check_stored(steps: [Step], timing: [RequiredDelay]) -> Checked {
-  claim succeeds == is_well_formed(steps, timing)
-  claim if succeeds { result.steps == steps and result.timing == timing }
+pub fn check_stored(steps: [Step], select: PageSelect?, timing: [RequiredDelay]) -> Checked {
+  claim succeeds == is_well_formed(steps, select, timing)
+  claim if succeeds {
+    result.steps == steps and result.page_select == select and result.timing == timing
+  }
 
-  if (find_order_fault(steps) else find_timing_fault(steps, timing)) is some(fault) { fail fault }
-  Checked { steps, timing }
+  found = find_bad_select(steps, select)
+    else find_order_fault(steps)
+    else find_timing_fault(steps, timing)
+  if found is some(fault) { fail fault }
+  Checked { steps, timing, page_select: select }
 }
 
 // `at` and `again` are positions in the sequence that was checked.
 pub type Fault =
+  | bad_select(at: Size)
   | missing(code: Byte)
   | repeated(code: Byte, at: Size, again: Size)
   | display_on_too_early(at: Size)
@@ -154,8 +170,14 @@ pub spec fn asks_for(steps: [Step], at: Int, timing: [RequiredDelay], min_ms: In
 }
 
 // What a fault says about the steps that it points to.
-pub spec fn is_true_of(fault: Fault, steps: [Step], timing: [RequiredDelay]) -> Bool {
+pub spec fn is_true_of(
+  fault: Fault,
+  steps: [Step],
+  select: PageSelect?,
+  timing: [RequiredDelay],
+) -> Bool {
   match fault {
+    :bad_select(at) => is_bad_select_at(steps, select, at) and has_good_selects(steps, select, at)
     :missing(code) => (code == 0x11 or code == 0x29)
       and every at in 0..steps.size { not is_sent_at(steps, at, code) }
     :repeated(code, at, again) => (code == 0x11 or code == 0x29)
@@ -175,17 +197,20 @@ pub spec fn is_true_of(fault: Fault, steps: [Step], timing: [RequiredDelay]) -> 
   }
 }
 
-fn find_fault(steps: [Step], timing: [RequiredDelay]) -> Fault? {
-  claim (result is none) == is_safe(steps, timing)
-  claim if result is some(fault) { is_true_of(fault, steps, timing) }
+fn find_fault(steps: [Step], select: PageSelect?, timing: [RequiredDelay]) -> Fault? {
+  claim (result is none) == is_safe(steps, select, timing)
+  claim if result is some(fault) { is_true_of(fault, steps, select, timing) }
 
-  find_order_fault(steps) else find_dark_fault(steps) else find_timing_fault(steps, timing)
+  find_bad_select(steps, select)
+    else find_order_fault(steps)
+    else find_dark_fault(steps)
+    else find_timing_fault(steps, timing)
 }
 
 fn find_order_fault(steps: [Step]) -> Fault? {
   claim (result is none) == wakes_in_order(steps)
-  claim every timing: [RequiredDelay] {
-    if result is some(fault) { is_true_of(fault, steps, timing) }
+  claim every select: PageSelect?, timing: [RequiredDelay] {
+    if result is some(fault) { is_true_of(fault, steps, select, timing) }
   }
 
   wake = steps.find_where(step => step.sends(sleep_out)) else return :missing(sleep_out)
@@ -200,8 +225,8 @@ fn find_order_fault(steps: [Step]) -> Fault? {
 
 pub fn find_dark_fault(steps: [Step]) -> Fault? {
   claim (result is none) == stays_lit(steps, steps.size)
-  claim every timing: [RequiredDelay] {
-    if result is some(fault) { is_true_of(fault, steps, timing) }
+  claim every select: PageSelect?, timing: [RequiredDelay] {
+    if result is some(fault) { is_true_of(fault, steps, select, timing) }
   }
 
   var is_awake = false, is_on = false
@@ -221,7 +246,9 @@ pub fn find_dark_fault(steps: [Step]) -> Fault? {
 
 fn find_timing_fault(steps: [Step], timing: [RequiredDelay]) -> Fault? {
   claim (result is none) == keeps_timing(steps, timing)
-  claim if result is some(fault) { is_true_of(fault, steps, timing) }
+  claim every select: PageSelect? {
+    if result is some(fault) { is_true_of(fault, steps, select, timing) }
+  }
 
   for at, step in steps {
     min_ms = required_after(step, timing) else continue
@@ -247,8 +274,13 @@ fn required_after(step: Step, timing: [RequiredDelay]) -> Milliseconds? {
 
 // One harm that the checks are there to prevent: display-on always comes after sleep-out and the
 // wait that the table asks for.
-pub proof fn display_on_follows_the_wait(steps: [Step], timing: [RequiredDelay], on: Int) {
-  require is_safe(steps, timing), is_sent_at(steps, on, 0x29)
+pub proof fn display_on_follows_the_wait(
+  steps: [Step],
+  select: PageSelect?,
+  timing: [RequiredDelay],
+  on: Int,
+) {
+  require is_safe(steps, select, timing), is_sent_at(steps, on, 0x29)
   claim any wake in 0..on {
     is_sent_at(steps, wake, 0x11) and every row in timing {
       if row.after_code == 0x11 { wake + 1 < on and waits_at(steps, wake + 1, row.min_ms) }
@@ -275,12 +307,12 @@ spec fn is_on_after(steps: [Step], count: Int) -> Bool {
 
 // The other harm: a good panel is dark when it's tested. From a safe sequence's display-on to its
 // end, the panel is awake and on.
-pub proof fn panel_is_lit(steps: [Step], timing: [RequiredDelay], count: Int) {
-  require is_safe(steps, timing)
+pub proof fn panel_is_lit(steps: [Step], select: PageSelect?, timing: [RequiredDelay], count: Int) {
+  require is_safe(steps, select, timing)
   claim if any at in 0..count { is_sent_at(steps, at, 0x11) } { is_awake_after(steps, count) }
   claim if any at in 0..count { is_sent_at(steps, at, 0x29) } {
     is_awake_after(steps, count) and is_on_after(steps, count)
   }
 
-  if count > 0 { panel_is_lit(steps, timing, count - 1) }
+  if count > 0 { panel_is_lit(steps, select, timing, count - 1) }
 }
