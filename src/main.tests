@@ -976,6 +976,47 @@ test "a select's data is the prefix and exactly one byte" {
   })
 }
 
+test "a sequence has to end on the standard page, and its last select is named" {
+  with_server(() => {
+    (admin, batch) = set_up_paged_batch(paged_base())
+    away = after("display_on", to_page("to_4", 4))
+    expect refusal_in(post_patch(admin, batch, [away])) == (422, "ends_on_vendor_page", "to_4")
+    ending = [to_page("to_4", 4), to_page("to_4_again", 4), command("pump", 110)]
+    expect refusal_in(post_model(admin, "other", base() + ending, timing(), ili_select()))
+      == (422, "ends_on_vendor_page", "to_4_again")
+
+    // This fault comes after a dark panel, and before one of timing.
+    expect refusal_in(post_patch(admin, batch, [away, before("to_4", nap())]))
+      == (422, "sleep_in_after_sleep_out", "nap")
+    expect refusal_in(post_patch(admin, batch, [away, removing("reset_wait")]))
+      == (422, "ends_on_vendor_page", "to_4")
+    expect post_patch(admin, batch, [away, after("to_4", to_page("done", 0))]).status() == 201
+  })
+}
+
+// Each of these is stored after display-on. A batch that's dark too is still damaged, and not held.
+fn damaging_endings() -> List<List<Step>> {
+  bad = command("bad", 255, [152, 128, 0])
+  [[bad], [to_page("to_4", 4)], [nap(), bad], [nap(), to_page("to_4", 4)]]
+}
+
+test "a bad select or a vendor page at the end gets 500, in a base or a patch stored by hand" {
+  ending = damaging_endings()[each(0..4)]
+  with_server(() => {
+    (admin, patched) = set_up_paged_batch(paged_base())
+    store_patch(patched, ending.reversed().map(step => after("display_on", step)))
+    stored = json.object().put("steps", base() + ending).put("timing", timing())
+    store_model("by hand", stored.put("page_select", ili_select()).finish())
+    station = add_station(admin, patched)
+    for batch in [patched, post_batch(admin, 2, "week 1").int_at("id")] {
+      _ = assign(admin, 1, batch)
+      expect fetch(station).status() == 500 and not fetch(station).contains("sleep_out")
+      expect admin.get("/batches/{batch}/sequence").status() == 500
+      expect post_patch(admin, batch, ending.map(step => removing(step.name()))).status() == 500
+    }
+  })
+}
+
 // The sample panel, with more members.
 fn model_json(members: Str) -> Text {
   `{"name":"by hand","steps":` + json.encode(base()) + "," + members + "}"

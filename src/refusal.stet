@@ -3,7 +3,9 @@ import ./patch { Edit, EditError }
 import ./sequence {
   Byte, Fault, Name, RequiredDelay, Step, is_sent_after, is_sent_at, stays_lit, waits_at,
 }
-import ./vendor_pages { PageSelect, has_good_selects, is_bad_select_at }
+import ./vendor_pages {
+  PageSelect, has_good_selects, is_bad_select_at, is_last_select_at, is_standard_at,
+}
 
 pub type Rule =
   | bad_page_select
@@ -15,6 +17,7 @@ pub type Rule =
   | reset_after_sleep_out
   | sleep_in_after_sleep_out
   | display_off_after_display_on
+  | ends_on_vendor_page
   | delay_missing
   | delay_too_short
   | unknown_step
@@ -92,6 +95,11 @@ pub fn of_fault(fault: Fault, steps: [Step], select: PageSelect?, before: [Step]
       step: steps[at].name(),
       message: "{steps[at].name()} turns the display off after display-on",
     }
+    :ends_on_vendor_page(at) => Refusal {
+      rule: :ends_on_vendor_page,
+      step: steps[at].name(),
+      message: "{steps[at].name()} is the last select, and doesn't go back to the standard page",
+    }
     :delay_missing(at, min_ms) => Refusal {
       rule: :delay_missing,
       step: steps[at].name(),
@@ -143,6 +151,10 @@ pub spec fn explains(
     :reset_after_sleep_out => is_first_to_darken(refused.step, 0x01, 0x11, steps)
     :sleep_in_after_sleep_out => is_first_to_darken(refused.step, 0x10, 0x11, steps)
     :display_off_after_display_on => is_first_to_darken(refused.step, 0x28, 0x29, steps)
+    :ends_on_vendor_page => not is_standard_at(steps, select, steps.size)
+      and any at in 0..steps.size {
+        refused.step == steps[at].name() and is_last_select_at(steps, select, at)
+      }
     :delay_missing => any at in 0..steps.size {
       refused.step == steps[at].name()
         and not waits_at(steps, at + 1, 0)

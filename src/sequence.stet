@@ -1,6 +1,9 @@
 // An init sequence, and the checks that it has to pass before a station may play it.
 import json { Json }
-import ./vendor_pages { PageSelect, find_bad_select, has_good_selects, is_bad_select_at }
+import ./vendor_pages {
+  PageSelect, find_bad_select, find_vendor_ending, has_good_selects, is_bad_select_at,
+  is_last_select_at, is_standard_at,
+}
 
 // A step's name is how a patch finds it, and how a refusal points to it.
 pub type Name = Text where 1 <= it.size <= 100
@@ -95,6 +98,7 @@ pub spec fn stays_lit(steps: [Step], count: Int) -> Bool {
 pub spec fn is_well_formed(steps: [Step], select: PageSelect?, timing: [RequiredDelay]) -> Bool {
   has_good_selects(steps, select, steps.size)
     and wakes_in_order(steps)
+    and is_standard_at(steps, select, steps.size)
     and keeps_timing(steps, timing)
 }
 
@@ -119,8 +123,8 @@ pub type Checked {
   pub readonly timing: List<RequiredDelay>,
   pub readonly page_select: PageSelect? = none,
 }
-  // allow(slow-guard): two inner loops run once each, and the third is over a short timing table.
-  claim is_well_formed(@steps, @page_select, @timing)
+  // This means `is_well_formed`, which would be too slow to test on every read.
+  claim find_damage(@steps, @page_select, @timing) is none
 
 pub Checked is Json
 
@@ -144,14 +148,11 @@ pub fn check_stored(steps: [Step], select: PageSelect?, timing: [RequiredDelay])
     result.steps == steps and result.page_select == select and result.timing == timing
   }
 
-  found = find_bad_select(steps, select)
-    else find_order_fault(steps)
-    else find_timing_fault(steps, timing)
-  if found is some(fault) { fail fault }
+  if find_damage(steps, select, timing) is some(fault) { fail fault }
   Checked { steps, timing, page_select: select }
 }
 
-// `at` and `again` are positions in the sequence that was checked.
+// `at`, `again` and `last_select` are positions in the sequence that was checked.
 pub type Fault =
   | bad_select(at: Size)
   | missing(code: Byte)
@@ -160,6 +161,7 @@ pub type Fault =
   | late_reset(at: Size)
   | late_sleep_in(at: Size)
   | late_display_off(at: Size)
+  | ends_on_vendor_page(last_select: Size)
   | delay_missing(at: Size, min_ms: Milliseconds)
   | delay_too_short(at: Size, min_ms: Milliseconds)
 
@@ -189,6 +191,8 @@ pub spec fn is_true_of(
     :late_reset(at) => is_sent_after(steps, at, 0x01, 0x11) and stays_lit(steps, at)
     :late_sleep_in(at) => is_sent_after(steps, at, 0x10, 0x11) and stays_lit(steps, at)
     :late_display_off(at) => is_sent_after(steps, at, 0x28, 0x29) and stays_lit(steps, at)
+    :ends_on_vendor_page(at) =>
+      is_last_select_at(steps, select, at) and not is_standard_at(steps, select, steps.size)
     :delay_missing(at, min_ms) =>
       asks_for(steps, at, timing, min_ms) and not waits_at(steps, at + 1, 0)
     :delay_too_short(at, min_ms) => asks_for(steps, at - 1, timing, min_ms)
@@ -204,6 +208,17 @@ fn find_fault(steps: [Step], select: PageSelect?, timing: [RequiredDelay]) -> Fa
   find_bad_select(steps, select)
     else find_order_fault(steps)
     else find_dark_fault(steps)
+    else find_vendor_ending(steps, select)
+    else find_timing_fault(steps, timing)
+}
+
+// Finds a fault that no version of this program has accepted.
+fn find_damage(steps: [Step], select: PageSelect?, timing: [RequiredDelay]) -> Fault? {
+  claim (result is none) == is_well_formed(steps, select, timing)
+
+  find_bad_select(steps, select)
+    else find_order_fault(steps)
+    else find_vendor_ending(steps, select)
     else find_timing_fault(steps, timing)
 }
 
