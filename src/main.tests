@@ -994,6 +994,78 @@ test "a sequence has to end on the standard page, and its last select is named" 
   })
 }
 
+test "a patch can't move a write to another page, however it changes the selects" {
+  with_server(() => {
+    (admin, batch) = set_up_paged_batch(paged_base())
+    station = add_station(admin, batch)
+    for change in [
+      removing("to_power"),
+      replacing("to_power", to_page("to_power", 2)),
+      replacing("to_power", command("to_power", 0xB0)),
+      replacing("to_power", delay("to_power", 1)),
+      before("vcom", to_page("to_4", 4)),
+    ] {
+      expect refusal_in(post_patch(admin, batch, [change])) == (422, "page_changed", "vcom")
+    }
+
+    refused = post_patch(admin, batch, [removing("to_standard")])
+    expect refused.text_at("message") == "gamma would move from page 0 to page 1"
+    expect fetch(station).int_at("revision") == 0
+  })
+}
+
+test "a delay, a select and a new name may be on any page" {
+  with_server(() => {
+    (admin, batch) = set_up_paged_batch(paged_base())
+    patches: List<List<Edit>> = [
+      [after("vcom", delay("settle", 1))],
+      [before("settle", to_page("to_4", 4))],  // This moves a delay and a select.
+      [replacing("to_power", to_page("to_power", 2)), replacing("vcom", command("vgh", 83))],
+      [replacing("to_4", command("to_4", 0xB0))],  // A select becomes a write.
+      [removing("vgh"), after("settle", to_page("vgh", 0))],  // A write becomes a select.
+      [after("gamma", command("vcom", 83))],  // Only an earlier revision had this name.
+    ]
+    for at, edits in patches {
+      expect post_patch(admin, batch, edits).int_at("revision") == at + 1
+    }
+
+    // A write that a patch added is kept on its page too.
+    moved = post_patch(admin, batch, [removing("vcom"), after("to_power", command("vcom", 83))])
+    expect refusal_in(moved) == (422, "page_changed", "vcom")
+  })
+}
+
+test "of two patches at once that only keep a write's page apart, one is refused" {
+  with_server(() => {
+    (admin, batch) = set_up_paged_batch(paged_base())
+    _ = post_patch(admin, batch, [after("to_power", to_page("to_power_again", 1))])
+    names: [Name; 2] = ["to_power", "to_power_again"]
+    replies = tasks.map_index(2, i => post_patch(admin, batch, [removing(names[i])]))
+    by_status = replies.sorted_by(reply => reply.status())
+    expect by_status[0].status() == 201
+      and refusal_in(by_status[1]) == (422, "page_changed", "vcom")
+  })
+}
+
+test "a name that was stored by hand on two pages can't hide a move" {
+  with_server(() => {
+    admin = log_in("admin")
+    steps = paged_base() + [to_page("to_4", 4), command("vcom", 83), to_page("done", 0)]
+    stored = json.object().put("steps", steps).put("timing", timing())
+    store_model("by hand", stored.put("page_select", ili_select()).finish())
+    batch = post_batch(admin, 1, "week 1").int_at("id")
+    for change in [
+      replacing("to_4", to_page("to_4", 1)),
+      replacing("to_power", to_page("to_power", 4)),
+    ] {
+      expect refusal_in(post_patch(admin, batch, [change])) == (422, "page_changed", "vcom")
+    }
+
+    renames = [replacing("vcom", command("vcom_1", 83)), replacing("vcom", command("vcom_4", 83))]
+    expect post_patch(admin, batch, renames).status() == 201
+  })
+}
+
 // Each of these is stored after display-on. A batch that's dark too is still damaged, and not held.
 fn damaging_endings() -> List<List<Step>> {
   bad = command("bad", 255, [152, 128, 0])

@@ -4,11 +4,13 @@ import ./sequence {
   Byte, Fault, Name, RequiredDelay, Step, is_sent_after, is_sent_at, stays_lit, waits_at,
 }
 import ./vendor_pages {
-  PageSelect, has_good_selects, is_bad_select_at, is_last_select_at, is_standard_at,
+  PageSelect, has_good_selects, has_moved, keeps_pages, is_bad_select_at, is_last_select_at,
+  is_standard_at,
 }
 
 pub type Rule =
   | bad_page_select
+  | page_changed
   | no_sleep_out
   | no_display_on
   | second_sleep_out
@@ -44,7 +46,7 @@ pub fn of_edit(error: EditError) -> Refusal {
 // `steps` is the sequence that has the fault, and `before` is what it was until the patch.
 pub fn of_fault(fault: Fault, steps: [Step], select: PageSelect?, before: [Step]) -> Refusal {
   claim every timing: [RequiredDelay] {
-    if sequence.is_true_of(fault, steps, select, timing) {
+    if sequence.is_true_of(fault, steps, select, timing, before) {
       explains(result, steps, select, timing, before)
     }
   }
@@ -59,6 +61,11 @@ pub fn of_fault(fault: Fault, steps: [Step], select: PageSelect?, before: [Step]
       rule: :bad_page_select,
       step: steps[at].name(),
       message: "{steps[at].name()} selects a page, so its data has to be the prefix and one byte",
+    }
+    :page_changed(at, from, to) => Refusal {
+      rule: :page_changed,
+      step: steps[at].name(),
+      message: "{steps[at].name()} would move from page {from} to page {to}",
     }
     :missing(code) => {
       rule: Rule = if code == sequence.sleep_out { :no_sleep_out } else { :no_display_on }
@@ -134,6 +141,11 @@ pub spec fn explains(
       refused.step == steps[at].name()
         and is_bad_select_at(steps, select, at)
         and has_good_selects(steps, select, at)
+    }
+    :page_changed => any at in 0..steps.size {
+      refused.step == steps[at].name()
+        and has_moved(steps, select, before, at)
+        and keeps_pages(steps, select, before, at)
     }
     :no_sleep_out => is_lost(refused.step, 0x11, steps, before)
     :no_display_on => is_lost(refused.step, 0x29, steps, before)

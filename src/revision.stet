@@ -4,7 +4,7 @@ import sql { Row }
 import ./patch { Edit }
 import ./refusal { Refusal }
 import ./sequence { Checked, RequiredDelay, Step, has_unique_names, is_safe, is_well_formed }
-import ./vendor_pages { PageSelect }
+import ./vendor_pages { PageSelect, keeps_pages }
 
 // A patch reads and replays all of its batch's earlier ones, so these bound its work.
 pub const max_steps = 2_000
@@ -73,7 +73,7 @@ pub fn check_base(steps: [Step], select: PageSelect?, timing: [RequiredDelay]) -
     names.add(step.name())
   }
 
-  sequence.check(steps, select, timing) catch fault {
+  sequence.check(steps, select, timing, before: []) catch fault {
     fail refusal.of_fault(fault, steps, select, before: [])
   }
 }
@@ -131,12 +131,15 @@ pub fn accept(base: Checked, edit patches: Patches, new: Patch) {
     none
   }
 
-  // A patch is accepted just if it leaves a safe sequence, within the limits.
+  // A patch is accepted just if it leaves a safe sequence, within the limits, and moves no write to
+  // another page.
   claim succeeds
     == (is_undamaged(base, old patches)
       and revision <= 100
       and proposed is some(steps)
       and is_safe(steps, base.page_select, base.timing)
+      and current is some(earlier)
+      and keeps_pages(steps, base.page_select, earlier, steps.size)
       and steps.size <= 2_000)
 
   // It's applied whole or not at all, and no earlier patch is lost or changed.
@@ -186,7 +189,7 @@ pub fn accept(base: Checked, edit patches: Patches, new: Patch) {
   if patches.size >= max_patches { fail OverLimit.too_many_patches }
   steps = patch.apply(before.steps, new.edits.value) catch e { fail refusal.of_edit(e) }
   if steps.size > max_steps { fail OverLimit.too_many_steps }
-  _ = sequence.check(steps, base.page_select, base.timing) catch fault {
+  _ = sequence.check(steps, base.page_select, base.timing, before.steps) catch fault {
     fail refusal.of_fault(fault, steps, base.page_select, before.steps)
   }
 

@@ -1,8 +1,8 @@
 // An init sequence, and the checks that it has to pass before a station may play it.
 import json { Json }
 import ./vendor_pages {
-  PageSelect, find_bad_select, find_vendor_ending, has_good_selects, is_bad_select_at,
-  is_last_select_at, is_standard_at,
+  PageSelect, find_bad_select, find_move, has_moved, keeps_pages, find_vendor_ending,
+  has_good_selects, is_bad_select_at, is_last_select_at, is_standard_at,
 }
 
 // A step's name is how a patch finds it, and how a refusal points to it.
@@ -128,16 +128,22 @@ pub type Checked {
 
 pub Checked is Json
 
-// For a new base, or the sequence that a new patch leaves.
-pub fn check(steps: [Step], select: PageSelect?, timing: [RequiredDelay]) -> Checked {
-  claim succeeds == is_safe(steps, select, timing)
+// For the sequence that a new patch leaves, or for a new base, whose `before` is empty.
+pub fn check(
+  steps: [Step],
+  select: PageSelect?,
+  timing: [RequiredDelay],
+  before: [Step],
+) -> Checked {
+  claim succeeds
+    == (is_safe(steps, select, timing) and keeps_pages(steps, select, before, steps.size))
   claim if succeeds {
     result.steps == steps and result.page_select == select and result.timing == timing
   }
 
-  claim if fails Fault(fault) { is_true_of(fault, steps, select, timing) }
+  claim if fails Fault(fault) { is_true_of(fault, steps, select, timing, before) }
 
-  if find_fault(steps, select, timing) is some(fault) { fail fault }
+  if find_fault(steps, select, timing, before) is some(fault) { fail fault }
   Checked { steps, timing, page_select: select }
 }
 
@@ -155,6 +161,7 @@ pub fn check_stored(steps: [Step], select: PageSelect?, timing: [RequiredDelay])
 // `at`, `again` and `last_select` are positions in the sequence that was checked.
 pub type Fault =
   | bad_select(at: Size)
+  | page_changed(at: Size, from: Byte, to: Byte)
   | missing(code: Byte)
   | repeated(code: Byte, at: Size, again: Size)
   | display_on_too_early(at: Size)
@@ -177,9 +184,12 @@ pub spec fn is_true_of(
   steps: [Step],
   select: PageSelect?,
   timing: [RequiredDelay],
+  before: [Step],
 ) -> Bool {
   match fault {
     :bad_select(at) => is_bad_select_at(steps, select, at) and has_good_selects(steps, select, at)
+    :page_changed(at, _, _) =>
+      has_moved(steps, select, before, at) and keeps_pages(steps, select, before, at)
     :missing(code) => (code == 0x11 or code == 0x29)
       and every at in 0..steps.size { not is_sent_at(steps, at, code) }
     :repeated(code, at, again) => (code == 0x11 or code == 0x29)
@@ -201,11 +211,18 @@ pub spec fn is_true_of(
   }
 }
 
-fn find_fault(steps: [Step], select: PageSelect?, timing: [RequiredDelay]) -> Fault? {
-  claim (result is none) == is_safe(steps, select, timing)
-  claim if result is some(fault) { is_true_of(fault, steps, select, timing) }
+fn find_fault(
+  steps: [Step],
+  select: PageSelect?,
+  timing: [RequiredDelay],
+  before: [Step],
+) -> Fault? {
+  claim (result is none)
+    == (is_safe(steps, select, timing) and keeps_pages(steps, select, before, steps.size))
+  claim if result is some(fault) { is_true_of(fault, steps, select, timing, before) }
 
   find_bad_select(steps, select)
+    else find_move(steps, select, before)
     else find_order_fault(steps)
     else find_dark_fault(steps)
     else find_vendor_ending(steps, select)
@@ -224,8 +241,8 @@ fn find_damage(steps: [Step], select: PageSelect?, timing: [RequiredDelay]) -> F
 
 fn find_order_fault(steps: [Step]) -> Fault? {
   claim (result is none) == wakes_in_order(steps)
-  claim every select: PageSelect?, timing: [RequiredDelay] {
-    if result is some(fault) { is_true_of(fault, steps, select, timing) }
+  claim every select: PageSelect?, timing: [RequiredDelay], before: [Step] {
+    if result is some(fault) { is_true_of(fault, steps, select, timing, before) }
   }
 
   wake = steps.find_where(step => step.sends(sleep_out)) else return :missing(sleep_out)
@@ -240,8 +257,8 @@ fn find_order_fault(steps: [Step]) -> Fault? {
 
 pub fn find_dark_fault(steps: [Step]) -> Fault? {
   claim (result is none) == stays_lit(steps, steps.size)
-  claim every select: PageSelect?, timing: [RequiredDelay] {
-    if result is some(fault) { is_true_of(fault, steps, select, timing) }
+  claim every select: PageSelect?, timing: [RequiredDelay], before: [Step] {
+    if result is some(fault) { is_true_of(fault, steps, select, timing, before) }
   }
 
   var is_awake = false, is_on = false
@@ -261,8 +278,8 @@ pub fn find_dark_fault(steps: [Step]) -> Fault? {
 
 fn find_timing_fault(steps: [Step], timing: [RequiredDelay]) -> Fault? {
   claim (result is none) == keeps_timing(steps, timing)
-  claim every select: PageSelect? {
-    if result is some(fault) { is_true_of(fault, steps, select, timing) }
+  claim every select: PageSelect?, before: [Step] {
+    if result is some(fault) { is_true_of(fault, steps, select, timing, before) }
   }
 
   for at, step in steps {

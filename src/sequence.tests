@@ -4,7 +4,9 @@ fn wake() -> Step { command("wake", 0x11) }
 fn on() -> Step { command("on", 0x29) }
 
 // For a base without pages.
-fn fault_in(steps: [Step], rows: [RequiredDelay]) -> Fault? { find_fault(steps, none, rows) }
+fn fault_in(steps: [Step], rows: [RequiredDelay]) -> Fault? {
+  find_fault(steps, none, rows, before: [])
+}
 
 expect fault_in(base(), timing()) is none
 expect fault_in([wake(), on()], []) is none
@@ -55,7 +57,7 @@ test "a step says its type in JSON" {
 }
 
 test "JSON that breaks a rule can't be read as a checked sequence" {
-  checked = check(base(), none, timing())
+  checked = check(base(), none, timing(), before: [])
   text = json.encode(checked)
   expect json.decode<Checked>(text).steps == base()
   expect json.try_decode<Checked>(text.replace(`"ms":120`, `"ms":119`)) is none

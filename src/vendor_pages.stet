@@ -58,6 +58,25 @@ pub spec fn is_last_select_at(steps: [Step], select: PageSelect?, at: Int) -> Bo
     and every later in at + 1..steps.size { not is_select_at(steps, select, later) }
 }
 
+// Whether the step at `at` is a command other than a select.
+pub spec fn is_write_at(steps: [Step], select: PageSelect?, at: Int) -> Bool {
+  0 <= at < steps.size and steps[at] is :command(_) and not is_select_at(steps, select, at)
+}
+
+// Whether the step at `at` is a write, and `before` had a write of that name on another page.
+pub spec fn has_moved(steps: [Step], select: PageSelect?, before: [Step], at: Int) -> Bool {
+  is_write_at(steps, select, at) and any was in 0..before.size {
+    is_write_at(before, select, was)
+      and before[was].name() == steps[at].name()
+      and page_at(before, select, was) != page_at(steps, select, at)
+  }
+}
+
+// None of the first `count` steps has moved to another page.
+pub spec fn keeps_pages(steps: [Step], select: PageSelect?, before: [Step], count: Int) -> Bool {
+  every at in 0..count { not has_moved(steps, select, before, at) }
+}
+
 // ## The checks
 
 pub fn standard_page(select: PageSelect?) -> Byte { select?.standard else 0 }
@@ -92,6 +111,38 @@ pub fn find_bad_select(steps: [Step], select: PageSelect?) -> Fault? {
   :bad_select(try steps.find_where(step => step.sends(form.code) and form.page_in(step) is none))
 }
 
+pub fn find_move(steps: [Step], select: PageSelect?, before: [Step]) -> Fault? {
+  claim (result is none) == keeps_pages(steps, select, before, steps.size)
+  claim if result is some(fault) {
+    fault is :page_changed(at, _, _)
+      and has_moved(steps, select, before, at)
+      and keeps_pages(steps, select, before, at)
+  }
+
+  form = try select
+  (old_pages, pages) = (pages_by_name(before, form), pages_of(steps, select))
+  for at, step in steps {
+    if not form.is_write(step) { continue }
+    was_on = old_pages.get(step.name()) else continue
+    if was_on.first_where(page => page != pages[at]) is some(from) {
+      return :page_changed(at, from, pages[at])
+    }
+  }
+
+  none
+}
+
+// Returns the pages of the writes. A name has just one, unless its base was stored by hand.
+fn pages_by_name(steps: [Step], form: PageSelect) -> Map<Text, List<Byte>> {
+  pages = pages_of(steps, form)
+  var found = Map<Text, List<Byte>>()
+  for at, step in steps {
+    if form.is_write(step) { found.get_or_insert(step.name(), []).push(pages[at]) }
+  }
+
+  found
+}
+
 pub fn find_vendor_ending(steps: [Step], select: PageSelect?) -> Fault? {
   claim (result is none) == is_standard_at(steps, select, steps.size)
   claim if result is some(fault) {
@@ -102,6 +153,8 @@ pub fn find_vendor_ending(steps: [Step], select: PageSelect?) -> Fault? {
   if pages_of(steps, select)[steps.size] == form.standard { return none }
   :ends_on_vendor_page(try steps.find_last_where(step => step.sends(form.code)))
 }
+
+fn PageSelect.is_write(self, step: Step) -> Bool { step is :command(_) and not step.sends(@code) }
 
 // Returns the page that this step selects, or none if it isn't a good select.
 fn PageSelect.page_in(self, step: Step) -> Byte? {
