@@ -16,7 +16,7 @@ import server/two_worlds
 import ./patch { Edit }
 import ./plain
 import ./samples {
-  after, base, before, codes, command, delay, ili_select, removing, replacing, timing, to_page,
+  after, base, before, codes, command, delay, ili, ili_select, removing, replacing, timing, to_page,
 }
 import ./sequence { Data, Milliseconds, Name, RequiredDelay, Step }
 import ./vendor_pages { PageSelect }
@@ -1063,6 +1063,132 @@ test "a name that was stored by hand on two pages can't hide a move" {
 
     renames = [replacing("vcom", command("vcom_1", 83)), replacing("vcom", command("vcom_4", 83))]
     expect post_patch(admin, batch, renames).status() == 201
+  })
+}
+
+fn without(steps: [Step], name: Str) -> List<Step> { steps.filter(step => step.name() != name) }
+
+test "on a vendor page, the five commands' codes are registers that need no delay" {
+  with_server(() => {
+    (admin, batch) = set_up_paged_batch(ili())
+    station = add_station(admin, batch)
+    first = fetch(station)
+    expect first.json_at("steps") == json.encode(ili()) and first.int_at("revision") == 0
+    expect first.json_at("timing") == json.encode(timing())
+    expect first.json_at("page_select") == json.encode(ili_select())
+
+    tuned = command("gip_11", 17, [7])
+    expect post_patch(admin, batch, [replacing("gip_11", tuned)]).status() == 201
+    second = fetch(station)
+    expect second.json_at("steps") == json.encode(ili()[..4] + [tuned] + ili()[5..])
+    expect second.int_at("revision") == 1
+
+    expect refusal_in(post_model(admin, "other", ili())) == (422, "second_sleep_out", "sleep_out")
+    stranded = post_model(admin, "other", without(ili(), "to_standard"), timing(), ili_select())
+    expect stranded.status() == 422
+    expect stranded.body == `{"error":"no_sleep_out","message":"there's no sleep-out"}`
+  })
+}
+
+test "a refusal never takes a register for the command with its code" {
+  with_server(() => {
+    (admin, batch) = set_up_paged_batch(ili())
+    for (change, rule, step) in [
+      (removing("sleep_out"), "no_sleep_out", "sleep_out"),
+      (removing("display_on"), "no_display_on", "display_on"),
+      (before("to_gip", command("extra", 17)), "second_sleep_out", "extra"),
+      (after("display_on", command("extra", 41)), "second_display_on", "extra"),
+    ] {
+      expect refusal_in(post_patch(admin, batch, [change])) == (422, rule, step)
+    }
+  })
+}
+
+test "a bad select is given before a move, and a move before a fault of order" {
+  with_server(() => {
+    (admin, batch) = set_up_paged_batch(ili())
+    wrong: List<Data> = [[152, 128, 3], [152, 129], [152, 129, 3, 0]]
+    for data in wrong {
+      refused = post_patch(admin, batch, [replacing("to_gip", command("to_gip", 255, data))])
+      expect refusal_in(refused) == (422, "bad_page_select", "to_gip")
+    }
+
+    both = [removing("to_power"), after("display_on", command("bad", 255))]
+    expect refusal_in(post_patch(admin, batch, both)) == (422, "bad_page_select", "bad")
+    expect refusal_in(post_patch(admin, batch, [removing("to_power")]))
+      == (422, "page_changed", "vcom")
+    expect refusal_in(post_patch(admin, batch, [removing("to_standard")]))
+      == (422, "page_changed", "sleep_out")
+  })
+}
+
+test "a patch that visits another page has to come back before the next write" {
+  with_server(() => {
+    (admin, batch) = set_up_paged_batch(ili())
+    visit = [before("gip_11", to_page("to_4", 4)), before("gip_11", command("pump", 110, [43]))]
+    expect refusal_in(post_patch(admin, batch, visit)) == (422, "page_changed", "gip_11")
+    expect post_patch(admin, batch, visit[..] + [before("gip_11", to_page("back", 3))]).status()
+      == 201
+    expect admin.get("/batches/{batch}/sequence").int_at("steps.size") == 15
+  })
+}
+
+test "a write can move within its page, and to another page only under a new name" {
+  with_server(() => {
+    (admin, batch) = set_up_paged_batch(ili())
+    moved = [removing("vcom"), after("gip_29", command("vcom", 83, [120]))]
+    expect refusal_in(post_patch(admin, batch, moved)) == (422, "page_changed", "vcom")
+    renamed = [removing("vcom"), after("gip_29", command("gip_53", 83, [120]))]
+    expect post_patch(admin, batch, renamed).status() == 201
+
+    within = [removing("gip_29"), after("to_gip", command("gip_29", 41, [0]))]
+    expect post_patch(admin, post_batch(admin, 1, "week 2").int_at("id"), within).status() == 201
+  })
+}
+
+test "only a command on the standard page leaves the panel dark" {
+  with_server(() => {
+    (admin, batch) = set_up_paged_batch(ili())
+    visit = [after("display_on", to_page("to_4", 4)), after("to_4", command("r10", 16, [1]))]
+    expect refusal_in(post_patch(admin, batch, visit)) == (422, "ends_on_vendor_page", "to_4")
+    expect post_patch(admin, batch, visit[..] + [after("r10", to_page("done", 0))]).status() == 201
+    station = add_station(admin, batch)
+    expect fetch(station).int_at("steps.size") == 15
+    expect refusal_in(post_patch(admin, batch, [after("done", nap())]))
+      == (422, "sleep_in_after_sleep_out", "nap")
+
+    held = post_batch(admin, 1, "week 2").int_at("id")
+    store_patch(held, visit[..] + [after("r10", to_page("done", 0)), after("done", nap())])
+    _ = assign(admin, 1, held)
+    expect refusal_in(fetch(station)) == (409, "sleep_in_after_sleep_out", "nap")
+  })
+}
+
+test "a row for the select's code applies to a select on any page" {
+  with_server(() => {
+    rows = timing() + [RequiredDelay { after_code: 255, min_ms: 1 }]
+    steps = ili()[..3] + [delay("first", 1)] + ili()[3..9] + [delay("last", 1)] + ili()[9..]
+    expect refusal_in(post_model(log_in("admin"), "ILI", steps, rows, ili_select()))
+      == (422, "delay_missing", "to_power")
+  })
+}
+
+test "a select needs no prefix, and the standard page may have any number" {
+  steps: List<Step> = [
+    command("to_20", 255, [32]),
+    command("r11", 17, [1]),
+    command("to_cmd1", 255, [16]),
+    command("sleep_out", 17),
+    command("display_on", 41),
+  ]
+  head = `{"name":"NT","timing":[],"page_select":{"code":255,"standard":16},"steps":`
+  with_server(() => {
+    admin = log_in("admin")
+    expect refusal_in(admin.post("/models", head + json.encode(without(steps, "to_20")) + "}"))
+      == (422, "second_sleep_out", "sleep_out")
+    model = admin.post("/models", head + json.encode(steps) + "}").int_at("id")
+    expect admin.get("/models/{model}").json_at("page_select")
+      == `{"code":255,"prefix":[],"standard":16}`
   })
 }
 

@@ -1,11 +1,12 @@
 // Why a base or a patch was refused, in an engineer's terms.
 import ./patch { Edit, EditError }
 import ./sequence {
-  Byte, Fault, Name, RequiredDelay, Step, is_sent_after, is_sent_at, stays_lit, waits_at,
+  Byte, Fault, Name, RequiredDelay, Step, applies_at, is_sent_after, is_sent_at, stays_lit,
+  waits_at,
 }
 import ./vendor_pages {
   PageSelect, has_good_selects, has_moved, keeps_pages, is_bad_select_at, is_last_select_at,
-  is_standard_at,
+  is_standard_at, standard_codes,
 }
 
 pub type Rule =
@@ -52,7 +53,7 @@ pub fn of_fault(fault: Fault, steps: [Step], select: PageSelect?, before: [Step]
   }
 
   claim if fault is not :missing(_) { result.step is not none }
-  claim if fault is :missing(code) and sequence.is_sent_once(before, code) {
+  claim if fault is :missing(code) and sequence.is_sent_once(before, select, code) {
     result.step is not none
   }
 
@@ -69,13 +70,14 @@ pub fn of_fault(fault: Fault, steps: [Step], select: PageSelect?, before: [Step]
     }
     :missing(code) => {
       rule: Rule = if code == sequence.sleep_out { :no_sleep_out } else { :no_display_on }
-      lost = before.first_where(step => step.sends(code))
+      was_at = standard_codes(before, select).find(code)
         else return Refusal { rule, step: none, message: "there's no {title(code)}" }
+      lost = before[was_at]
       Refusal { rule, step: lost.name(), message: "{lost.name()} was the only {title(code)}" }
     }
     :repeated(code, at, again) => {
       (first, second) = (steps[at].name(), steps[again].name())
-      was_there = before.any(step => step.sends(code) and step.name() == second)
+      was_there = has_sender(before, select, second, code)
       Refusal {
         rule: if code == sequence.sleep_out { :second_sleep_out } else { :second_display_on },
         step: if was_there { first } else { second },
@@ -120,6 +122,15 @@ pub fn of_fault(fault: Fault, steps: [Step], select: PageSelect?, before: [Step]
   }
 }
 
+// Whether a step of this name sends `code` on the standard page.
+fn has_sender(steps: [Step], select: PageSelect?, name: Str, code: Byte) -> Bool {
+  for at, sent in standard_codes(steps, select) {
+    if sent == code and steps[at].name() == name { return true }
+  }
+
+  false
+}
+
 fn title(code: Byte) -> Str {
   if code == sequence.sleep_out { "sleep-out" } else { "display-on" }
 }
@@ -147,22 +158,22 @@ pub spec fn explains(
         and has_moved(steps, select, before, at)
         and keeps_pages(steps, select, before, at)
     }
-    :no_sleep_out => is_lost(refused.step, 0x11, steps, before)
-    :no_display_on => is_lost(refused.step, 0x29, steps, before)
+    :no_sleep_out => is_lost(refused.step, 0x11, steps, select, before)
+    :no_display_on => is_lost(refused.step, 0x29, steps, select, before)
     :second_sleep_out => any at in 0..steps.size {
-      refused.step == steps[at].name() and is_extra(steps, at, 0x11, before)
+      refused.step == steps[at].name() and is_extra(steps, select, at, 0x11, before)
     }
     :second_display_on => any at in 0..steps.size {
-      refused.step == steps[at].name() and is_extra(steps, at, 0x29, before)
+      refused.step == steps[at].name() and is_extra(steps, select, at, 0x29, before)
     }
     :display_on_before_sleep_out => any at in 0..steps.size {
       refused.step == steps[at].name()
-        and is_sent_at(steps, at, 0x29)
-        and every earlier in 0..at { not is_sent_at(steps, earlier, 0x11) }
+        and is_sent_at(steps, select, at, 0x29)
+        and every earlier in 0..at { not is_sent_at(steps, select, earlier, 0x11) }
     }
-    :reset_after_sleep_out => is_first_to_darken(refused.step, 0x01, 0x11, steps)
-    :sleep_in_after_sleep_out => is_first_to_darken(refused.step, 0x10, 0x11, steps)
-    :display_off_after_display_on => is_first_to_darken(refused.step, 0x28, 0x29, steps)
+    :reset_after_sleep_out => is_first_to_darken(refused.step, 0x01, 0x11, steps, select)
+    :sleep_in_after_sleep_out => is_first_to_darken(refused.step, 0x10, 0x11, steps, select)
+    :display_off_after_display_on => is_first_to_darken(refused.step, 0x28, 0x29, steps, select)
     :ends_on_vendor_page => not is_standard_at(steps, select, steps.size)
       and any at in 0..steps.size {
         refused.step == steps[at].name() and is_last_select_at(steps, select, at)
@@ -170,11 +181,11 @@ pub spec fn explains(
     :delay_missing => any at in 0..steps.size {
       refused.step == steps[at].name()
         and not waits_at(steps, at + 1, 0)
-        and any row in timing { is_sent_at(steps, at, row.after_code) }
+        and any row in timing { applies_at(steps, select, at, row) }
     }
     :delay_too_short => any at in 0..steps.size {
       refused.step == steps[at].name() and waits_at(steps, at, 0) and any row in timing {
-        is_sent_at(steps, at - 1, row.after_code) and not waits_at(steps, at, row.min_ms)
+        applies_at(steps, select, at - 1, row) and not waits_at(steps, at, row.min_ms)
       }
     }
     :name_taken => any at in 0..steps.size {
@@ -196,35 +207,49 @@ pub spec fn explains_edits(refused: Refusal, before: [Step], edits: [Edit]) -> B
 }
 
 // No step sends `code` now, and `name` is the one that did, if there was one.
-spec fn is_lost(name: Name?, code: Int, steps: [Step], before: [Step]) -> Bool {
-  (every at in 0..steps.size { not is_sent_at(steps, at, code) })
+spec fn is_lost(
+  name: Name?,
+  code: Int,
+  steps: [Step],
+  select: PageSelect?,
+  before: [Step],
+) -> Bool {
+  (every at in 0..steps.size { not is_sent_at(steps, select, at, code) })
     and if name is some(lost) {
-      is_sent_by(before, lost, code)
+      is_sent_by(before, select, lost, code)
     } else {
-      every at in 0..before.size { not is_sent_at(before, at, code) }
+      every at in 0..before.size { not is_sent_at(before, select, at, code) }
     }
 }
 
 // Another step sends `code` too. Either that one was there before the patch, or neither was and it
 // comes first.
-spec fn is_extra(steps: [Step], at: Int, code: Int, before: [Step]) -> Bool {
-  is_sent_at(steps, at, code) and any other in 0..steps.size {
+spec fn is_extra(steps: [Step], select: PageSelect?, at: Int, code: Int, before: [Step]) -> Bool {
+  is_sent_at(steps, select, at, code) and any other in 0..steps.size {
     other != at
-      and is_sent_at(steps, other, code)
-      and (is_sent_by(before, steps[other].name(), code)
-        or (other < at and not is_sent_by(before, steps[at].name(), code)))
+      and is_sent_at(steps, select, other, code)
+      and (is_sent_by(before, select, steps[other].name(), code)
+        or (other < at and not is_sent_by(before, select, steps[at].name(), code)))
   }
 }
 
 // The step called `name` sends `code` after `earlier_code`, and none before it darkens the panel.
-spec fn is_first_to_darken(name: Name?, code: Int, earlier_code: Int, steps: [Step]) -> Bool {
+spec fn is_first_to_darken(
+  name: Name?,
+  code: Int,
+  earlier_code: Int,
+  steps: [Step],
+  select: PageSelect?,
+) -> Bool {
   any at in 0..steps.size {
     name == steps[at].name()
-      and is_sent_after(steps, at, code, earlier_code)
-      and stays_lit(steps, at)
+      and is_sent_after(steps, select, at, code, earlier_code)
+      and stays_lit(steps, select, at)
   }
 }
 
-pub spec fn is_sent_by(steps: [Step], name: Str, code: Int) -> Bool {
-  any at in 0..steps.size { is_sent_at(steps, at, code) and steps[at].name() == name }
+pub spec fn is_sent_by(steps: [Step], select: PageSelect?, name: Str, code: Int) -> Bool {
+  any at in 0..steps.size {
+    is_sent_at(steps, select, at, code) and steps[at].name() == name
+  }
 }

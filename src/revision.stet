@@ -107,7 +107,7 @@ pub fn find_hold(merged: Checked) -> Refusal? {
       and refusal.explains(why, merged.steps, merged.page_select, merged.timing, before: [])
   }
 
-  fault = try sequence.find_dark_fault(merged.steps)
+  fault = try sequence.find_dark_fault(merged.steps, merged.page_select)
   refusal.of_fault(fault, merged.steps, merged.page_select, before: [])
 }
 
@@ -176,8 +176,12 @@ pub fn accept(base: Checked, edit patches: Patches, new: Patch) {
       and has_unique_names(base.steps)
       and current is some(earlier)
       and refused.step is some(name) {
-    (if refused.rule is :second_sleep_out { not refusal.is_sent_by(earlier, name, 0x11) })
-      and (if refused.rule is :second_display_on { not refusal.is_sent_by(earlier, name, 0x29) })
+    (if refused.rule is :second_sleep_out {
+      not refusal.is_sent_by(earlier, base.page_select, name, 0x11)
+    })
+      and (if refused.rule is :second_display_on {
+        not refusal.is_sent_by(earlier, base.page_select, name, 0x29)
+      })
   }
 
   proof if has_unique_names(base.steps) {

@@ -32,6 +32,24 @@ pub fn ili_select() -> PageSelect { PageSelect { code: 255, prefix: [152, 129], 
 
 pub fn to_page(name: Name, page: Byte) -> Step { command(name, 255, [152, 129, page]) }
 
+// Its page 3 has registers with the codes of reset, sleep-out and display-on.
+pub fn ili() -> List<Step> {
+  [
+    command("reset", 1),
+    delay("reset_wait", 5),
+    to_page("to_gip", 3),
+    command("gip_01", 1, [0]),
+    command("gip_11", 17, [0]),
+    command("gip_29", 41, [0]),
+    to_page("to_power", 1),
+    command("vcom", 83, [120]),
+    to_page("to_standard", 0),
+    command("sleep_out", 17),
+    delay("wake_wait", 120),
+    command("display_on", 41),
+  ]
+}
+
 pub fn replacing(target: Name, step: Step) -> Edit { :replace(Placed { target, step }) }
 pub fn before(target: Name, step: Step) -> Edit { :insert_before(Placed { target, step }) }
 pub fn after(target: Name, step: Step) -> Edit { :insert_after(Placed { target, step }) }

@@ -2,7 +2,8 @@
 import json { Json }
 import ./vendor_pages {
   PageSelect, find_bad_select, find_move, has_moved, keeps_pages, find_vendor_ending,
-  has_good_selects, is_bad_select_at, is_last_select_at, is_standard_at,
+  has_good_selects, is_bad_select_at, is_last_select_at, is_standard_at, pages_of, standard_codes,
+  standard_page, is_select_at,
 }
 
 // A step's name is how a patch finds it, and how a refusal points to it.
@@ -24,7 +25,7 @@ pub type NewStep = Step where is_storable(it.name()), "can't have a NUL in its n
 // A row of a model's timing table. If a command has several rows, all of them apply.
 pub data RequiredDelay is Json { after_code: Byte, min_ms: Milliseconds }
 
-// The codes of MIPI's Display Command Set.
+// The codes of MIPI's Display Command Set. They only mean this on the standard page.
 pub const reset: Byte = 0x01
 pub const sleep_in: Byte = 0x10
 pub const sleep_out: Byte = 0x11
@@ -47,63 +48,82 @@ pub fn Step.sends(self, code: Byte) -> Bool { self is :command(command) and comm
 // ## The rules
 // These are written from the spec's words, and share no code with the checks below.
 
-pub spec fn is_sent_at(steps: [Step], at: Int, code: Int) -> Bool {
+pub spec fn has_code_at(steps: [Step], at: Int, code: Int) -> Bool {
   0 <= at < steps.size and steps[at] is :command(command) and command.code == code
+}
+
+// On a vendor page a code is just a register, so a command only counts on the standard one.
+pub spec fn is_sent_at(steps: [Step], select: PageSelect?, at: Int, code: Int) -> Bool {
+  has_code_at(steps, at, code) and is_standard_at(steps, select, at)
+}
+
+pub spec fn applies_at(steps: [Step], select: PageSelect?, at: Int, row: RequiredDelay) -> Bool {
+  has_code_at(steps, at, row.after_code)
+    and (is_select_at(steps, select, at) or is_standard_at(steps, select, at))
 }
 
 pub spec fn waits_at(steps: [Step], at: Int, least: Int) -> Bool {
   0 <= at < steps.size and steps[at] is :delay(delay) and delay.ms >= least
 }
 
-pub spec fn is_sent_once(steps: [Step], code: Int) -> Bool {
+pub spec fn is_sent_once(steps: [Step], select: PageSelect?, code: Int) -> Bool {
   any at in 0..steps.size {
-    is_sent_at(steps, at, code) and every other in 0..steps.size {
-      if is_sent_at(steps, other, code) { other == at }
+    is_sent_at(steps, select, at, code) and every other in 0..steps.size {
+      if is_sent_at(steps, select, other, code) { other == at }
     }
   }
 }
 
-pub spec fn wakes_in_order(steps: [Step]) -> Bool {
-  is_sent_once(steps, 0x11) and is_sent_once(steps, 0x29) and every on in 0..steps.size {
-    if is_sent_at(steps, on, 0x29) {
-      any wake in 0..on { is_sent_at(steps, wake, 0x11) }
+pub spec fn wakes_in_order(steps: [Step], select: PageSelect?) -> Bool {
+  is_sent_once(steps, select, 0x11)
+    and is_sent_once(steps, select, 0x29)
+    and every on in 0..steps.size {
+      if is_sent_at(steps, select, on, 0x29) {
+        any wake in 0..on { is_sent_at(steps, select, wake, 0x11) }
+      }
     }
-  }
 }
 
-pub spec fn keeps_timing(steps: [Step], timing: [RequiredDelay]) -> Bool {
+pub spec fn keeps_timing(steps: [Step], select: PageSelect?, timing: [RequiredDelay]) -> Bool {
   every at in 0..steps.size {
     every row in timing {
-      if is_sent_at(steps, at, row.after_code) { waits_at(steps, at + 1, row.min_ms) }
+      if applies_at(steps, select, at, row) { waits_at(steps, at + 1, row.min_ms) }
     }
   }
 }
 
 // Whether the step at `at` sends `code`, and some step before it sends `earlier_code`.
-pub spec fn is_sent_after(steps: [Step], at: Int, code: Int, earlier_code: Int) -> Bool {
-  is_sent_at(steps, at, code) and any earlier in 0..at { is_sent_at(steps, earlier, earlier_code) }
+pub spec fn is_sent_after(
+  steps: [Step],
+  select: PageSelect?,
+  at: Int,
+  code: Int,
+  earlier_code: Int,
+) -> Bool {
+  is_sent_at(steps, select, at, code)
+    and any earlier in 0..at { is_sent_at(steps, select, earlier, earlier_code) }
 }
 
 // None of the first `count` steps is a reset or a sleep-in after sleep-out, or a display-off after
 // display-on.
-pub spec fn stays_lit(steps: [Step], count: Int) -> Bool {
+pub spec fn stays_lit(steps: [Step], select: PageSelect?, count: Int) -> Bool {
   every at in 0..count {
-    not is_sent_after(steps, at, 0x01, 0x11)
-      and not is_sent_after(steps, at, 0x10, 0x11)
-      and not is_sent_after(steps, at, 0x28, 0x29)
+    not is_sent_after(steps, select, at, 0x01, 0x11)
+      and not is_sent_after(steps, select, at, 0x10, 0x11)
+      and not is_sent_after(steps, select, at, 0x28, 0x29)
   }
 }
 
 // Whatever any version of this program has stored is well formed, though it may not stay lit.
 pub spec fn is_well_formed(steps: [Step], select: PageSelect?, timing: [RequiredDelay]) -> Bool {
   has_good_selects(steps, select, steps.size)
-    and wakes_in_order(steps)
+    and wakes_in_order(steps, select)
     and is_standard_at(steps, select, steps.size)
-    and keeps_timing(steps, timing)
+    and keeps_timing(steps, select, timing)
 }
 
 pub spec fn is_safe(steps: [Step], select: PageSelect?, timing: [RequiredDelay]) -> Bool {
-  is_well_formed(steps, select, timing) and stays_lit(steps, steps.size)
+  is_well_formed(steps, select, timing) and stays_lit(steps, select, steps.size)
 }
 
 // This isn't part of `is_safe`, which is tested on every read: comparing each pair would be slow.
@@ -172,10 +192,14 @@ pub type Fault =
   | delay_missing(at: Size, min_ms: Milliseconds)
   | delay_too_short(at: Size, min_ms: Milliseconds)
 
-pub spec fn asks_for(steps: [Step], at: Int, timing: [RequiredDelay], min_ms: Int) -> Bool {
-  any row in timing {
-    is_sent_at(steps, at, row.after_code) and row.min_ms == min_ms
-  }
+pub spec fn asks_for(
+  steps: [Step],
+  select: PageSelect?,
+  at: Int,
+  timing: [RequiredDelay],
+  min_ms: Int,
+) -> Bool {
+  any row in timing { applies_at(steps, select, at, row) and row.min_ms == min_ms }
 }
 
 // What a fault says about the steps that it points to.
@@ -191,21 +215,23 @@ pub spec fn is_true_of(
     :page_changed(at, _, _) =>
       has_moved(steps, select, before, at) and keeps_pages(steps, select, before, at)
     :missing(code) => (code == 0x11 or code == 0x29)
-      and every at in 0..steps.size { not is_sent_at(steps, at, code) }
+      and every at in 0..steps.size { not is_sent_at(steps, select, at, code) }
     :repeated(code, at, again) => (code == 0x11 or code == 0x29)
       and at < again
-      and is_sent_at(steps, at, code)
-      and is_sent_at(steps, again, code)
-    :display_on_too_early(at) => is_sent_at(steps, at, 0x29)
-      and every earlier in 0..at { not is_sent_at(steps, earlier, 0x11) }
-    :late_reset(at) => is_sent_after(steps, at, 0x01, 0x11) and stays_lit(steps, at)
-    :late_sleep_in(at) => is_sent_after(steps, at, 0x10, 0x11) and stays_lit(steps, at)
-    :late_display_off(at) => is_sent_after(steps, at, 0x28, 0x29) and stays_lit(steps, at)
+      and is_sent_at(steps, select, at, code)
+      and is_sent_at(steps, select, again, code)
+    :display_on_too_early(at) => is_sent_at(steps, select, at, 0x29)
+      and every earlier in 0..at { not is_sent_at(steps, select, earlier, 0x11) }
+    :late_reset(at) => is_sent_after(steps, select, at, 0x01, 0x11) and stays_lit(steps, select, at)
+    :late_sleep_in(at) =>
+      is_sent_after(steps, select, at, 0x10, 0x11) and stays_lit(steps, select, at)
+    :late_display_off(at) =>
+      is_sent_after(steps, select, at, 0x28, 0x29) and stays_lit(steps, select, at)
     :ends_on_vendor_page(at) =>
       is_last_select_at(steps, select, at) and not is_standard_at(steps, select, steps.size)
     :delay_missing(at, min_ms) =>
-      asks_for(steps, at, timing, min_ms) and not waits_at(steps, at + 1, 0)
-    :delay_too_short(at, min_ms) => asks_for(steps, at - 1, timing, min_ms)
+      asks_for(steps, select, at, timing, min_ms) and not waits_at(steps, at + 1, 0)
+    :delay_too_short(at, min_ms) => asks_for(steps, select, at - 1, timing, min_ms)
       and waits_at(steps, at, 0)
       and not waits_at(steps, at, min_ms)
   }
@@ -223,10 +249,10 @@ fn find_fault(
 
   find_bad_select(steps, select)
     else find_move(steps, select, before)
-    else find_order_fault(steps)
-    else find_dark_fault(steps)
+    else find_order_fault(steps, select)
+    else find_dark_fault(steps, select)
     else find_vendor_ending(steps, select)
-    else find_timing_fault(steps, timing)
+    else find_timing_fault(steps, select, timing)
 }
 
 // Finds a fault that no version of this program has accepted.
@@ -234,56 +260,58 @@ fn find_damage(steps: [Step], select: PageSelect?, timing: [RequiredDelay]) -> F
   claim (result is none) == is_well_formed(steps, select, timing)
 
   find_bad_select(steps, select)
-    else find_order_fault(steps)
+    else find_order_fault(steps, select)
     else find_vendor_ending(steps, select)
-    else find_timing_fault(steps, timing)
+    else find_timing_fault(steps, select, timing)
 }
 
-fn find_order_fault(steps: [Step]) -> Fault? {
-  claim (result is none) == wakes_in_order(steps)
-  claim every select: PageSelect?, timing: [RequiredDelay], before: [Step] {
+fn find_order_fault(steps: [Step], select: PageSelect?) -> Fault? {
+  claim (result is none) == wakes_in_order(steps, select)
+  claim every timing: [RequiredDelay], before: [Step] {
     if result is some(fault) { is_true_of(fault, steps, select, timing, before) }
   }
 
-  wake = steps.find_where(step => step.sends(sleep_out)) else return :missing(sleep_out)
-  on = steps.find_where(step => step.sends(display_on)) else return :missing(display_on)
-  for at, step in steps {
-    if at > wake and step.sends(sleep_out) { return :repeated(sleep_out, wake, at) }
-    if at > on and step.sends(display_on) { return :repeated(display_on, on, at) }
+  codes = standard_codes(steps, select)
+  wake = codes.find(sleep_out) else return :missing(sleep_out)
+  on = codes.find(display_on) else return :missing(display_on)
+  for at, code in codes {
+    if at > wake and code == sleep_out { return :repeated(sleep_out, wake, at) }
+    if at > on and code == display_on { return :repeated(display_on, on, at) }
   }
 
   if on < wake { :display_on_too_early(on) } else { none }
 }
 
-pub fn find_dark_fault(steps: [Step]) -> Fault? {
-  claim (result is none) == stays_lit(steps, steps.size)
-  claim every select: PageSelect?, timing: [RequiredDelay], before: [Step] {
+pub fn find_dark_fault(steps: [Step], select: PageSelect?) -> Fault? {
+  claim (result is none) == stays_lit(steps, select, steps.size)
+  claim every timing: [RequiredDelay], before: [Step] {
     if result is some(fault) { is_true_of(fault, steps, select, timing, before) }
   }
 
   var is_awake = false, is_on = false
-  for at, step in steps {
-    invariant is_awake == any earlier in 0..at { is_sent_at(steps, earlier, 0x11) }
-    invariant is_on == any earlier in 0..at { is_sent_at(steps, earlier, 0x29) }
+  for at, code in standard_codes(steps, select) {
+    invariant is_awake == any earlier in 0..at { is_sent_at(steps, select, earlier, 0x11) }
+    invariant is_on == any earlier in 0..at { is_sent_at(steps, select, earlier, 0x29) }
 
-    if is_awake and step.sends(reset) { return :late_reset(at) }
-    if is_awake and step.sends(sleep_in) { return :late_sleep_in(at) }
-    if is_on and step.sends(display_off) { return :late_display_off(at) }
-    if step.sends(sleep_out) { is_awake = true }
-    if step.sends(display_on) { is_on = true }
+    if is_awake and code == reset { return :late_reset(at) }
+    if is_awake and code == sleep_in { return :late_sleep_in(at) }
+    if is_on and code == display_off { return :late_display_off(at) }
+    if code == sleep_out { is_awake = true }
+    if code == display_on { is_on = true }
   }
 
   none
 }
 
-fn find_timing_fault(steps: [Step], timing: [RequiredDelay]) -> Fault? {
-  claim (result is none) == keeps_timing(steps, timing)
-  claim every select: PageSelect?, before: [Step] {
+fn find_timing_fault(steps: [Step], select: PageSelect?, timing: [RequiredDelay]) -> Fault? {
+  claim (result is none) == keeps_timing(steps, select, timing)
+  claim every before: [Step] {
     if result is some(fault) { is_true_of(fault, steps, select, timing, before) }
   }
 
+  pages = pages_of(steps, select)
   for at, step in steps {
-    min_ms = required_after(step, timing) else continue
+    min_ms = required_after(step, pages[at], select, timing) else continue
     some(:delay(delay)) = steps.get(at + 1) else return :delay_missing(at, min_ms)
     if delay.ms < min_ms { return :delay_too_short(at + 1, min_ms) }
   }
@@ -291,17 +319,26 @@ fn find_timing_fault(steps: [Step], timing: [RequiredDelay]) -> Fault? {
   none
 }
 
-// Returns the longest delay that the table asks for after this step.
-fn required_after(step: Step, timing: [RequiredDelay]) -> Milliseconds? {
+// Returns the longest delay that the table asks for after this step, which is sent on `page`.
+fn required_after(
+  step: Step,
+  page: Byte,
+  select: PageSelect?,
+  timing: [RequiredDelay],
+) -> Milliseconds? {
   claim every row in timing {
-    if step.sends(row.after_code) { result is some(ms) and ms >= row.min_ms }
+    if row.applies_to(step, page, select) { result is some(ms) and ms >= row.min_ms }
   }
 
   claim if result is some(ms) {
-    any row in timing { step.sends(row.after_code) and row.min_ms == ms }
+    any row in timing { row.applies_to(step, page, select) and row.min_ms == ms }
   }
 
-  timing.filter(row => step.sends(row.after_code)).max_by(row => row.min_ms)?.min_ms
+  timing.filter(row => row.applies_to(step, page, select)).max_by(row => row.min_ms)?.min_ms
+}
+
+fn RequiredDelay.applies_to(self, step: Step, page: Byte, select: PageSelect?) -> Bool {
+  step.sends(@after_code) and (select?.code == @after_code or page == standard_page(select))
 }
 
 // One harm that the checks are there to prevent: display-on always comes after sleep-out and the
@@ -312,9 +349,9 @@ pub proof fn display_on_follows_the_wait(
   timing: [RequiredDelay],
   on: Int,
 ) {
-  require is_safe(steps, select, timing), is_sent_at(steps, on, 0x29)
+  require is_safe(steps, select, timing), is_sent_at(steps, select, on, 0x29)
   claim any wake in 0..on {
-    is_sent_at(steps, wake, 0x11) and every row in timing {
+    is_sent_at(steps, select, wake, 0x11) and every row in timing {
       if row.after_code == 0x11 { wake + 1 < on and waits_at(steps, wake + 1, row.min_ms) }
     }
   }
@@ -324,26 +361,35 @@ pub proof fn display_on_follows_the_wait(
 // This follows the controller from one step to the next, and knows nothing of the rules above.
 
 // Whether it's out of sleep once it has been sent `count` steps. A reset puts it back to sleep.
-spec fn is_awake_after(steps: [Step], count: Int) -> Bool {
+spec fn is_awake_after(steps: [Step], select: PageSelect?, count: Int) -> Bool {
   if count <= 0 { return false }
-  if is_sent_at(steps, count - 1, 0x01) or is_sent_at(steps, count - 1, 0x10) { return false }
-  is_sent_at(steps, count - 1, 0x11) or is_awake_after(steps, count - 1)
+  if is_sent_at(steps, select, count - 1, 0x01) or is_sent_at(steps, select, count - 1, 0x10) {
+    return false
+  }
+
+  is_sent_at(steps, select, count - 1, 0x11) or is_awake_after(steps, select, count - 1)
 }
 
 // A reset also turns the display off.
-spec fn is_on_after(steps: [Step], count: Int) -> Bool {
+spec fn is_on_after(steps: [Step], select: PageSelect?, count: Int) -> Bool {
   if count <= 0 { return false }
-  if is_sent_at(steps, count - 1, 0x01) or is_sent_at(steps, count - 1, 0x28) { return false }
-  is_sent_at(steps, count - 1, 0x29) or is_on_after(steps, count - 1)
+  if is_sent_at(steps, select, count - 1, 0x01) or is_sent_at(steps, select, count - 1, 0x28) {
+    return false
+  }
+
+  is_sent_at(steps, select, count - 1, 0x29) or is_on_after(steps, select, count - 1)
 }
 
 // The other harm: a good panel is dark when it's tested. From a safe sequence's display-on to its
 // end, the panel is awake and on.
 pub proof fn panel_is_lit(steps: [Step], select: PageSelect?, timing: [RequiredDelay], count: Int) {
   require is_safe(steps, select, timing)
-  claim if any at in 0..count { is_sent_at(steps, at, 0x11) } { is_awake_after(steps, count) }
-  claim if any at in 0..count { is_sent_at(steps, at, 0x29) } {
-    is_awake_after(steps, count) and is_on_after(steps, count)
+  claim if any at in 0..count { is_sent_at(steps, select, at, 0x11) } {
+    is_awake_after(steps, select, count)
+  }
+
+  claim if any at in 0..count { is_sent_at(steps, select, at, 0x29) } {
+    is_awake_after(steps, select, count) and is_on_after(steps, select, count)
   }
 
   if count > 0 { panel_is_lit(steps, select, timing, count - 1) }

@@ -1,7 +1,7 @@
 // Some controllers keep their registers on pages. A command called a select chooses the page that
 // the commands after it go to.
 import json { Json }
-import ./sequence { Byte, Fault, Step }
+import ./sequence { Byte, Fault, Step, is_sent_at }
 
 pub type SelectCode = Byte
   where it is not 0x01 | 0x10 | 0x11 | 0x28 | 0x29,
@@ -97,6 +97,20 @@ pub fn pages_of(steps: [Step], select: PageSelect?) -> List<Byte> {
   }
 
   pages
+}
+
+// Returns each step's code, or none if it's a delay or is sent on a vendor page.
+pub fn standard_codes(steps: [Step], select: PageSelect?) -> List<Byte?> {
+  claim result.size == steps.size
+  claim every at in 0..steps.size {
+    every code: Byte { (result[at] == code) == is_sent_at(steps, select, at, code) }
+  }
+
+  pages = pages_of(steps, select)
+  List.filled_by(steps.size, at => {
+    :command(command) = steps[at] else return none
+    if pages[at] == standard_page(select) { command.code } else { none }
+  })
 }
 
 pub fn find_bad_select(steps: [Step], select: PageSelect?) -> Fault? {
