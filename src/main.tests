@@ -1164,6 +1164,62 @@ test "only a command on the standard page leaves the panel dark" {
   })
 }
 
+test "a row with a page applies on that page, and no other" {
+  with_server(() => {
+    rows = timing() + [RequiredDelay { after_code: 41, page: 3, min_ms: 10 }]
+    expect refusal_in(post_model(log_in("admin"), "ILI", ili(), rows, ili_select()))
+      == (422, "delay_missing", "gip_29")
+
+    (admin, batch) = set_up_paged_batch(ili()[..6] + [delay("settle", 10)] + ili()[6..], rows)
+    expect refusal_in(post_patch(admin, batch, [replacing("settle", delay("settle", 9))]))
+      == (422, "delay_too_short", "settle")
+    expect post_patch(admin, batch, [after("vcom", command("power_29", 41))]).status() == 201
+    for reply in replies_about(admin, batch) {
+      expect reply.json_at("timing.0") == `{"after_code":1,"min_ms":5}`
+      expect reply.json_at("timing.2") == `{"after_code":41,"page":3,"min_ms":10}`
+    }
+  })
+}
+
+test "on the standard page, the longest row counts whether or not it gives that page" {
+  (with_page, status) = each((119, 201), (120, 201), (121, 422))
+  with_server(() => {
+    admin = log_in("admin")
+    rows = timing() + [RequiredDelay { after_code: 17, page: 0, min_ms: with_page }]
+    expect post_model(admin, "ILI", ili(), rows, ili_select()).status() == status
+    hasty = ili()[..10] + [delay("wake_wait", 119)] + ili()[11..]
+    expect refusal_in(post_model(admin, "hasty", hasty, rows, ili_select()))
+      == (422, "delay_too_short", "wake_wait")
+  })
+}
+
+test "a row can't have a page if it's for the select, or its model has no pages" {
+  with_server(() => {
+    admin = log_in("admin")
+    for_select = timing() + [RequiredDelay { after_code: 255, page: 3, min_ms: 1 }]
+    for_gamma = timing() + [RequiredDelay { after_code: 224, page: 0, min_ms: 1 }]
+    for refused in [
+      post_model(admin, "ILI", ili(), for_select, ili_select()),
+      post_model(admin, "TFT-240", base(), for_gamma),
+    ] {
+      expect (refused.status(), refused.text_at("field")) == (400, "timing[2].page")
+    }
+
+    for page in ["-1", "256", "null"] {
+      rows = `"timing":[{"after_code":2,"min_ms":1,"page":` + page + "}]"
+      refused = admin.post("/models", model_json(rows + `,"page_select":{"code":255,"standard":0}`))
+      expect (refused.status(), refused.text_at("field")) == (400, "timing[0].page")
+    }
+
+    expect admin.get("/models").int_at("items.size") == 0
+
+    // A delay that someone meant to require mustn't be ignored.
+    on_page_3 = [RequiredDelay { after_code: 224, page: 3, min_ms: 1 }]
+    store_model("by hand", json.object().put("steps", base()).put("timing", on_page_3).finish())
+    expect fetch(add_station(admin, post_batch(admin, 1, "week 1").int_at("id"))).status() == 500
+  })
+}
+
 test "a row for the select's code applies to a select on any page" {
   with_server(() => {
     rows = timing() + [RequiredDelay { after_code: 255, min_ms: 1 }]

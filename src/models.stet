@@ -21,7 +21,7 @@ pub fn add_routes(edit router: http.Router<Text>) {
 
 type Steps = List<NewStep> where it.size <= revision.max_steps
 
-// There's room for a row for each code.
+// There's room for a row for each code, though not on each page.
 type Timing = List<RequiredDelay> where it.size <= 256
 
 data NewModel { name: NewName, steps: Steps, timing: Timing, page_select: PageSelect? = none }
@@ -30,6 +30,11 @@ NewModel is Json { null_is_none = false }
 data Summary is Json, Row { id: Id<Models>, name: Text }
 
 fn add(engineer: Engineer, edit tx: Tx, new: NewModel) -> Created<Summary> {
+  if new.timing.find_where(row => not row.fits(new.page_select)) is some(at) {
+    failure = error.bad_request("needs a page_select, and a code other than the select's")
+    fail error.with_field(failure, "timing[{at}].page")
+  }
+
   base = revision.check_base(new.steps, new.page_select, new.timing) catch why {
     fail replies.refused(why)
   }

@@ -53,6 +53,7 @@ pub proof fn names_stay_unique(base: [Step], patches: Patches, revision: Int) {
 
 pub fn check_base(steps: [Step], select: PageSelect?, timing: [RequiredDelay]) -> Checked {
   proved require steps.size <= 2_000  // A route has to refuse a longer one as it reads it.
+  proved require every row in timing { row.fits(select) }
   claim succeeds == (has_unique_names(steps) and is_safe(steps, select, timing))
   claim if succeeds {
     result.steps == steps and result.page_select == select and result.timing == timing

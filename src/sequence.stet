@@ -2,8 +2,8 @@
 import json { Json }
 import ./vendor_pages {
   PageSelect, find_bad_select, find_move, has_moved, keeps_pages, find_vendor_ending,
-  has_good_selects, is_bad_select_at, is_last_select_at, is_standard_at, pages_of, standard_codes,
-  standard_page, is_select_at,
+  has_good_selects, is_bad_select_at, is_last_select_at, is_standard_at, page_at, pages_of,
+  standard_codes, standard_page, is_select_at,
 }
 
 // A step's name is how a patch finds it, and how a refusal points to it.
@@ -22,8 +22,14 @@ pub fn is_storable(text: Str) -> Bool { not text.has('\0') }
 pub type NewName = Name where is_storable(it), "can't have a NUL"
 pub type NewStep = Step where is_storable(it.name()), "can't have a NUL in its name"
 
-// A row of a model's timing table. If a command has several rows, all of them apply.
-pub data RequiredDelay is Json { after_code: Byte, min_ms: Milliseconds }
+// A row of a model's timing table. If several rows apply to a command, it has to meet them all.
+pub data RequiredDelay { after_code: Byte, page: Byte? = none, min_ms: Milliseconds }
+pub RequiredDelay is Json { null_is_none = false }
+
+// A row can only have a page if its model has pages, and it isn't for the select's code.
+pub fn RequiredDelay.fits(self, select: PageSelect?) -> Bool {
+  @page is none or (select is some(form) and form.code != @after_code)
+}
 
 // The codes of MIPI's Display Command Set. They only mean this on the standard page.
 pub const reset: Byte = 0x01
@@ -59,7 +65,11 @@ pub spec fn is_sent_at(steps: [Step], select: PageSelect?, at: Int, code: Int) -
 
 pub spec fn applies_at(steps: [Step], select: PageSelect?, at: Int, row: RequiredDelay) -> Bool {
   has_code_at(steps, at, row.after_code)
-    and (is_select_at(steps, select, at) or is_standard_at(steps, select, at))
+    and if row.page is some(page) {
+      page_at(steps, select, at) == page
+    } else {
+      is_select_at(steps, select, at) or is_standard_at(steps, select, at)
+    }
 }
 
 pub spec fn waits_at(steps: [Step], at: Int, least: Int) -> Bool {
@@ -145,6 +155,7 @@ pub type Checked {
 }
   // This means `is_well_formed`, which would be too slow to test on every read.
   claim find_damage(@steps, @page_select, @timing) is none
+  claim every row in @timing { row.fits(@page_select) }
 
 pub Checked is Json
 
@@ -155,6 +166,7 @@ pub fn check(
   timing: [RequiredDelay],
   before: [Step],
 ) -> Checked {
+  proved require every row in timing { row.fits(select) }
   claim succeeds
     == (is_safe(steps, select, timing) and keeps_pages(steps, select, before, steps.size))
   claim if succeeds {
@@ -169,6 +181,7 @@ pub fn check(
 
 // For what was accepted earlier.
 pub fn check_stored(steps: [Step], select: PageSelect?, timing: [RequiredDelay]) -> Checked {
+  proved require every row in timing { row.fits(select) }
   claim succeeds == is_well_formed(steps, select, timing)
   claim if succeeds {
     result.steps == steps and result.page_select == select and result.timing == timing
@@ -338,7 +351,9 @@ fn required_after(
 }
 
 fn RequiredDelay.applies_to(self, step: Step, page: Byte, select: PageSelect?) -> Bool {
-  step.sends(@after_code) and (select?.code == @after_code or page == standard_page(select))
+  if not step.sends(@after_code) { return false }
+  if @page is some(only) { return page == only }
+  select?.code == @after_code or page == standard_page(select)
 }
 
 // One harm that the checks are there to prevent: display-on always comes after sleep-out and the
@@ -352,7 +367,9 @@ pub proof fn display_on_follows_the_wait(
   require is_safe(steps, select, timing), is_sent_at(steps, select, on, 0x29)
   claim any wake in 0..on {
     is_sent_at(steps, select, wake, 0x11) and every row in timing {
-      if row.after_code == 0x11 { wake + 1 < on and waits_at(steps, wake + 1, row.min_ms) }
+      if row.after_code == 0x11 and (row.page is none or row.page == select?.standard) {
+        wake + 1 < on and waits_at(steps, wake + 1, row.min_ms)
+      }
     }
   }
 }
