@@ -1644,7 +1644,8 @@ test "any text is either stored or refused by its field, and never left for the 
 
 // ## The server against a plain version
 
-// These give different answers to one patch. The last has no timing rows at all.
+// These give different answers to one patch. The third has no timing rows at all, and the last
+// has its gamma on a vendor page.
 fn panels() -> List<plain.Panel> {
   slow_timing = [
     RequiredDelay { after_code: 0x11, min_ms: 150 },
@@ -1658,10 +1659,18 @@ fn panels() -> List<plain.Panel> {
     delay("gamma_wait", 120),
     command("display_on", 0x29),
   ]
+  paged_steps = [to_page("to_gamma", 1), command("gamma", 0xE0, [1]), to_page("to_standard", 0)]
+  paged_timing = [RequiredDelay { after_code: 0x29, page: 1, min_ms: 150 }]
   [
     plain.Panel { name: "TFT-240", steps: base(), timing: timing() },
     plain.Panel { name: "OLED-128", steps: slow_steps, timing: slow_timing },
     plain.Panel { name: "LCD-16", steps: base()[2..], timing: [] },
+    plain.Panel {
+      name: "ILI",
+      steps: paged_steps[..] + base()[3..],
+      timing: timing() + paged_timing,
+      page_select: ili_select(),
+    },
   ]
 }
 
@@ -1677,13 +1686,15 @@ data Factory {
 data Station { batch_id: Int, key: Reply? = none }
 
 // No row has the id of the one that it refers to, so a statement that mixes them up gets caught.
-const model_ids = [2, 1, 2, 3]
+const model_ids = [2, 1, 2, 3, 4]
 const first_batch_ids = [3, 4, 1]
 
 fn Factory.new() -> Factory {
   var factory = Factory { admin: log_in("admin") }
   for at, panel in panels() {
-    expect post_model(factory.admin, panel.name, panel.steps, panel.timing).int_at("id") == at + 1
+    expect post_model(factory.admin, panel.name, panel.steps, panel.timing, panel.page_select)
+        .int_at("id")
+      == at + 1
   }
 
   for at, model_id in model_ids {
@@ -1701,7 +1712,7 @@ fn Factory.new() -> Factory {
   factory
 }
 
-type BatchId = Int where 1 <= it <= 4
+type BatchId = Int where 1 <= it <= 5
 type StationId = Int where 1 <= it <= 3
 
 type Action =
@@ -1751,14 +1762,15 @@ fn Factory.end_key(edit self, id: StationId) {
 
 fn Factory.sequence_json(self, id: Int) -> Text {
   batch = @batches[id - 1]
-  json.object()
+  var body = json.object()
     .put("model", batch.panel.name)
     .put("batch", batch.name)
     .put("batch_id", id)
     .put("revision", batch.history.size)
     .put("steps", batch.steps)
     .put("timing", batch.panel.timing)
-    .finish()
+  if batch.panel.page_select is some(select) { body = body.put("page_select", select) }
+  body.finish()
 }
 
 // This also fills the cache, so the next patch has an entry to end.
@@ -1822,7 +1834,7 @@ test "each batch is checked against its own model's table, and has only its own 
     removing("wake_wait"),
     removing("gamma"),
   ] {
-    for id in 1..=4 { actions.push(:post(id, [change])) }
+    for id in 1..=5 { actions.push(:post(id, [change])) }
   }
 
   play(actions + [:restart])
@@ -1841,10 +1853,10 @@ test "moving a station, or ending its key, leaves the other stations alone" {
 
 // A late reset is only held where it needs no delay. Elsewhere it fails the older checks.
 test "whatever command was stored, and wherever, a station gets what the plain version says" {
-  panel = panels()[each(0..3)]
+  panel = panels()[each(0..4)]
   with_server(() => {
     admin = log_in("admin")
-    model = post_model(admin, panel.name, panel.steps, panel.timing).int_at("id")
+    model = post_model(admin, panel.name, panel.steps, panel.timing, panel.page_select).int_at("id")
     station = add_station(admin, post_batch(admin, model, "first").int_at("id"))
     for target in panel.steps {
       for code in codes {
@@ -1876,6 +1888,7 @@ type Content =
   | sleep_out
   | display_off
   | display_on
+  | select(is_standard: Bool)
   | wait(Length)
 
 table Length | ms: Milliseconds {
@@ -1898,6 +1911,7 @@ fn DrawnEdit.to_edit(self) -> Edit {
     :sleep_out => command(name, 0x11)
     :display_off => command(name, 0x28)
     :display_on => command(name, 0x29)
+    :select(is_standard) => to_page(name, if is_standard { 0 } else { 1 })
     :wait(length) => delay(name, length.ms)
   }
 
@@ -1992,6 +2006,8 @@ fn set_up_factory(name: Str) -> Customer {
   admin = log_in("admin")
   _ = post_engineer(admin, name)
   engineer = log_in(name)
+  on_page_3 = [RequiredDelay { after_code: 0xB0, page: 3, min_ms: 1 }]
+  _ = post_model(engineer, "{name} with pages", ili(), on_page_3, ili_select())
   batch = post_batch(engineer, add_model(engineer, name), name).int_at("id")
   _ = post_patch(engineer, batch, [
     replacing("gamma", new_gamma()),

@@ -2,8 +2,15 @@
 // server with it, so it mustn't call any of the server's functions.
 import ./patch { Edit }
 import ./sequence { Name, RequiredDelay, Step }
+import ./vendor_pages { PageSelect }
 
-pub data Panel { name: Text, steps: List<Step>, timing: List<RequiredDelay> }
+pub data Panel {
+  name: Text,
+  steps: List<Step>,
+  timing: List<RequiredDelay>,
+  page_select: PageSelect? = none,
+}
+
 pub data Batch { name: Text, panel: Panel, steps: List<Step>, history: List<List<Edit>> = [] }
 pub data Refused { error: Text, step: Text }
 
@@ -14,9 +21,12 @@ pub fn Batch.post(edit self, edits: List<Edit>) -> List<Refused> {
     steps = edited(steps, change) catch refused { return [refused] }
   }
 
-  var faults = order_faults(steps, @steps)
-  if faults.is_empty() { faults = dark_faults(steps) }
-  if faults.is_empty() { faults = timing_faults(steps, @panel.timing) }
+  var faults = @panel.select_faults(steps)
+  if faults.is_empty() { faults = @panel.move_faults(steps, @steps) }
+  if faults.is_empty() { faults = @panel.order_faults(steps, @steps) }
+  if faults.is_empty() { faults = @panel.dark_faults(steps) }
+  if faults.is_empty() { faults = @panel.ending_faults(steps) }
+  if faults.is_empty() { faults = @panel.timing_faults(steps) }
   if faults.is_empty() {
     @steps = steps
     @history.push(edits)
@@ -30,11 +40,12 @@ pub type Answer = served(List<Step>) | held(Refused) | damaged
 // What a batch's stations get if `change` was stored without being checked.
 pub fn Panel.answer_with(self, change: Edit) -> Answer {
   steps = edited(@steps, change) catch _ { return :damaged }
-  if not (order_faults(steps, @steps) + timing_faults(steps, @timing)).is_empty() {
+  if not @select_faults(steps).is_empty() { return :damaged }
+  if not (@order_faults(steps, @steps) + @ending_faults(steps) + @timing_faults(steps)).is_empty() {
     return :damaged
   }
 
-  if dark_faults(steps).first() is some(fault) { :held(fault) } else { :served(steps) }
+  if @dark_faults(steps).first() is some(fault) { :held(fault) } else { :served(steps) }
 }
 
 fn edited(steps: [Step], change: Edit) -> List<Step> {
@@ -71,11 +82,44 @@ fn edited(steps: [Step], change: Edit) -> List<Step> {
   result
 }
 
-fn order_faults(steps: [Step], before: [Step]) -> List<Refused> {
+// Only the earliest may be given.
+fn Panel.select_faults(self, steps: [Step]) -> List<Refused> {
+  select = @page_select else return []
+  for step in steps {
+    if step is :command(sent) and sent.code == select.code {
+      if sent.data.is_empty() or sent.data[..sent.data.size - 1] != select.prefix {
+        return [Refused { error: "bad_page_select", step: sent.name }]
+      }
+    }
+  }
+
+  []
+}
+
+// Only the earliest may be given.
+fn Panel.move_faults(self, steps: [Step], before: [Step]) -> List<Refused> {
+  for at, step in steps {
+    was = before.find_where(other => name_of(other) == name_of(step)) else continue
+    if [step, before[was]].any(either => either is :delay(_) or @is_select(either)) { continue }
+    if @page_after(steps[..at]) != @page_after(before[..was]) {
+      return [Refused { error: "page_changed", step: name_of(step) }]
+    }
+  }
+
+  []
+}
+
+fn Panel.ending_faults(self, steps: [Step]) -> List<Refused> {
+  if @page_after(steps) == @page_after([]) { return [] }
+  last = steps.last_where(step => @is_select(step)) else panic("only a select changes the page")
+  [Refused { error: "ends_on_vendor_page", step: name_of(last) }]
+}
+
+fn Panel.order_faults(self, steps: [Step], before: [Step]) -> List<Refused> {
   var faults = List<Refused>()
   for (code, title) in [(0x11, "sleep_out"), (0x29, "display_on")] {
-    senders = senders_of(steps, code)
-    original = senders_of(before, code)[0]
+    senders = @senders(steps, code)
+    original = @senders(before, code)[0]
     if senders.is_empty() { faults.push(Refused { error: "no_{title}", step: original }) }
     for sender in senders {
       kept = if senders.has(original) { original } else { senders[0] }
@@ -86,7 +130,7 @@ fn order_faults(steps: [Step], before: [Step]) -> List<Refused> {
   }
 
   for at, step in steps {
-    if code_of(step) == 0x29 and senders_of(steps[..at], 0x11).is_empty() {
+    if @obeys(steps, at, 0x29) and @senders(steps[..at], 0x11).is_empty() {
       faults.push(Refused { error: "display_on_before_sleep_out", step: name_of(step) })
     }
   }
@@ -95,14 +139,14 @@ fn order_faults(steps: [Step], before: [Step]) -> List<Refused> {
 }
 
 // Only the earliest may be given.
-fn dark_faults(steps: [Step]) -> List<Refused> {
+fn Panel.dark_faults(self, steps: [Step]) -> List<Refused> {
   for at, step in steps {
     for (code, earlier, error) in [
       (0x01, 0x11, "reset_after_sleep_out"),
       (0x10, 0x11, "sleep_in_after_sleep_out"),
       (0x28, 0x29, "display_off_after_display_on"),
     ] {
-      if code_of(step) == code and not senders_of(steps[..at], earlier).is_empty() {
+      if @obeys(steps, at, code) and not @senders(steps[..at], earlier).is_empty() {
         return [Refused { error, step: name_of(step) }]
       }
     }
@@ -111,11 +155,13 @@ fn dark_faults(steps: [Step]) -> List<Refused> {
   []
 }
 
-fn timing_faults(steps: [Step], timing: [RequiredDelay]) -> List<Refused> {
+fn Panel.timing_faults(self, steps: [Step]) -> List<Refused> {
   var faults = List<Refused>()
   for at, step in steps {
-    for row in timing {
+    for row in @timing {
       if code_of(step) != row.after_code { continue }
+      page = row.page else @page_after([])
+      if not @is_select(step) and @page_after(steps[..at]) != page { continue }
       if steps.get(at + 1) is some(:delay(wait)) {
         if wait.ms < row.min_ms {
           faults.push(Refused { error: "delay_too_short", step: wait.name })
@@ -129,8 +175,29 @@ fn timing_faults(steps: [Step], timing: [RequiredDelay]) -> List<Refused> {
   faults
 }
 
-fn senders_of(steps: [Step], code: Int) -> List<Name> {
-  steps.filter(step => code_of(step) == code).map(step => name_of(step))
+fn Panel.senders(self, steps: [Step], code: Int) -> List<Name> {
+  var names = List<Name>()
+  for at, step in steps {
+    if @obeys(steps, at, code) { names.push(name_of(step)) }
+  }
+
+  names
+}
+
+// Whether the controller takes the step at `at` for the MIPI command with this code.
+fn Panel.obeys(self, steps: [Step], at: Int, code: Int) -> Bool {
+  code_of(steps[at]) == code and @page_after(steps[..at]) == @page_after([])
+}
+
+// This is none for a panel without pages. The selects have to be good.
+fn Panel.page_after(self, steps: [Step]) -> Int? {
+  select = try @page_select
+  some(:command(last)) = steps.last_where(step => @is_select(step)) else return select.standard
+  last.data[select.prefix.size]
+}
+
+fn Panel.is_select(self, step: Step) -> Bool {
+  @page_select is some(select) and code_of(step) == select.code
 }
 
 fn code_of(step: Step) -> Int? {

@@ -1,6 +1,9 @@
 import ./plain
 import ./refusal { Rule }
-import ./samples { after, base, before, codes, command, delay, removing, replacing, timing }
+import ./samples {
+  after, base, before, codes, command, delay, ili, ili_select, removing, replacing, timing, to_page,
+}
+import ./sequence { Name }
 
 fn model() -> Checked { check_base(base(), none, timing()) }
 
@@ -101,6 +104,83 @@ test "any two commands, put anywhere, are judged as the plain version judges the
     expect allowed.has(plain.Refused { error: rule.name, step })
   } else {
     expect allowed.is_empty()
+  }
+}
+
+// The ILI with another number for its standard page, and a row of each kind.
+fn paged_panel() -> plain.Panel {
+  steps = ili()[..8] + [to_page("to_standard", 7)] + ili()[9..]
+  rows = [
+    RequiredDelay { after_code: 0x28, page: 3, min_ms: 120 },
+    RequiredDelay { after_code: 0xB0, page: 7, min_ms: 5 },
+    RequiredDelay { after_code: 0x10, page: 0, min_ms: 5 },
+  ]
+  select = PageSelect { ..ili_select(), standard: 7 }
+  plain.Panel { name: "ILI", steps, timing: timing() + rows, page_select: select }
+}
+
+// Posts a patch to both versions of a batch.
+fn compare(edit batch: plain.Batch, edit patches: Patches, edits: List<Edit>) {
+  paged = check_base(batch.panel.steps, batch.panel.page_select, batch.panel.timing)
+  allowed = batch.post(edits)
+  accept(paged, edit patches, patch_of(edits)) catch Refusal(refused) {
+    expect allowed.has(plain.Refused { error: refused.rule.name, step: refused.step else "" })
+  }
+
+  expect patches.size == batch.history.size and merge(paged, patches).steps == batch.steps
+}
+
+fn paged_step(name: Name, kind: Int) -> Step {
+  if kind < 6 { return command(name, codes[kind]) }
+  if kind < 10 { return to_page(name, [0, 1, 3, 7][kind - 6]) }
+  [command(name, 255, [152, 129]), delay(name, 5), delay(name, 120)][kind - 10]
+}
+
+test "any step on a visit to any page, from anywhere, is judged as the plain version judges it" {
+  panel = paged_panel()
+  target = panel.steps[each(0..12)].name()
+  for away in 6..10 {
+    for kind in 0..13 {
+      for back in 6..13 {
+        var batch = plain.Batch { name: "week 1", panel, steps: panel.steps }, patches = Patches()
+        compare(edit batch, edit patches, [
+          after(target, paged_step("away", away)),
+          after("away", paged_step("visit", kind)),
+          after("visit", paged_step("back", back)),
+        ])
+      }
+    }
+  }
+}
+
+// Places count round the sequence as it is before the patch, so a drawn edit has a real target.
+type PagedOp = replace | rename | insert | remove | move(to: u8)
+type StepKind = Int where 0 <= it < 13
+data PagedEdit { op: PagedOp, place: u8, kind: StepKind }
+type PagedPatch = List<PagedEdit> where 1 <= it.size <= 3
+type PagedPatches = List<PagedPatch> where it.size <= 60
+
+test "drawn patches to a paged model are judged as the plain version does" (drawn: PagedPatches) {
+  panel = paged_panel()
+  var batch = plain.Batch { name: "week 1", panel, steps: panel.steps }, patches = Patches()
+  for number, changes in drawn {
+    var edits = List<Edit>()
+    for at, change in changes {
+      step = batch.steps[change.place % batch.steps.size]
+      new = paged_step("new {number}.{at}", change.kind)
+      match change.op {
+        :replace => edits.push(replacing(step.name(), paged_step(step.name(), change.kind)))
+        :rename => edits.push(replacing(step.name(), new))
+        :insert => edits.push(before(step.name(), new))
+        :remove => edits.push(removing(step.name()))
+        :move(to) => edits.extend([
+          removing(step.name()),
+          after(batch.steps[to % batch.steps.size].name(), step),
+        ])
+      }
+    }
+
+    compare(edit batch, edit patches, edits)
   }
 }
 
