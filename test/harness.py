@@ -78,9 +78,10 @@ WAKE_UP = [
 TIMING = [{"after_code": 0x11, "min_ms": 120}]
 
 
-def set_up(token, name, steps, timing):
+def set_up(token, name, steps, timing, **more):
     """Returns the path of a new batch's patches, and the key of a station that works on it."""
-    model = call(0, "POST", "/models", token, {"name": name, "steps": steps, "timing": timing}, 201)
+    body = {"name": name, "steps": steps, "timing": timing, **more}
+    model = call(0, "POST", "/models", token, body, 201)
     assert call(1, "GET", f"/models/{model['id']}", token)["steps"] == steps
     batch = call(0, "POST", "/batches", token, {"model_id": model["id"], "name": name}, 201)
     station = call(0, "POST", "/stations", token, {"name": name, "batch_id": batch["id"]}, 201)

@@ -36,7 +36,24 @@ def largest(token):
     writes = [command(f"register_{n:04}", 0xB0, [255] * 110) for n in range(1997)]
     writes[0]["data"] = [255] * 4096
     steps = WAKE_UP + writes
-    patches, key = set_up(token, "largest", steps, TIMING * 256)
+    fill(token, "largest", steps, TIMING * 256)
+
+
+def largest_with_pages(token):
+    # The writes are far from their select, and have sleep-out's code, with a row on each other page.
+    prefix = [255] * 8
+    writes = [command(f"register_{n:04}", 0x11, [255] * 110) for n in range(1994)]
+    writes[0]["data"] = [255] * 4096
+    there, back = command("there", 0xFF, prefix + [255]), command("back", 0xFF, prefix + [0])
+    steps = WAKE_UP + [there] + writes + [back, command("register_1994", 0xB0)]
+    rows = TIMING + [{"after_code": 0x11, "page": page, "min_ms": 120} for page in range(255)]
+    select = {"code": 0xFF, "prefix": prefix, "standard": 0}
+    fill(token, "largest with pages", steps, rows, page_select=select)
+
+
+def fill(token, model, steps, timing, **more):
+    print(f"{model}:")
+    patches, key = set_up(token, model, steps, timing, **more)
 
     # Each patch has nearly 64 KiB of edits, which all search to the end of the sequence.
     for revision in range(1, PATCH_COUNT + 1):
@@ -62,3 +79,4 @@ def largest(token):
 with two_servers() as session:
     race(session)
     largest(session)
+    largest_with_pages(session)
