@@ -77,23 +77,33 @@ pub spec fn keeps_pages(steps: [Step], select: PageSelect?, before: [Step], coun
   every at in 0..count { not has_moved(steps, select, before, at) }
 }
 
+// A page lasts until the next select.
+proof fn page_lasts(steps: [Step], select: PageSelect?, from: Int, to: Int) {
+  require from <= to
+  decreases to - from
+  claim if every at in from..to { not is_select_at(steps, select, at) } {
+    page_at(steps, select, to) == page_at(steps, select, from)
+  }
+
+  if from < to { page_lasts(steps, select, from, to - 1) }
+}
+
 // ## The checks
 
 pub fn standard_page(select: PageSelect?) -> Byte { select?.standard else 0 }
 
-// Returns the page that each step is sent on, and then the one that the sequence ends on.
+// Returns the page that each step is sent on.
 pub fn pages_of(steps: [Step], select: PageSelect?) -> List<Byte> {
-  claim result.size == steps.size + 1
-  claim every at in 0..=steps.size { result[at] == page_at(steps, select, at) }
+  claim result.size == steps.size
+  claim every at in 0..steps.size { result[at] == page_at(steps, select, at) }
 
-  var page = standard_page(select)
-  var pages: List<Byte> = [page]
+  var page = standard_page(select), pages = List<Byte>()
   for at, step in steps {
-    invariant page == page_at(steps, select, at) and pages.size == at + 1
-    invariant every done in 0..=at { pages[done] == page_at(steps, select, done) }
+    invariant page == page_at(steps, select, at) and pages.size == at
+    invariant every done in 0..at { pages[done] == page_at(steps, select, done) }
 
-    if select is some(form) and form.page_in(step) is some(next) { page = next }
     pages.push(page)
+    if select is some(form) and form.page_in(step) is some(next) { page = next }
   }
 
   pages
@@ -136,6 +146,8 @@ pub fn find_move(steps: [Step], select: PageSelect?, before: [Step]) -> Fault? {
   form = try select
   (old_pages, pages) = (pages_by_name(before, form), pages_of(steps, select))
   for at, step in steps {
+    invariant keeps_pages(steps, select, before, at)
+
     if not form.is_write(step) { continue }
     was_on = old_pages.get(step.name()) else continue
     if was_on.first_where(page => page != pages[at]) is some(from) {
@@ -148,24 +160,54 @@ pub fn find_move(steps: [Step], select: PageSelect?, before: [Step]) -> Fault? {
 
 // Returns the pages of the writes. A name has just one, unless its base was stored by hand.
 fn pages_by_name(steps: [Step], form: PageSelect) -> Map<Text, List<Byte>> {
+  claim lists_pages(result, steps, form, steps.size)
+
   pages = pages_of(steps, form)
   var found = Map<Text, List<Byte>>()
   for at, step in steps {
+    invariant lists_pages(found, steps, form, at)
+
     if form.is_write(step) { found.get_or_insert(step.name(), []).push(pages[at]) }
   }
 
   found
 }
 
+// Whether `found` has the name and the page of each write in the first `count` steps, and no more.
+spec fn lists_pages(
+  found: Map<Text, List<Byte>>,
+  steps: [Step],
+  form: PageSelect,
+  count: Int,
+) -> Bool {
+  (every at in 0..count {
+    if is_write_at(steps, form, at) {
+      found.get(steps[at].name()) is some(pages) and pages.has(page_at(steps, form, at))
+    }
+  })
+    and every name, pages in found {
+      every page in pages {
+        any at in 0..count {
+          is_write_at(steps, form, at)
+            and steps[at].name() == name
+            and page_at(steps, form, at) == page
+        }
+      }
+    }
+}
+
 pub fn find_vendor_ending(steps: [Step], select: PageSelect?) -> Fault? {
+  proved require has_good_selects(steps, select, steps.size)
   claim (result is none) == is_standard_at(steps, select, steps.size)
   claim if result is some(fault) {
     fault is :ends_on_vendor_page(at) and is_last_select_at(steps, select, at)
   }
 
+  proof page_lasts(steps, select, 0, steps.size)
   form = try select
-  if pages_of(steps, select)[steps.size] == form.standard { return none }
-  :ends_on_vendor_page(try steps.find_last_where(step => step.sends(form.code)))
+  last = try steps.find_last_where(step => step.sends(form.code))
+  proof page_lasts(steps, select, last + 1, steps.size)
+  if form.page_in(steps[last]) == form.standard { none } else { :ends_on_vendor_page(last) }
 }
 
 fn PageSelect.is_write(self, step: Step) -> Bool { step is :command(_) and not step.sends(@code) }
