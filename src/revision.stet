@@ -65,7 +65,6 @@ pub fn check_base(steps: [Step], select: PageSelect?, timing: [RequiredDelay]) -
 
   var names = Set<Text>()
   for at, step in steps {
-    invariant every earlier in 0..at { names.has(steps[earlier].name()) }
     invariant every name in names {
       any earlier in 0..at { steps[earlier].name() == name }
     }

@@ -100,7 +100,6 @@ pub fn pages_of(steps: [Step], select: PageSelect?) -> List<Byte> {
   var page = standard_page(select), pages = List<Byte>()
   for at, step in steps {
     invariant page == page_at(steps, select, at) and pages.size == at
-    invariant every done in 0..at { pages[done] == page_at(steps, select, done) }
 
     pages.push(page)
     if select is some(form) and form.page_in(step) is some(next) { page = next }
@@ -203,10 +202,9 @@ pub fn find_vendor_ending(steps: [Step], select: PageSelect?) -> Fault? {
     fault is :ends_on_vendor_page(at) and is_last_select_at(steps, select, at)
   }
 
-  proof page_lasts(steps, select, 0, steps.size)
   form = try select
   last = try steps.find_last_where(step => step.sends(form.code))
-  proof page_lasts(steps, select, last + 1, steps.size)
+  proof page_lasts(steps, select, last + 1, steps.size)  // So only this select matters.
   if form.page_in(steps[last]) == form.standard { none } else { :ends_on_vendor_page(last) }
 }
 
@@ -248,8 +246,6 @@ proof fn select_gives_the_page(steps: [Step], form: PageSelect, at: Int, data: [
 pub proof fn leaves_the_standard_page(steps: [Step], form: PageSelect, timing: [RequiredDelay]) {
   require is_safe(steps, form, timing)
   claim is_selected_by(steps, form, steps.size, form.prefix[..] + [form.standard])
-
-  select_gives_the_page(steps, form, steps.size, form.prefix[..] + [form.standard])
 }
 
 // The other: a write goes to another page's register. If a patch passes `keeps_pages`, the latest
@@ -273,6 +269,7 @@ pub proof fn write_keeps_its_select(
     is_selected_by(steps, form, at, data) == is_selected_by(before, form, was, data)
   }
 
+  // On each side the bytes are the prefix and the page, and the two pages are the same.
   select_gives_the_page(steps, form, at, data)
   select_gives_the_page(before, form, was, data)
 }
@@ -293,12 +290,4 @@ pub proof fn changes_nothing_without_pages(steps: [Step], before: [Step]) {
   claim has_good_selects(steps, none, steps.size)
     and keeps_pages(steps, none, before, steps.size)
     and is_standard_at(steps, none, steps.size)
-
-  prove every at in 0..=steps.size { is_standard_at(steps, none, at) } by {
-    page_lasts(steps, none, 0, at)
-  }
-
-  prove every at in 0..before.size { is_standard_at(before, none, at) } by {
-    page_lasts(before, none, 0, at)
-  }
 }
