@@ -3,8 +3,8 @@
 An HTTP service on Postgres that stores each panel model's base init sequence, with patches for each
 production batch. It accepts a patch only if the merged sequence still has one sleep-out, then one
 display-on, every delay that the model's timing table requires, and nothing that leaves the panel
-dark. Test stations fetch their batch's merged sequence with their own keys. NOTES.md has the open
-questions and the finer rules.
+dark. If the controller has vendor pages, it's checked page by page. Test stations fetch their
+batch's merged sequence with their own keys. NOTES.md has the finer rules.
 
 ## Running it
 Build it with `stet build`, which writes tmp/main, or for production with `stet release`. It needs
@@ -22,7 +22,9 @@ outranks every earlier one, and can disable them with `DELETE /engineers/:id`. A
 is its rank: 0 for an engineer, 1 for the first admin, and higher for each later one.
 
 Don't run a version from before ranks and held batches on an upgraded database. It would serve the
-held sequences, and give a new admin the lowest admin's rank.
+held sequences, and give a new admin the lowest admin's rank. Nor should a version from before
+vendor pages run once a model has `page_select`. It would ignore the pages, and either answer 500 or
+accept patches that move a write.
 
 ## An example
 Log in, and add a model and a batch. Codes and data are bytes in decimal, so sleep-out (0x11) is 17
@@ -62,12 +64,47 @@ Add a station, issue its key, and fetch the sequence as the station does.
     curl -s 127.0.0.1:8080/station/sequence -H "Authorization: Bearer $KEY"
     # {"model":"TFT-240","batch":"week 1","batch_id":1,"revision":1,"steps":[…],"timing":[…]}
 
+## A model with vendor pages
+An ILI9881C goes to page 3 on 0xFF 0x98 0x81 0x03, and 0x11 is then just a register. Its model says
+so with `page_select`.
+
+    post /models '{"name": "ILI",
+      "page_select": {"code": 255, "prefix": [152, 129], "standard": 0},
+      "timing": [{"after_code": 17, "min_ms": 120}, {"after_code": 41, "page": 3, "min_ms": 10}],
+      "steps": [
+        {"type": "command", "name": "to_gip", "code": 255, "data": [152, 129, 3]},
+        {"type": "command", "name": "gip_11", "code": 17, "data": [0]},
+        {"type": "command", "name": "gip_29", "code": 41, "data": [0]},
+        {"type": "delay", "name": "settle", "ms": 10},
+        {"type": "command", "name": "to_standard", "code": 255, "data": [152, 129, 0]},
+        {"type": "command", "name": "sleep_out", "code": 17},
+        {"type": "delay", "name": "wake_wait", "ms": 120},
+        {"type": "command", "name": "display_on", "code": 41}]}'
+    post /batches '{"model_id": 2, "name": "week 1"}'
+    post /batches/2/patches '{"edits": [{"op": "remove", "target": "to_gip"}]}'
+    # {"error":"page_changed","message":"gip_11 would move from page 3 to page 0","step":"gip_11"}
+
+- A sequence begins on the `standard` page, and has to end there. On any page, a command with that
+  `code` is a *select*. Its data is the `prefix` and one more byte, the page, which lasts until the
+  next select. The prefix has up to 8 bytes, and is empty by default.
+- Reset, sleep-in, sleep-out, display-off and display-on count only on the standard page. `code`
+  can't be one of theirs (400).
+- A timing row with a `page` applies only there. One without applies only on the standard page,
+  except that a row for the select's code applies to every select. That row can't have a `page`, and
+  nor can any row of a model without `page_select` (400).
+- A patch can't move a command other than a select to another page. To move a write on purpose, give
+  it a new name.
+- `GET /models/:id` and both sequence routes give `page_select`, if the model has one.
+
+**The limit:** a model has one select code. A controller that obeys the five commands on every page
+must be described without `page_select`.
+
 ## Routes
 | Who | Route | Body, or what it returns |
 |-|-|-|
 | A station | `GET /station/sequence` | Its batch's merged sequence |
-| An engineer | `POST /models` | `name`, `steps`, `timing` |
-| | `GET /models`, `GET /models/:id` | The models, or one's base and timing table |
+| An engineer | `POST /models` | `name`, `steps`, `timing`, and optionally `page_select` |
+| | `GET /models`, `GET /models/:id` | The models, or one's base, timing table and `page_select` |
 | | `POST /batches` | `model_id`, `name` |
 | | `GET /batches` | The batches, or with `?model_id=` one model's |
 | | `POST /batches/:id/patches` | `edits`, and optionally a `note` |
@@ -94,20 +131,23 @@ A base or a patch that fails a check gets 422, with one of these as its `error`:
 
 | `error` | `step` names |
 |-|-|
+| `bad_page_select` | The earliest select whose data isn't the prefix and one byte |
+| `page_changed` | The earliest command in the new sequence that the patch moved to another page |
 | `no_sleep_out`, `no_display_on` | The step that the patch removed or replaced. For a base, it's left out |
 | `second_sleep_out`, `second_display_on` | The extra one: the patch's, or a later one if neither was there before |
 | `display_on_before_sleep_out` | The display-on |
 | `reset_after_sleep_out` | The reset, even if the patch moved another step past it |
 | `sleep_in_after_sleep_out` | The sleep-in, likewise |
 | `display_off_after_display_on` | The display-off, likewise |
+| `ends_on_vendor_page` | The last select |
 | `delay_missing` | The command that needs the delay |
 | `delay_too_short` | The delay |
 | `unknown_step` | The target that isn't there |
 | `name_taken` | The name that two steps would have |
 
 The checks know five commands: reset (0x01), sleep-in (0x10), sleep-out (0x11), display-off (0x28)
-and display-on (0x29). The code alone decides, whatever data follows. So a vendor page's register
-with one of these five codes counts as the command.
+and display-on (0x29). On the standard page the code alone decides, whatever data follows. A model
+without `page_select` has no other page.
 
 ### Held batches
 An earlier version accepted sequences that leave the panel dark. They stay as they were stored, but
@@ -120,31 +160,40 @@ judged by the sequence that it leaves, like any other, and one that's accepted e
 once.
 
 ## What's proved, and what's tested
-**Proved,** for every sequence, timing table and patch:
-- A sequence passes the checks if, and only if, it has exactly one sleep-out and one display-on,
-  sleep-out comes first, no reset or sleep-in follows sleep-out, no display-off follows display-on,
-  and each required delay comes right after its command and is long enough. So display-on never
-  comes before sleep-out and the wait that the table asks for after it. And from display-on to the
-  end, the panel is awake and on, as far as those five commands decide that.
+**Proved,** for every sequence, timing table, `page_select` and patch. The five commands count only
+on the standard page, and a row only where it applies.
+- A sequence passes the checks if, and only if, each select's data is the prefix and one byte, it
+  has exactly one sleep-out and one display-on, sleep-out comes first, no reset or sleep-in follows
+  sleep-out, no display-off follows display-on, it ends on the standard page, and each required
+  delay comes right after its command and is long enough. So display-on never comes before sleep-out
+  and the wait that the table asks for after it. From display-on to the end, the panel is awake and
+  on, as far as those five commands decide that. And the last select, if there is one, has the
+  standard page's bytes.
 - A base of up to 2,000 steps passes if, and only if, it passes those checks and no two of its steps
   have one name. A longer one never gets that far. No patch can then give two steps one name.
 - Merging gives the base with exactly the patches that it's given, applied in order.
-- A patch is accepted if, and only if, the batch's earlier patches merge into a sequence whose order
-  and timing are right, its edits apply, and the result passes and is within 2,000 steps and 100
-  patches. Accepting one adds it whole as the next revision, and leaves the earlier ones alone.
-  Refusing one changes nothing.
+- A patch is accepted if, and only if, the batch's earlier patches merge into a sequence whose
+  selects, order, last page and timing are right, its edits apply, and the result passes, moves no
+  write to another page, and is within 2,000 steps and 100 patches. Accepting one adds it whole as
+  the next revision, and leaves the earlier ones alone. Refusing one changes nothing.
+- So if a name is a command other than a select both before and after an accepted patch, the latest
+  select before it has the same bytes in both. A sequence's start counts as selecting the standard
+  page.
+- For a model without `page_select`, the code alone decides what a command is and which rows apply,
+  and the three rules about pages refuse nothing.
 - When a check refuses a base or a patch, the rule that it gives is really broken, at the step that
   the table above says. A patch's refusal always names a step. Of two sleep-outs or display-ons, it
   never names the one that was already there, given that the base's names are unique. Of
   several steps that leave the panel dark, it names the earliest.
-- A merged sequence whose order and timing are right is held if, and only if, it has a step that
-  leaves the panel dark. The reason that's found names a step, and a rule that's really broken
-  there.
+- A merged sequence whose selects, order, last page and timing are right is held if, and only if, it
+  has a step that leaves the panel dark. The reason that's found names a step, and a rule that's
+  really broken there.
 
 **Proved of the routes:**
 - A station, or `GET /batches/:id/sequence`, is only sent a sequence that passes the checks, against
-  the timing table in that reply, whatever is stored or cached. That's because it's checked on every
-  call, as below. The cache is asked for the batch that was looked up for the station.
+  the timing table and `page_select` in that reply, whatever is stored or cached. That's because
+  it's checked on every call, as below. The cache is asked for the batch that was looked up for the
+  station.
 - A freshly merged sequence is labeled with the batch that was asked for, and with the number of
   patches that went into it.
 - Saving a patch succeeds only if it was accepted, and the cache was told to end its batch's entry.
@@ -154,15 +203,16 @@ once.
 libraries for locking, caching, signing in and HTTP. So they hold for the base, the patches and the
 station's batch that were loaded. That those are the right ones is only tested.
 
-**Checked at run time:** a sequence's order and timing are checked again whenever it's read from the
-database or the cache, though its names aren't. A station gets a 500 if someone has stored a base or
-a patch by hand that fails those checks, and such a cache entry is ignored and merged again. A step
-that leaves the panel dark is looked for just before each reply. The database refuses to change a
-base or a batch's model, or to change or delete a patch.
+**Checked at run time:** a sequence's selects, order, last page and timing are checked again
+whenever it's read from the database or the cache. Its names aren't, and nor is whether a stored
+patch moved a write. A station gets a 500 if someone has stored a base or a patch by hand that fails
+those checks, and such a cache entry is ignored and merged again. A step that leaves the panel dark
+is looked for just before each reply. The database refuses to change a base, its timing table or
+`page_select`, or a batch's model, or to change or delete a patch.
 
 **Only tested:**
 - Loading and saving the right rows, and ending the right cache entry. The server is compared with a
-  plain version (src/plain.tests) over drawn patches to four batches of three models, as stations
+  plain version (src/plain.tests) over drawn patches to five batches of four models, as stations
   move, keys change and the server restarts.
 - Locking, and that a patch shows at once on every copy of the server. The tests include races,
   crashes and lost replies, and test/two_servers.py races two real servers.
@@ -174,9 +224,10 @@ base or a batch's model, or to change or delete a patch.
   and test/new_admins.py starts two real servers at once with new names.
 - Who may call what, that a station or a stranger can't tell that another batch was patched, and
   that no key, session token or password is stored or logged as it was sent.
-- Reading and writing JSON, statuses, a refusal's wording, which kind of fault it gives first,
-  pages, and the other limits in NOTES.md.
+- Which rows and which `page_select` get 400, and that a model without pages has no new fields.
+- Reading and writing JSON, statuses, a refusal's wording, which kind of fault it gives first, a
+  list's pages, and the other limits in NOTES.md.
 
-The full batch in slow/full_batch.sh takes about 0.8 s to patch and 0.6 s to merge. One whose names
-have 100 bytes takes up to 1.4 s. A merge keeps a core for that long, so other requests can wait a
-few seconds if many such batches are fetched at once, as after a restart.
+The full batch in slow/full_batch.sh takes up to 0.8 s to patch and 0.6 s to merge, with pages or
+without. One whose names have 100 bytes takes up to 1.4 s. A merge keeps a core for that long, so
+other requests can wait a few seconds if many such batches are fetched at once, as after a restart.
