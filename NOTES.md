@@ -1,7 +1,9 @@
 # Notes
 
 ## Open questions about the spec
-None.
+- Should a copy be accepted if only its last revision suits the new model? Say that one patch sets a
+  delay that's too short there, and a later one lengthens it. SPEC.md lets a patch apply only if the
+  merged sequence passes, so for now the copy is refused, as that patch would be if it were posted.
 
 ## Rules that must always hold
 Reset, sleep-in, sleep-out, display-off and display-on count only on the standard page, here and
@@ -27,6 +29,12 @@ below. On any other page, their codes are ordinary registers.
     and delays are right, page by page.
 12. A model without `page_select` has only the standard page. No page's rule refuses it, and no
     reply about it has a `page_select` or a `page`.
+13. Copying never changes the batch that's copied, and a later patch to either batch never shows in
+    the other.
+14. A new batch has all of the patches that it was to copy. A request that's refused, for any
+    reason, makes no batch.
+15. A batch that was made without `from_batch` has no `from_batch` in any reply, and no `revision`
+    in the one that made it.
 
 ## Other rules
 - One deployment serves one factory, so every engineer can see and patch every batch.
@@ -48,6 +56,15 @@ below. On any other page, their codes are ordinary registers.
   one that the sequence never selects.
 - A select may choose the page that the sequence is already on.
 - Delays in a row don't add up. The one step right after a command has to be long enough by itself.
+- Copied patches are checked in order against the new batch's model, as if they were posted to it,
+  even if it's the same model. The first that fails gives the refusal. Nothing compares the two
+  models, so a copied write goes to whichever page its place in the new sequence is on.
+- A copy may leave the panel dark at an earlier revision, which no station is sent, but not at its
+  last. So a batch that was held can be copied once it's mended. With no patches to copy, a base
+  that leaves the panel dark gives a held batch, as it does without `from_batch`.
+- For a new batch, an unknown model or `from_batch` comes before a taken name, and that comes before
+  a patch that can't be copied.
+- A copy gets 500 if its model is damaged, or if patches stored by hand skip a revision.
 - A patch doesn't say which revision it was written for. If two replace one step, the later wins.
 - An accepted patch can't be withdrawn. Another patch undoes it.
 - Models, batches and stations can't be renamed or deleted. To retire a station, revoke its key.
@@ -70,6 +87,7 @@ below. On any other page, their codes are ordinary registers.
   name.
 - A sequence has at most 2,000 steps and a batch 100 patches. A patch that would go past either
   gets 409, which names no step. A full batch can't be corrected, so its stations have to move.
+  Copied patches count toward both limits, so a copy of a full batch is full too.
 - A patch has 1 to 500 edits in at most 64 KiB, with a note of up to 1,000 bytes. A model has at
   most 1 MiB, and 256 timing rows.
 - A name is 1 to 100 bytes, a command has up to 4,096 bytes of data, and a delay is 1 ms to 10
