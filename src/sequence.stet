@@ -250,7 +250,7 @@ pub spec fn is_true_of(
   }
 }
 
-fn find_fault(
+pub fn find_fault(
   steps: [Step],
   select: PageSelect?,
   timing: [RequiredDelay],
@@ -266,6 +266,16 @@ fn find_fault(
     else find_dark_fault(steps, select)
     else find_vendor_ending(steps, select)
     else find_timing_fault(steps, select, timing)
+}
+
+// Whether `find_fault` would find nothing, if it didn't look for a step that leaves the panel dark.
+pub fn passes_but_for_dark(
+  steps: [Step],
+  select: PageSelect?,
+  timing: [RequiredDelay],
+  before: [Step],
+) -> Bool {
+  find_damage(steps, select, timing) is none and find_move(steps, select, before) is none
 }
 
 // Finds a fault that no version of this program has accepted.
