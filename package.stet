@@ -8,4 +8,5 @@ limits src/main.stet
   // One file says which rows a statement can reach, and one locks a batch's patches as a group.
   only src/access may use server/tables
   only src/patches may use db.unchecked
+  only src/patches may use src/access.rows_for_copies
   only src/merged may use src/access.rows_to_merge

@@ -74,8 +74,11 @@ pub fn batches(_: Engineer) -> sql.Writable<Batches, sql.Everyone> { Batches.row
 pub type PatchRows {}
 PatchRows is tables.Shared { name = "patch" }
 
-// These are only for reading. The one way to add a patch is `patches.save`.
+// These are only for reading. A patch is added by `patches.save` or `patches.save_copies`.
 pub fn patches(_: Engineer) -> sql.Rows<PatchRows> { PatchRows.rows().read_only() }
+
+// package.stet lets only patches.stet call this.
+pub fn rows_for_copies(_: Engineer) -> sql.Writable<PatchRows, sql.Everyone> { PatchRows.rows() }
 
 pub type Stations {}
 Stations is tables.Shared { name = "station" }

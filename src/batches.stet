@@ -1,32 +1,95 @@
-// Production batches. Each is of one model.
+// Production batches. Each is of one model, and may start with a copy of another batch's patches.
 import error
+import format
 import json { Json }
 import sql { Row }
 import server/db { Page, Tx }
-import server/http { Created }
+import server/http { Created, Request }
 import server/row_ids { Id }
 import server/verbs { Verbs }
 import ./access { Batches, Engineer, Paging }
-import ./sequence { NewName }
+import ./copies { Copies, Unsuited }
+import ./merged
+import ./patches
+import ./replies
+import ./revision { Damaged, OverLimit, Patches }
+import ./sequence { Checked, NewName }
 
 pub fn add_routes(edit router: http.Router<Text>) {
-  router.change("POST /batches", add)
+  router.with(merged.limits, group => group.change_after("POST /batches", prepare, add))
   router.read("GET /batches", list)
 }
 
-data NewBatch is Json { model_id: Int, name: NewName }
-data Batch is Json, Row { id: Id<Batches>, model_id: Int, name: Text }
+data NewBatch { model_id: Int, name: NewName, from_batch: Int? = none }
+NewBatch is Json { null_is_none = false }
 
-fn add(engineer: Engineer, edit tx: Tx, new: NewBatch) -> Created<Batch> {
+data Prepared { new: NewBatch, copied: Copies? }
+
+// Checking a large batch's patches is slow, so it's done before the transaction, where each patch
+// that was posted meanwhile could make it start again. What it reads can't go stale, since a base
+// and an accepted patch never change.
+fn prepare(engineer: Engineer, take _: http.CallKey, request: Request, new: NewBatch) -> Prepared {
+  from_batch = new.from_batch else return Prepared { new, copied: none }
+  (base, originals) = db.snapshot(tx => read_for_copy(engineer, edit tx, new, from_batch))
+  copied = request.compute(() => copies.make(base, originals, engineer.id) catch e {
+    match e {
+      Unsuited(unsuited) => fail replies.refused_copy(unsuited)
+      OverLimit(limit) => fail replies.over_limit(limit)
+      Damaged(_) => fail replies.damaged(from_batch)
+    }
+  })
+
+  Prepared { new, copied }
+}
+
+fn read_for_copy(
+  engineer: Engineer,
+  edit tx: Tx,
+  new: NewBatch,
+  from_batch: Int,
+) -> (Checked, Patches) {
+  base = tx.one<json.AsText<Checked>>(
+    "select base from {access.models(engineer)} where id = {new.model_id}"
+  ) else fail no_such_model()
+  check_exists(engineer, edit tx, from_batch)
+
+  // `add` would find this too, but only if the patches can be copied.
+  namesake = tx.one<Int>("""
+    select id from {access.batches(engineer)} where model_id = {new.model_id} and name = {new.name}
+    """)
+  if namesake is not none { fail name_taken() }
+  (base.value, patches.of_batch(engineer, edit tx, from_batch))
+}
+
+data Batch is Json, Row { id: Id<Batches>, model_id: Int, name: Text, from_batch: Int? }
+data Added is Json { batch: format.Flat<Batch>, revision: Int? }
+
+fn add(engineer: Engineer, edit tx: Tx, prepared: Prepared) -> Created<Added> {
+  new = prepared.new
   _ = tx.one<Int>("select id from {access.models(engineer)} where id = {new.model_id}")
-    else fail error.not_found("There's no such model.")
-  Created(
-    tx.execute_one<Batch>("""
-      insert into {access.batches(engineer)} (model_id, name) values ({new.model_id}, {new.name})
-      on conflict (model_id, name) do nothing returning *
-      """)
-      else fail error.conflict("That model already has a batch with that name.", code: "name_taken")
-  )
+    else fail no_such_model()
+  batch = tx.execute_one<Batch>("""
+    insert into {access.batches(engineer)} (model_id, name, from_batch)
+    values ({new.model_id}, {new.name}, {new.from_batch})
+    on conflict (model_id, name) do nothing returning *
+    """)
+    else fail name_taken()
+  if prepared.copied is some(copied) {
+    patches.save_copies(engineer, edit tx, batch.id.value, copied)
+  }
+
+  Created(Added { batch: format.Flat(batch), revision: prepared.copied?.patches.size })
+}
+
+pub fn check_exists(engineer: Engineer, edit tx: Tx, id: Int) {
+  _ = tx.one<Int>("select id from {access.batches(engineer)} where id = {id}")
+    else fail error.not_found("There's no such batch.")
+}
+
+fn no_such_model() -> error.Error { error.not_found("There's no such model.") }
+
+fn name_taken() -> error.Error {
+  error.conflict("That model already has a batch with that name.", code: "name_taken")
 }
 
 data Filter is http.Query { model_id: Int? = none }

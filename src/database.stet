@@ -83,5 +83,9 @@ pub Migrations is db.Schema {
         insert into admin_rank select coalesce(max(role), 0) from st_member
         """,
     ),
+
+    // An older build takes a copy for an ordinary batch, which it is.
+    db.step("add_from_batch", "alter table batch add column from_batch bigint references batch")
+      .ignorable(),
   ]
 }

@@ -20,11 +20,12 @@ import ./merged
 import ./patches
 import ./batches
 
-// Only these write the app's tables. A new writer mustn't add a patch except by `patches.save`.
+// Only these write the app's tables. A new writer mustn't add a patch except through patches.stet.
 claim never uses Db.write except [
   models.add,
   batches.add,
   patches.save,
+  patches.save_copies,
   stations.add,
   stations.assign,
   access.take_admin_rank,

@@ -4,6 +4,7 @@ import json
 import keys { FakeKeys }
 import sql
 import tasks
+import time
 import server/access_test { Customer }
 import server/cached
 import server/db { Schema }
@@ -1300,6 +1301,139 @@ test "a page_select that's out of range makes no model, and one at the edge does
     at_edge = `{"code":0,"prefix":[1,2,3,4,5,6,7,255],"standard":255}`
     expect admin.post("/models", model_json(`"timing":[],"page_select":` + at_edge)).status() == 201
     expect admin.get("/models/1").json_at("page_select") == at_edge
+  })
+}
+
+// ## Batches that start from another's patches
+
+fn post_copy(client: TestClient, model: Int, name: Str, from_batch: Int) -> Reply {
+  body = json.object().put("model_id", model).put("name", name).put("from_batch", from_batch)
+  client.post("/batches", body.finish())
+}
+
+fn vcom() -> Step { command("vcom", 197, [62]) }
+fn waiting(ms: Milliseconds) -> List<Edit> { [replacing("wake_wait", delay("wake_wait", ms))] }
+
+// Returns the admin, and a batch of the sample panel that has two patches.
+fn set_up_patched_batch() -> (TestClient, Int) {
+  (admin, batch) = set_up_batch()
+  noted = json.object().put("note", "warmer gamma").put("edits", [replacing("gamma", new_gamma())])
+  expect admin.post("/batches/{batch}/patches", noted.finish()).status() == 201
+  expect post_patch(admin, batch, [after("gamma", vcom())]).status() == 201
+  (admin, batch)
+}
+
+// The sample panel with its new gamma, then `writes`, and a wait of `ms` after sleep-out.
+fn corrected(writes: [Step], ms: Milliseconds) -> Text {
+  ending = [base()[3], delay("wake_wait", ms), base()[5]]
+  json.encode(with_new_gamma()[..3] + writes + ending)
+}
+
+test "a copy has the original's edits and notes, with its own author and time" {
+  with_server(() => {
+    (admin, a) = set_up_patched_batch()
+    ann_id = post_engineer(admin, "ann").text_at("id")
+    originals = admin.get("/batches/{a}/patches")
+    move_clock(1h)
+    began = Clock.now()
+    added = post_copy(log_in("ann"), 1, "B", a)
+    expect added.status() == 201
+    expect added.body == `{"id":2,"model_id":1,"name":"B","from_batch":1,"revision":2}`
+
+    served = fetch(add_station(admin, 2))
+    expect (served.text_at("batch"), served.int_at("batch_id"), served.int_at("revision"))
+      == ("B", 2, 2)
+    expect served.json_at("steps") == corrected([vcom()], 120)
+
+    copied = admin.get("/batches/2/patches")
+    expect copied.int_at("items.size") == 2 and copied.text_at("items.0.note") == "warmer gamma"
+    for at in 0..2 {
+      for field in ["revision", "edits", "note"] {
+        expect copied.json_at("items.{at}.{field}") == originals.json_at("items.{at}.{field}")
+      }
+
+      expect copied.text_at("items.{at}.author") == ann_id
+      accepted_at = time.parse(copied.text_at("items.{at}.accepted_at"))
+      expect accepted_at is some(moment) and began <= moment <= Clock.now()
+    }
+
+    expect admin.get("/batches/{a}/patches").body == originals.body
+  })
+}
+
+test "a batch and its copy go their own ways, and each can be copied again" {
+  with_server(() => {
+    (admin, a) = set_up_patched_batch()
+    b = post_copy(admin, 1, "B", a).int_at("id")
+    station = add_station(admin, b)
+    expect post_patch(admin, a, waiting(150)).int_at("revision") == 3
+    expect fetch(station).int_at("revision") == 2
+    expect fetch(station).json_at("steps") == corrected([vcom()], 120)
+    expect post_patch(admin, b, [removing("vcom")]).int_at("revision") == 3
+    expect fetch(station).json_at("steps") == corrected([], 120)
+    expect steps_of(admin, a) == corrected([vcom()], 150)
+
+    c = post_copy(admin, 1, "C", b)
+    expect c.int_at("revision") == 3 and steps_of(admin, c.int_at("id")) == corrected([], 120)
+    expect admin.get("/batches").json_at("items")
+      == `[{"id":1,"model_id":1,"name":"week 1"},{"id":2,"model_id":1,"name":"B","from_batch":1},`
+        + `{"id":3,"model_id":1,"name":"C","from_batch":2}]`
+
+    te_on = command("te_on", 53, [0])
+    model = post_model(admin, "TFT-240B", base()[..3] + [te_on] + base()[3..]).int_at("id")
+    revised = post_copy(admin, model, "B", a)
+    expect revised.int_at("revision") == 3 and revised.int_at("model_id") == model
+    shown = admin.get("/batches/{revised.int_at("id")}/sequence")
+    expect shown.text_at("model") == "TFT-240B"
+    expect shown.json_at("steps") == corrected([vcom(), te_on], 150)
+  })
+}
+
+test "a batch has no new fields without from_batch, and can be copied when it's empty or full" {
+  with_server(() => {
+    admin = log_in("admin")
+    d = post_batch(admin, add_model(admin, "TFT-240"), "D")
+    expect (d.status(), d.body) == (201, `{"id":1,"model_id":1,"name":"D"}`)
+    e = post_copy(admin, 1, "E", 1)
+    expect (e.status(), e.body)
+      == (201, `{"id":2,"model_id":1,"name":"E","from_batch":1,"revision":0}`)
+    expect steps_of(admin, 2) == json.encode(base())
+
+    for n in 1..=100 {
+      _ = post_patch(admin, 1, [replacing("gamma", command("gamma", 0xE0, [n]))])
+    }
+
+    g = post_copy(admin, 1, "G", 1)
+    expect (g.status(), g.int_at("id"), g.int_at("revision")) == (201, 3, 100)
+    expect admin.get("/batches/3/sequence").json_at("steps.2.data") == "[100]"
+    refused = post_patch(admin, 3, waiting(150))
+    expect (refused.status(), refused.text_at("error")) == (409, "too_many_patches")
+    expect admin.get("/batches/2/sequence").int_at("revision") == 0 and patch_count(admin, 2) == 0
+  })
+}
+
+test "a copy from no batch, or under a taken name, makes no batch" {
+  with_server(() => {
+    (admin, a) = set_up_patched_batch()
+    b = post_copy(admin, 1, "B", a).int_at("id")
+    _ = post_patch(admin, b, [removing("vcom")])
+    listed = admin.get("/batches").body
+
+    // The next id is among these, so a batch can't be copied from itself.
+    for missing in [999_999, b + 1, 0, -1] {
+      expect post_copy(admin, 1, "F", missing).status() == 404
+    }
+
+    expect post_copy(admin, 99, "F", a).status() == 404
+    for wrong in ["null", `"A"`, `"1"`, "1.5", "true", "[1]"] {
+      refused = admin.post("/batches", `{"model_id":1,"name":"F","from_batch":` + wrong + "}")
+      expect (refused.status(), refused.text_at("field")) == (400, "from_batch")
+    }
+
+    taken = post_copy(admin, 1, "B", a)
+    expect (taken.status(), taken.text_at("error")) == (409, "name_taken")
+    expect patch_count(admin, b) == 3 and admin.get("/batches").body == listed
+    expect post_copy(admin, 1, "F", a).status() == 201
   })
 }
 

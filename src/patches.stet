@@ -9,6 +9,7 @@ import server/idempotency_sql
 import server/slots
 import server/verbs { Verbs }
 import ./access { Engineer, Paging }
+import ./copies { Copies }
 import ./merged
 import ./patch { Edit }
 import ./refusal { Refusal }
@@ -104,6 +105,20 @@ pub fn save(edit tx: Tx, model_id: Int, batch_id: Int, new: Patch) -> Int {
   )
   merged.forget(edit tx, batch_id)
   saved.patches.size
+}
+
+data Numbered is Row { batch_id: Int, revision: Int, patch: Patch }
+
+pub fn of_batch(engineer: Engineer, edit tx: Tx, batch_id: Int) -> Patches {
+  rows = tx.all<Numbered>("select * from {access.patches(engineer)} where batch_id = {batch_id}")
+  Map.of(rows, row => (row.revision, row.patch))
+}
+
+// For a batch that `tx` has just added. Nobody else can see it yet, so this takes no lock and ends
+// no cache entry. It reads no patches either, so one that's posted meanwhile can't make it retry.
+pub fn save_copies(engineer: Engineer, edit tx: Tx, batch_id: Int, copied: Copies) {
+  rows = copied.patches.map((revision, patch) => Numbered { batch_id, revision, patch })
+  _ = tx.insert_all(access.rows_for_copies(engineer), rows)
 }
 
 data Accepted is Json, Row {

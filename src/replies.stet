@@ -2,6 +2,7 @@
 import error
 import json { Json }
 import server/http
+import ./copies { Unsuited }
 import ./refusal { Refusal }
 import ./revision { OverLimit }
 
@@ -11,6 +12,11 @@ data RefusalBody is Json { error: Text, message: Text, step: Text? }
 const refusal_attachment: Str = "refusal"
 
 pub fn refused(why: Refusal) -> error.Error { with_body(error.new(422, code: "refused"), why) }
+
+pub fn refused_copy(unsuited: Unsuited) -> error.Error {
+  message = "at revision {unsuited.revision}, {unsuited.why.message}"
+  refused(Refusal { ..unsuited.why, message })
+}
 
 pub fn held(why: Refusal) -> error.Error { with_body(error.conflict(code: "held"), why) }
 

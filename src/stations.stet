@@ -7,6 +7,7 @@ import server/http { Created }
 import server/row_ids { Id }
 import server/verbs { Verbs }
 import ./access { Engineer, Paging, Stations }
+import ./batches
 import ./sequence { NewName }
 
 pub fn add_routes(edit router: http.Router<Text>) {
@@ -19,7 +20,7 @@ data NewStation is Json { name: NewName, batch_id: Int }
 data Listed is Json, Row { id: Id<Stations>, name: Text, batch_id: Int }
 
 fn add(engineer: Engineer, edit tx: Tx, new: NewStation) -> Created<Listed> {
-  check_batch_exists(engineer, edit tx, new.batch_id)
+  batches.check_exists(engineer, edit tx, new.batch_id)
   Created(
     tx.execute_one<Listed>("""
       insert into {access.stations(engineer)} (name, batch_id) values ({new.name}, {new.batch_id})
@@ -36,11 +37,6 @@ fn list(engineer: Engineer, paging: Paging) -> Page<Listed> {
 data Assignment is Json { batch_id: Int }
 
 fn assign(engineer: Engineer, edit tx: Tx, id: Int, to: Assignment) {
-  check_batch_exists(engineer, edit tx, to.batch_id)
+  batches.check_exists(engineer, edit tx, to.batch_id)
   tx.must_change("update {access.stations(engineer)} set batch_id = {to.batch_id} where id = {id}")
-}
-
-fn check_batch_exists(engineer: Engineer, edit tx: Tx, id: Int) {
-  _ = tx.one<Int>("select id from {access.batches(engineer)} where id = {id}")
-    else fail error.not_found("There's no such batch.")
 }
