@@ -1437,6 +1437,116 @@ test "a copy from no batch, or under a taken name, makes no batch" {
   })
 }
 
+test "a copy that doesn't suit its model is refused by the step that it broke, and makes no batch" {
+  with_server(() => {
+    (admin, a) = set_up_patched_batch()
+    _ = post_patch(admin, a, waiting(130))
+    _ = post_patch(admin, a, [before("gamma", nap())])
+    listed = admin.get("/batches").body
+    slower = base()[..4] + [delay("wake_wait", 150), base()[5]]
+    late_gamma = without(base(), "gamma") + [base()[2]]
+    longest = base() + waits(2_000 - base().size)
+    for steps in [without(base(), "gamma"), base() + [vcom()], late_gamma, longest] {
+      _ = post_model(admin, "model {admin.get("/models").int_at("items.size")}", steps)
+    }
+
+    _ = post_model(admin, "slower", slower, [RequiredDelay { after_code: 17, min_ms: 150 }])
+    expect refusal_in(post_copy(admin, 2, "B", a)) == (422, "unknown_step", "gamma")
+    expect refusal_in(post_copy(admin, 3, "B", a)) == (422, "name_taken", "vcom")
+    expect refusal_in(post_copy(admin, 4, "B", a)) == (422, "sleep_in_after_sleep_out", "nap")
+    too_long = post_copy(admin, 5, "B", a)
+    expect (too_long.status(), too_long.text_at("error")) == (409, "too_many_steps")
+    hasty = post_copy(admin, 6, "B", a)
+    expect refusal_in(hasty) == (422, "delay_too_short", "wake_wait")
+    expect hasty.text_at("message")
+      == "at revision 3, wake_wait has to wait at least 150 ms after sleep_out"
+    expect admin.get("/batches").body == listed
+
+    // A taken name comes before those, and an unknown batch before that.
+    expect post_batch(admin, 6, "B").status() == 201
+    taken = post_copy(admin, 6, "B", a)
+    expect (taken.status(), taken.text_at("error")) == (409, "name_taken")
+    expect post_copy(admin, 6, "B", 99).status() == 404
+  })
+}
+
+test "a copy is checked by the pages of its own model" {
+  with_server(() => {
+    (admin, batch) = set_up_paged_batch(without(paged_base(), "vcom"))
+    expect post_patch(admin, batch, [removing("to_power")]).status() == 201
+    revised = post_model(admin, "revised", paged_base(), timing(), ili_select()).int_at("id")
+    expect refusal_in(post_copy(admin, revised, "B", batch)) == (422, "page_changed", "vcom")
+    unpaged = post_model(admin, "unpaged", paged_base()).int_at("id")
+    expect post_copy(admin, unpaged, "B", batch).status() == 201
+  })
+}
+
+test "a held batch can be copied once it's mended, and a damaged one can't" {
+  with_server(() => {
+    (admin, held) = set_up_batch()
+    store_patch(held, [before("display_on", nap())])
+    expect refusal_in(post_copy(admin, 1, "B", held)) == (422, "sleep_in_after_sleep_out", "nap")
+    _ = post_patch(admin, held, [removing("nap")])
+    served = fetch(add_station(admin, post_copy(admin, 1, "B", held).int_at("id")))
+    expect served.json_at("steps") == json.encode(base()) and served.int_at("revision") == 2
+
+    damaged = post_batch(admin, 1, "damaged").int_at("id")
+    tamper_with(damaged)
+    expect refusal_in(post_copy(admin, 1, "C", damaged)) == (422, "delay_missing", "sleep_out")
+    with db.Pool = db.new_pool(), db.Db = test_db.of_scene() {
+      _ = db.execute("insert into patch values ({held}, 4, '[]', '', '')")
+    }
+
+    expect post_copy(admin, 1, "C", held).status() == 500
+    expect admin.get("/batches").int_at("items.size") == 3
+  })
+}
+
+test "a copy onto a dark base is held only if it has no patches, and a damaged base takes none" {
+  with_server(() => {
+    (admin, patched) = set_up_patched_batch()
+    empty = post_batch(admin, 1, "week 2").int_at("id")
+    dark = json.object().put("steps", base() + [off()]).put("timing", timing()).finish()
+    store_model("dark", dark)
+    store_model("damaged", dark.replace(`"ms":120`, `"ms":119`))
+    expect refusal_in(post_copy(admin, 2, "B", patched))
+      == (422, "display_off_after_display_on", "off")
+    held = post_copy(admin, 2, "B", empty).int_at("id")
+    expect refusal_in(fetch(add_station(admin, held)))
+      == (409, "display_off_after_display_on", "off")
+    for source in [patched, empty] { expect post_copy(admin, 3, "B", source).status() == 500 }
+  })
+}
+
+test "a batch from before there were copies is listed as it was, and can be copied" {
+  variables: List<Text> = ["ADMIN_NAME=admin", "ADMIN_PASSWORD={password_of("admin")}"]
+  test_db.run(
+    main,
+    database.Migrations.steps[..16],
+    settings: variables,
+    inserts: [old_batch],
+    () => {
+      admin = log_in("admin")
+      expect admin.get("/batches").json_at("items") == `[{"id":1,"model_id":1,"name":"week 1"}]`
+      expect post_copy(admin, 1, "week 2", 1).int_at("revision") == 1
+      expect steps_of(admin, 2)
+        == json.encode([command("sleep_out", 17), command("display_on", 41)])
+    },
+  )
+}
+
+const old_batch: Sql = """
+  insert into panel_model (name, base) values ('TFT-240', jsonb_build_object(
+    'timing', jsonb_build_array(),
+    'steps', jsonb_build_array(
+      jsonb_build_object('type', 'command', 'name', 'gamma', 'code', 224),
+      jsonb_build_object('type', 'command', 'name', 'sleep_out', 'code', 17),
+      jsonb_build_object('type', 'command', 'name', 'display_on', 'code', 41))));
+  insert into batch (model_id, name) values (1, 'week 1');
+  insert into patch (batch_id, revision, edits, note, author)
+  values (1, 1, jsonb_build_array(jsonb_build_object('op', 'remove', 'target', 'gamma')), '', '')
+  """
+
 // ## Patches that are slow
 
 // Runs `posts` while no patch can be saved, as if each had a large batch to merge. `meanwhile`
