@@ -1957,10 +1957,14 @@ fn Factory.new() -> Factory {
 }
 
 type BatchId = Int where 1 <= it <= 5
+type ModelId = Int where 1 <= it <= 4
 type StationId = Int where 1 <= it <= 3
 
 type Action =
   | post(BatchId, List<Edit>)
+  | post_to_newest(List<Edit>)
+  | copy_batch(BatchId, onto: ModelId)
+  | copy_newest(onto: ModelId)
   | assign(StationId, BatchId)
   | issue_key(StationId)
   | revoke_key(StationId)
@@ -1968,19 +1972,10 @@ type Action =
 
 fn Factory.act(edit self, action: Action) {
   match action {
-    :post(id, edits) => {
-      reply = post_patch(@admin, id, edits)
-      allowed = @batches[id - 1].post(edits)
-      expect reply.status() == if allowed.is_empty() { 201 } else { 422 }
-      if allowed.is_empty() {
-        expect reply.int_at("revision") == @batches[id - 1].history.size
-      } else {
-        expect allowed.has(plain.Refused {
-          error: reply.text_at("error"),
-          step: reply.text_at("step"),
-        })
-      }
-    }
+    :post(id, edits) => @post(id, edits)
+    :post_to_newest(edits) => @post(@batches.size, edits)
+    :copy_batch(id, model_id) => @copy_batch(id, model_id)
+    :copy_newest(model_id) => @copy_batch(@batches.size, model_id)
     :assign(id, batch_id) => {
       expect assign(@admin, id, batch_id).status() == 204
       @stations[id - 1].batch_id = batch_id
@@ -1997,6 +1992,28 @@ fn Factory.act(edit self, action: Action) {
       kill()
       start([])
     }
+  }
+}
+
+fn Factory.post(edit self, id: Int, edits: List<Edit>) {
+  allowed = @batches[id - 1].post(edits)
+  expect_verdict(post_patch(@admin, id, edits), allowed, @batches[id - 1])
+}
+
+fn Factory.copy_batch(edit self, from_batch: Int, model_id: ModelId) {
+  (name, panel) = ("week {@batches.size + 1}", panels()[model_id - 1])
+  var batch = plain.Batch { name, panel, steps: panel.steps, from_batch }
+  allowed = batch.copy_from(@batches[from_batch - 1])
+  expect_verdict(post_copy(@admin, model_id, name, from_batch), allowed, batch)
+  if allowed.is_empty() { @batches.push(batch) }
+}
+
+fn expect_verdict(reply: Reply, allowed: [plain.Refused], batch: plain.Batch) {
+  expect reply.status() == if allowed.is_empty() { 201 } else { 422 }
+  if allowed.is_empty() {
+    expect reply.int_at("revision") == batch.history.size
+  } else {
+    expect allowed.has(plain.Refused { error: reply.text_at("error"), step: reply.text_at("step") })
   }
 }
 
@@ -2066,7 +2083,8 @@ fn play(actions: [Action]) {
       expect shown.json_at("steps") == json.encode(panel.steps)
       expect shown.json_at("timing") == json.encode(panel.timing)
       listed = factory.admin.get("/batches?model_id={at + 1}")
-      expect listed.int_at("items.size") == model_ids.count(id => id == at + 1)
+      expect json.parse(listed.body).at("items").items().map(row => row.at("from_batch").opt_int())
+        == factory.batches.filter(batch => batch.panel == panel).map(batch => batch.from_batch)
     }
   })
 }
@@ -2082,6 +2100,23 @@ test "each batch is checked against its own model's table, and has only its own 
   }
 
   play(actions + [:restart])
+}
+
+test "each model takes a copy just if the plain version does, and copies are patched apart" {
+  onto: ModelId = each(1..=4)
+  play([
+    :post(2, [before("gamma", nap())]),  // On the second model, that's after sleep-out.
+    :copy_batch(2, onto),
+    :post(2, [removing("nap")]),
+    :copy_batch(2, onto),
+    :post_to_newest([replacing("gamma", new_gamma())]),
+    :post(2, waiting(130)),
+    :copy_newest(1),
+    :copy_batch(2, onto),
+    :post(5, [before("gamma", command("r11", 17))]),  // That's only a register on a vendor page.
+    :copy_batch(5, onto),
+    :restart,
+  ])
 }
 
 test "moving a station, or ending its key, leaves the other stations alone" {
@@ -2170,6 +2205,9 @@ fn DrawnEdit.to_edit(self) -> Edit {
 type Drawn =
   | one_edit(BatchId, DrawnEdit)
   | two_edits(BatchId, DrawnEdit, DrawnEdit)
+  | edit_newest(DrawnEdit)
+  | copy_batch(BatchId, ModelId)
+  | copy_newest(ModelId)
   | assign(StationId, BatchId)
   | issue_key(StationId)
   | revoke_key(StationId)
@@ -2181,6 +2219,9 @@ test "the server agrees with the plain version, whatever is done to it" (draws: 
   play(draws.map(drawn => match drawn {
     :one_edit(id, only) => Action.post(id, [only.to_edit()])
     :two_edits(id, first, second) => Action.post(id, [first.to_edit(), second.to_edit()])
+    :edit_newest(only) => Action.post_to_newest([only.to_edit()])
+    :copy_batch(id, model_id) => Action.copy_batch(id, model_id)
+    :copy_newest(model_id) => Action.copy_newest(model_id)
     :assign(id, batch_id) => Action.assign(id, batch_id)
     :issue_key(id) => Action.issue_key(id)
     :revoke_key(id) => Action.revoke_key(id)
@@ -2252,7 +2293,8 @@ fn set_up_factory(name: Str) -> Customer {
   engineer = log_in(name)
   on_page_3 = [RequiredDelay { after_code: 0xB0, page: 3, min_ms: 1 }]
   _ = post_model(engineer, "{name} with pages", ili(), on_page_3, ili_select())
-  batch = post_batch(engineer, add_model(engineer, name), name).int_at("id")
+  model = add_model(engineer, name)
+  batch = post_batch(engineer, model, name).int_at("id")
   _ = post_patch(engineer, batch, [
     replacing("gamma", new_gamma()),
     before("gamma", delay("first", 1)),
@@ -2260,6 +2302,7 @@ fn set_up_factory(name: Str) -> Customer {
     removing("first"),
     removing("second"),
   ])
+  _ = post_copy(engineer, model, "{name} again", batch)
   id = post_station(engineer, name, batch).int_at("id")
   _ = assign(engineer, id, batch)
   station = with_key(post_key(name, id))

@@ -11,11 +11,18 @@ pub data Panel {
   page_select: PageSelect? = none,
 }
 
-pub data Batch { name: Text, panel: Panel, steps: List<Step>, history: List<List<Edit>> = [] }
+pub data Batch {
+  name: Text,
+  panel: Panel,
+  steps: List<Step>,
+  history: List<List<Edit>> = [],
+  from_batch: Int? = none,
+}
+
 pub data Refused { error: Text, step: Text }
 
 // Returns the refusals that the server may choose from. If there are none, the patch is applied.
-pub fn Batch.post(edit self, edits: List<Edit>) -> List<Refused> {
+pub fn Batch.post(edit self, edits: List<Edit>, may_be_dark: Bool = false) -> List<Refused> {
   var steps = @steps
   for change in edits {
     steps = edited(steps, change) catch refused { return [refused] }
@@ -24,7 +31,7 @@ pub fn Batch.post(edit self, edits: List<Edit>) -> List<Refused> {
   var faults = @panel.select_faults(steps)
   if faults.is_empty() { faults = @panel.move_faults(steps, @steps) }
   if faults.is_empty() { faults = @panel.order_faults(steps, @steps) }
-  if faults.is_empty() { faults = @panel.dark_faults(steps) }
+  if faults.is_empty() and not may_be_dark { faults = @panel.dark_faults(steps) }
   if faults.is_empty() { faults = @panel.ending_faults(steps) }
   if faults.is_empty() { faults = @panel.timing_faults(steps) }
   if faults.is_empty() {
@@ -33,6 +40,18 @@ pub fn Batch.post(edit self, edits: List<Edit>) -> List<Refused> {
   }
 
   faults
+}
+
+// Posts each of another batch's patches to this new one. If it returns refusals, there's no batch.
+pub fn Batch.copy_from(edit self, original: Batch) -> List<Refused> {
+  for at, edits in original.history {
+    faults = @post(edits)
+    if faults.is_empty() { continue }
+    is_last = at == original.history.size - 1
+    if is_last or not @post(edits, may_be_dark: true).is_empty() { return faults }
+  }
+
+  []
 }
 
 pub type Answer = served(List<Step>) | held(Refused) | damaged
