@@ -1547,13 +1547,88 @@ const old_batch: Sql = """
   values (1, 1, jsonb_build_array(jsonb_build_object('op', 'remove', 'target', 'gamma')), '', '')
   """
 
+test "whatever fails, a copy has all of its patches or isn't made, and a retry makes just one" {
+  set_time_limit(5m)
+  with_server(() => {
+    (admin, a) = set_up_patched_batch()
+    retrying = admin.with_header("idempotency-key", "k")
+    reply = simulate(() => post_copy(retrying, 1, "B", a))
+    expect becomes_true(1m, () => admin.get("/batches").end is :status(200))
+
+    // A first try whose connection went silent keeps its key this long, and a retry gets 503.
+    wait(30s)
+    listed = admin.get("/batches")
+    is_made = listed.int_at("items.size") == 2
+    expect is_made or reply.end is not :status(201)
+    if is_made { expect patch_count(admin, listed.int_at("items.1.id")) == 2 }
+
+    // A repeat gets the first answer, though the original has moved on.
+    expect post_patch(admin, a, waiting(150)).status() == 201
+    again = post_copy(retrying, 1, "B", a)
+    expect again.int_at("revision") == if is_made { 2 } else { 3 }
+    expect steps_of(admin, again.int_at("id"))
+      == corrected([vcom()], if is_made { 120 } else { 150 })
+    expect admin.get("/batches").int_at("items.size") == 2
+  })
+}
+
+test "of several batches that ask for one name at once, one is made, with just its own patches" {
+  with_server(() => {
+    (admin, a) = set_up_patched_batch()
+    other = post_batch(admin, 1, "week 2").int_at("id")
+    _ = post_patch(admin, other, waiting(150))
+    replies = simulate(only: [], () => tasks.map_index(3, i => {
+      if i < 2 { post_copy(admin, 1, "B", [a, other][i]) } else { post_batch(admin, 1, "B") }
+    }))
+
+    expect replies.map(reply => reply.status()).sorted() == [201, 409, 409]
+    for at, reply in replies {
+      if reply.status() == 201 {
+        expect patch_count(admin, reply.int_at("id")) == [2, 1, 0][at]
+      }
+    }
+  })
+}
+
+// The copy starts a little later in each run. A reader keeps asking for the id that it will get.
+test "a copy that races a patch has it whole or not at all, and is never seen half made" {
+  copy_starts = 10ms * each(0..=30)
+  with_server(() => {
+    (admin, a) = set_up_patched_batch()
+    (added, _, seen) = tasks.all(
+      () => {
+        wait(copy_starts)
+        post_copy(admin, 1, "B", a)
+      },
+      () => {
+        wait(150ms)
+        expect post_patch(admin, a, waiting(150) + [removing("vcom")]).int_at("revision") == 3
+      },
+      () => tasks.map_index(20, i => {
+        wait(copy_starts + 5ms * i)
+        admin.get("/batches/2/sequence")
+      }),
+    )
+
+    shown = admin.get("/batches/{added.int_at("id")}/sequence")
+    expect shown.int_at("revision") == added.int_at("revision")
+    made = (shown.int_at("revision"), shown.json_at("steps"))
+    expect made == (2, corrected([vcom()], 120)) or made == (3, corrected([], 150))
+    if copy_starts == 0s { expect made.0 == 2 }
+    if copy_starts == 300ms { expect made.0 == 3 }
+    expect seen.all(reply => reply.status() == 404 or reply.body == shown.body)
+  })
+}
+
 // ## Patches that are slow
 
 // Runs `posts` while no patch can be saved, as if each had a large batch to merge. `meanwhile`
-// begins once they've all arrived, and the patches go on when it's done.
+// begins once they've all arrived, and the patches go on when it's done. With `at_lock`, they wait
+// for their model's lock, and other writes to their table go through.
 fn with_patches_held(
   posts: concurrent fn() -> List<Reply>,
   meanwhile: concurrent fn(),
+  at_lock: Bool = false,
 ) -> List<Reply> {
   var holder = test_db.of_scene()
   holder.idle_transaction_timeout = none
@@ -1564,7 +1639,12 @@ fn with_patches_held(
         posts()
       },
       () => db.transaction_no_retry(tx => {
-        _ = tx.execute_and_count("lock table patch in share mode")
+        _ = if at_lock {
+          tx.execute_and_count("lock table st_group in share mode")
+        } else {
+          tx.execute_and_count("lock table patch in share mode")
+        }
+
         wait(5s)
         meanwhile()
       }),
@@ -1587,6 +1667,23 @@ test "a station doesn't wait for a queue of patches to another model" {
       },
     )
     expect replies.map(reply => reply.int_at("revision")).sorted() == List.filled_by(20, i => i + 1)
+  })
+}
+
+test "a copy doesn't wait for a queue of patches to the batch that it copies" {
+  with_server(() => {
+    (admin, batch) = set_up_patched_batch()
+    replies = with_patches_held(
+      () => tasks.map_index(20, _ => post_patch(admin, batch, waiting(150))),
+      () => {
+        asked = Clock.monotonic()
+        expect post_copy(admin, 1, "B", batch).int_at("revision") == 2
+        expect Clock.monotonic() - asked < 1s
+      },
+      at_lock: true,
+    )
+    expect replies.all(reply => reply.status() == 201)
+    expect patch_count(admin, batch) == 22 and patch_count(admin, 2) == 2
   })
 }
 

@@ -2,6 +2,7 @@
 """Runs two copies of the built server on one database: first a race, then the largest requests.
 
 The argument is how many of the largest patches to post. slow/full_batch.sh posts all that fit.
+The batch that has them is then copied.
 """
 import sys
 import time
@@ -74,6 +75,38 @@ def fill(token, model, steps, timing, **more):
         began = time.time()
         assert call(0, "GET", "/station/sequence", key)["steps"] == steps
         print(f"the {kind} fetch took {time.time() - began:.2f} s")
+    copy(token, patches, steps)
+
+
+def copy(token, patches, steps):
+    original = int(patches.split("/")[2])
+    model = call(0, "GET", "/models", token)["items"][-1]["id"]
+
+    # A stream of small patches, each of which commits first, mustn't keep a copy from finishing.
+    is_copying = True
+
+    def keep_patching():
+        edit = {"op": "replace", "target": "wake_wait", "step": WAKE_UP[1]}
+        while is_copying:
+            body = {"model_id": 1, "name": f"busy at {time.time()}"}
+            busy = call(1, "POST", "/batches", token, body, 201)["id"]
+            for _ in range(20):
+                call(1, "POST", f"/batches/{busy}/patches", token, {"edits": [edit]}, 201)
+
+    with ThreadPoolExecutor(1) as pool:
+        patching = pool.submit(keep_patching)
+        began = time.time()
+        try:
+            body = {"model_id": model, "name": "copy", "from_batch": original}
+            added = call(0, "POST", "/batches", token, body, 201)
+        finally:
+            is_copying = False
+        print(f"the copy took {time.time() - began:.2f} s")
+        patching.result()
+
+    shown = call(1, "GET", f"/batches/{added['id']}/sequence", token)
+    assert (added["revision"], shown["revision"]) == (PATCH_COUNT, PATCH_COUNT)
+    assert shown["steps"] == steps
 
 
 with two_servers() as session:
