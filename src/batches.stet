@@ -29,6 +29,10 @@ data Prepared { new: NewBatch, copied: Copies? }
 // that was posted meanwhile could make it start again. What it reads can't go stale, since a base
 // and an accepted patch never change.
 fn prepare(engineer: Engineer, take _: http.CallKey, request: Request, new: NewBatch) -> Prepared {
+  claim if succeeds {
+    result.new == new and (result.copied is none) == (new.from_batch is none)
+  }
+
   from_batch = new.from_batch else return Prepared { new, copied: none }
   (base, originals) = db.snapshot(tx => read_for_copy(engineer, edit tx, new, from_batch))
   copied = request.compute(() => copies.make(base, originals, engineer.id) catch e {
@@ -65,6 +69,10 @@ data Batch is Json, Row { id: Id<Batches>, model_id: Int, name: Text, from_batch
 data Added is Json { batch: format.Flat<Batch>, revision: Int? }
 
 fn add(engineer: Engineer, edit tx: Tx, prepared: Prepared) -> Created<Added> {
+  claim if succeeds and prepared.copied is some(copied) {
+    patches.save_copies(copied: copied) returned _
+  }
+
   new = prepared.new
   _ = tx.one<Int>("select id from {access.models(engineer)} where id = {new.model_id}")
     else fail no_such_model()

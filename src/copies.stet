@@ -2,8 +2,9 @@
 // batch's model, which may have other steps, pages and delays, so each is checked again.
 import ./patch { Edit }
 import ./refusal { Refusal }
-import ./revision { Damaged, OverLimit, Patch, Patches }
-import ./sequence { Checked, Step }
+import ./revision { Damaged, OverLimit, Patch, Patches, merges_safely, steps_at }
+import ./sequence { Checked, Step, is_safe, is_well_formed }
+import ./vendor_pages { keeps_pages }
 
 // Only `make` gives one of these, so patches that weren't checked can't be saved as copies.
 pub type Copies { pub readonly patches: Patches }
@@ -11,13 +12,79 @@ pub type Copies { pub readonly patches: Patches }
 // The patch with this revision doesn't suit the new batch's model.
 pub data Unsuited { revision: Int, why: Refusal }
 
+// Whether a copied patch may turn `before` into `steps`.
+spec fn may_follow(base: Checked, before: [Step], steps: [Step], is_last: Bool) -> Bool {
+  is_well_formed(steps, base.page_select, base.timing)
+    and keeps_pages(steps, base.page_select, before, steps.size)
+    and steps.size <= 2_000
+    and if is_last { is_safe(steps, base.page_select, base.timing) }
+}
+
+// Whether the first `count` patches apply to this base, and each leaves a sequence that may follow.
+spec fn suit(base: Checked, patches: Patches, count: Int) -> Bool {
+  every number in 1..=count {
+    steps_at(base.steps, patches, number - 1) is some(before)
+      and steps_at(base.steps, patches, number) is some(steps)
+      and may_follow(base, before, steps, number == patches.size)
+  }
+}
+
+// Whether these edits really break the refusal's rule, at the step that it names.
+spec fn explains(why: Refusal, base: Checked, before: [Step], edits: [Edit]) -> Bool {
+  why.step is not none
+    and if patch.after_edits(before, edits) is some(steps) {
+      refusal.explains(why, steps, base.page_select, base.timing, before)
+    } else {
+      refusal.explains_edits(why, before, edits)
+    }
+}
+
+// Whether the first `count` of `copied` are the originals, but for their author.
+spec fn are_copies(copied: Patches, originals: Patches, author: Str, count: Int) -> Bool {
+  every number in 1..=count {
+    originals.get(number) is some(original)
+      and copied.get(number) is some(made)
+      and made.edits.value == original.edits.value
+      and made.note == original.note
+      and made.author == author
+  }
+}
+
 // Copies all of `originals` for a batch whose model has this base, or fails. It goes through them
 // once, where calling `revision.accept` for each would replay all of the earlier ones.
 pub fn make(base: Checked, originals: Patches, author: Str) -> Copies {
+  claim succeeds == (originals.size <= 100 and suit(base, originals, originals.size))
+  claim if succeeds {
+    result.patches.size == originals.size
+      and are_copies(result.patches, originals, author, originals.size)
+  }
+
+  // The new batch's stations get what the originals make of its base, and copying doesn't hold it.
+  claim if succeeds {
+    steps_at(base.steps, result.patches, result.patches.size)
+      == steps_at(base.steps, originals, originals.size)
+  }
+
+  claim if succeeds and originals.size > 0 { merges_safely(base, result.patches) }
+
+  // A refusal is about the first patch that doesn't suit the base.
+  claim if fails Unsuited(refused) {
+    suit(base, originals, refused.revision - 1)
+      and not suit(base, originals, refused.revision)
+      and steps_at(base.steps, originals, refused.revision - 1) is some(before)
+      and originals.get(refused.revision) is some(original)
+      and explains(refused.why, base, before, original.edits.value)
+  }
+
   if originals.size > revision.max_patches { fail OverLimit.too_many_patches }
 
   var steps = base.steps, patches = Patches()
   for done in 0..originals.size {
+    invariant steps_at(base.steps, originals, done) == some(steps)
+    invariant suit(base, originals, done) and is_well_formed(steps, base.page_select, base.timing)
+    invariant patches.size == done and are_copies(patches, originals, author, done)
+    invariant every number, _ in patches { number <= done }
+
     original = originals.get(done + 1) else fail Damaged {}
     is_last = done + 1 == originals.size
     steps = next_steps(base, steps, original.edits.value, is_last) catch Refusal(why) {
@@ -27,12 +94,27 @@ pub fn make(base: Checked, originals: Patches, author: Str) -> Copies {
     patches[done + 1] = Patch { edits: original.edits, note: original.note, author }
   }
 
+  proof merge_alike(base.steps, patches, originals, author, originals.size)
   Copies { patches }
+}
+
+proof fn merge_alike(base: [Step], copied: Patches, originals: Patches, author: Str, count: Int) {
+  require are_copies(copied, originals, author, count)
+  claim steps_at(base, copied, count) == steps_at(base, originals, count)
+
+  if count > 0 { merge_alike(base, copied, originals, author, count - 1) }
 }
 
 // No station is sent a copy's earlier revisions, so those may leave the panel dark. Otherwise a
 // batch that was held and then mended could never be copied.
 fn next_steps(base: Checked, before: [Step], edits: [Edit], is_last: Bool) -> List<Step> {
+  proved require is_well_formed(before, base.page_select, base.timing)
+  spec proposed = patch.after_edits(before, edits)
+  claim succeeds == (proposed is some(steps) and may_follow(base, before, steps, is_last))
+  claim if succeeds { proposed == some(result) }
+  claim if fails Refusal(why) { explains(why, base, before, edits) }
+  claim if fails OverLimit(_) { proposed is some(steps) and steps.size > 2_000 }
+
   steps = patch.apply(before, edits) catch e { fail refusal.of_edit(e) }
   if steps.size > revision.max_steps { fail OverLimit.too_many_steps }
   fault = sequence.find_fault(steps, base.page_select, base.timing, before) else return steps

@@ -275,6 +275,9 @@ pub fn passes_but_for_dark(
   timing: [RequiredDelay],
   before: [Step],
 ) -> Bool {
+  claim result
+    == (is_well_formed(steps, select, timing) and keeps_pages(steps, select, before, steps.size))
+
   find_damage(steps, select, timing) is none and find_move(steps, select, before) is none
 }
 
