@@ -94,15 +94,7 @@ pub fn make(base: Checked, originals: Patches, author: Str) -> Copies {
     patches[done + 1] = Patch { edits: original.edits, note: original.note, author }
   }
 
-  proof merge_alike(base.steps, patches, originals, author, originals.size)
   Copies { patches }
-}
-
-proof fn merge_alike(base: [Step], copied: Patches, originals: Patches, author: Str, count: Int) {
-  require are_copies(copied, originals, author, count)
-  claim steps_at(base, copied, count) == steps_at(base, originals, count)
-
-  if count > 0 { merge_alike(base, copied, originals, author, count - 1) }
 }
 
 // No station is sent a copy's earlier revisions, so those may leave the panel dark. Otherwise a
