@@ -76,6 +76,17 @@ pub fn make(base: Checked, originals: Patches, author: Str) -> Copies {
       and explains(refused.why, base, before, original.edits.value)
   }
 
+  // Any other failure has its cause too.
+  claim if fails Damaged(_) {
+    any number in 1..=originals.size { not originals.has(number) }
+  }
+
+  claim if fails OverLimit(_) {
+    originals.size > 100 or any number in 1..=originals.size {
+      steps_at(base.steps, originals, number) is some(steps) and steps.size > 2_000
+    }
+  }
+
   if originals.size > revision.max_patches { fail OverLimit.too_many_patches }
 
   var steps = base.steps, patches = Patches()
