@@ -99,14 +99,33 @@ so with `page_select`.
 **The limit:** a model has one select code. A controller that obeys the five commands on every page
 must be described without `page_select`.
 
+## Starting from another batch
+With `from_batch`, a new batch starts with a copy of each patch that the other has at that moment.
+The other may be of any model.
+
+    post /batches '{"model_id": 1, "name": "week 2", "from_batch": 1}'
+    # {"id":3,"model_id":1,"name":"week 2","from_batch":1,"revision":1}
+
+    post /batches '{"model_id": 2, "name": "week 2", "from_batch": 1}'
+    # {"error":"unknown_step","message":"at revision 1, no step is named gamma","step":"gamma"}
+
+- The copies keep their order, `edits` and `note`, and `revision` is how many there are. Their
+  `author` and `accepted_at` say who made the new batch, and when. They count toward its limit of
+  100 patches.
+- Each is checked against the new batch's model, as a posted patch is. If one fails, the request
+  gets that 422 or 409, and makes no batch. The one difference is that only the last has to leave
+  the panel lit, so a [held batch](#held-batches) can be copied once it's mended.
+- After that it's an ordinary batch, and a patch to either never shows in the other.
+- A `from_batch` that doesn't exist gets 404, and one that's null or isn't a whole number gets 400.
+
 ## Routes
 | Who | Route | Body, or what it returns |
 |-|-|-|
 | A station | `GET /station/sequence` | Its batch's merged sequence |
 | An engineer | `POST /models` | `name`, `steps`, `timing`, and optionally `page_select` |
 | | `GET /models`, `GET /models/:id` | The models, or one's base, timing table and `page_select` |
-| | `POST /batches` | `model_id`, `name` |
-| | `GET /batches` | The batches, or with `?model_id=` one model's |
+| | `POST /batches` | `model_id`, `name`, and optionally `from_batch` |
+| | `GET /batches` | The batches, or with `?model_id=` one model's. A copy has its `from_batch` |
 | | `POST /batches/:id/patches` | `edits`, and optionally a `note` |
 | | `GET /batches/:id/patches` | The accepted patches, in order |
 | | `GET /batches/:id/sequence` | What the batch's stations get |
@@ -125,7 +144,7 @@ must be described without `page_select`.
 | | `GET /healthz` | Whether the server is up |
 
 Lists of models, batches, patches and stations come in pages: pass a reply's `next` as `?after=`. To
-retry a patch safely, send it with an `Idempotency-Key` header.
+retry a patch or a copy safely, send it with an `Idempotency-Key` header.
 
 A base or a patch that fails a check gets 422, with one of these as its `error`:
 
@@ -155,9 +174,9 @@ a batch whose merged sequence has one of those three faults is held. Its station
 `GET /batches/:id/sequence`, get 409 with that `error`, a `message` and `step`, and no steps.
 
 Its model and its patches can still be read, and stations can be moved to it and from it. A model
-whose base has the fault can still get new batches, which are held too. A patch to a held batch is
-judged by the sequence that it leaves, like any other, and one that's accepted ends the hold at
-once.
+whose base has the fault can still get new batches, which are held too if they start with no
+patches. A patch to a held batch is judged by the sequence that it leaves, like any other, and one
+that's accepted ends the hold at once.
 
 ## What's proved, and what's tested
 **Proved,** for every sequence, timing table, `page_select` and patch. The five commands count only
@@ -172,10 +191,15 @@ on the standard page, and a row only where it applies.
 - A base of up to 2,000 steps passes if, and only if, it passes those checks and no two of its steps
   have one name. A longer one never gets that far. No patch can then give two steps one name.
 - Merging gives the base with exactly the patches that it's given, applied in order.
-- A patch is accepted if, and only if, the batch's earlier patches merge into a sequence whose
-  selects, order, last page and timing are right, its edits apply, and the result passes, moves no
-  write to another page, and is within 2,000 steps and 100 patches. Accepting one adds it whole as
-  the next revision, and leaves the earlier ones alone. Refusing one changes nothing.
+- A posted patch is accepted if, and only if, the batch's earlier patches merge into a sequence
+  whose selects, order, last page and timing are right, its edits apply, and the result passes,
+  moves no write to another page, and is within 2,000 steps and 100 patches. Accepting one adds it
+  whole as the next revision, and leaves the earlier ones alone. Refusing one changes nothing.
+- Patches can be copied onto a base if, and only if, there are at most 100, they apply to it in
+  order, each moves no write and leaves at most 2,000 steps whose selects, order, last page and
+  timing are right, and the last leaves the panel lit. The copies are then all of the originals and
+  no more, with the same revisions, edits and notes, and the author that was given. If a check
+  refuses them, it gives the first patch that fails, and a step where its rule is really broken.
 - So if a name is a command other than a select both before and after an accepted patch, the latest
   select before it has the same bytes in both. A sequence's start counts as selecting the standard
   page.
@@ -196,7 +220,10 @@ on the standard page, and a row only where it applies.
   station.
 - A freshly merged sequence is labeled with the batch that was asked for, and with the number of
   patches that went into it.
-- Saving a patch succeeds only if it was accepted, and the cache was told to end its batch's entry.
+- Saving a posted patch succeeds only if it was accepted, and the cache was told to end its batch's
+  entry.
+- Preparing a batch gives checked copies if, and only if, it has `from_batch`. Adding it succeeds
+  only if the call that saves them did.
 - Every route but `POST /login` and `GET /healthz` asks for a session or a key.
 
 **Where the proofs stop:** they don't see what a SQL statement finds or changes, and they trust the
@@ -212,8 +239,10 @@ is looked for just before each reply. The database refuses to change a base, its
 
 **Only tested:**
 - Loading and saving the right rows, and ending the right cache entry. The server is compared with a
-  plain version (src/plain.tests) over drawn patches to five batches of four models, as stations
-  move, keys change and the server restarts.
+  plain version (src/plain.tests) over drawn patches to five batches of four models and to copies of
+  them, as stations move, keys change and the server restarts.
+- That a copy is checked against its own model, is saved whole or not at all, and leaves the
+  original alone. The tests include races, crashes, retries and a stream of other patches.
 - Locking, and that a patch shows at once on every copy of the server. The tests include races,
   crashes and lost replies, and test/two_servers.py races two real servers.
 - That a fetch which races a move or the end of its key gets no later patch.
@@ -224,10 +253,13 @@ is looked for just before each reply. The database refuses to change a base, its
   and test/new_admins.py starts two real servers at once with new names.
 - Who may call what, that a station or a stranger can't tell that another batch was patched, and
   that no key, session token or password is stored or logged as it was sent.
-- Which rows and which `page_select` get 400, and that a model without pages has no new fields.
+- Which rows and which `page_select` get 400, and that a model without pages, or a batch without
+  `from_batch`, has no new fields.
 - Reading and writing JSON, statuses, a refusal's wording, which kind of fault it gives first, a
   list's pages, and the other limits in NOTES.md.
 
 The full batch in slow/full_batch.sh takes up to 0.8 s to patch and 0.6 s to merge, with pages or
 without. One whose names have 100 bytes takes up to 1.4 s. A merge keeps a core for that long, so
 other requests can wait a few seconds if many such batches are fetched at once, as after a restart.
+Copying a full batch takes up to 2 s and about 100 MB. Copies don't queue, so that memory adds up if
+many are made at once.
