@@ -83,6 +83,7 @@ below. On any other page, their codes are ordinary registers.
 - Admins from before ranks outrank each other in the order that they joined.
 - Starting the server with a name that has been used before, by an admin or an engineer, changes
   nobody's rank or password, and enables nobody.
+- An engineer has at most 20 sessions. Another login ends the least recently used.
 - A forgotten password can't be reset: an admin disables the account and adds another, under a new
   name.
 - A sequence has at most 2,000 steps and a batch 100 patches. A patch that would go past either

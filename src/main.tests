@@ -245,6 +245,14 @@ test "a session ends at a logout, or at a new password" {
   })
 }
 
+test "an engineer's 21st session ends one of the others" {
+  with_server(() => {
+    sessions = List.filled_by(21, _ => log_in("admin"))
+    statuses = sessions.map(client => client.get("/models").status())
+    expect statuses.sorted() == List.filled(20, 200) + [401] and statuses[20] == 200
+  })
+}
+
 // ## Models
 
 test "a model keeps its base and its timing table" {
@@ -2079,7 +2087,10 @@ fn Factory.act(edit self, action: Action) {
     }
     :issue_key(id) => {
       @end_key(id)
-      @stations[id - 1].key = post_key("admin", id)
+
+      // Logging in for each key would in the end push out this session.
+      confirmation = json.object().put("password", password_of("admin")).finish()
+      @stations[id - 1].key = @admin.post("/stations/{id}/key", confirmation)
     }
     :revoke_key(id) => {
       expect @admin.delete("/stations/{id}/key").status() == 204
@@ -2226,6 +2237,8 @@ test "moving a station, or ending its key, leaves the other stations alone" {
     :restart,
   ])
 }
+
+test "a station's key can be replaced many times" { play(List.filled(24, Action.issue_key(3))) }
 
 // A late reset is only held where it needs no delay. Elsewhere it fails the older checks.
 test "whatever command was stored, and wherever, a station gets what the plain version says" {
