@@ -180,69 +180,74 @@ that's accepted ends the hold at once.
 
 ## What's proved, and what's tested
 **Proved,** for every sequence, timing table, `page_select` and patch. The five commands count only
-on the standard page, and a row only where it applies.
-- A sequence passes the checks if, and only if, each select's data is the prefix and one byte, it
-  has exactly one sleep-out and one display-on, sleep-out comes first, no reset or sleep-in follows
-  sleep-out, no display-off follows display-on, it ends on the standard page, and each required
-  delay comes right after its command and is long enough. So display-on never comes before sleep-out
-  and the wait that the table asks for after it. From display-on to the end, the panel is awake and
-  on, as far as those five commands decide that. And the last select, if there is one, has the
-  standard page's bytes.
-- A base of up to 2,000 steps passes if, and only if, it passes those checks and no two of its steps
-  have one name. A longer one never gets that far. No patch can then give two steps one name.
-- Merging gives the base with exactly the patches that it's given, applied in order.
-- A posted patch is accepted if, and only if, the batch's earlier patches merge into a sequence
-  whose selects, order, last page and timing are right, its edits apply, and the result passes,
-  moves no write to another page, and is within 2,000 steps and 100 patches. Accepting one adds it
-  whole as the next revision, and leaves the earlier ones alone. Refusing one changes nothing.
-- Patches can be copied onto a base if, and only if, there are at most 100, they apply to it in
-  order, each moves no write and leaves at most 2,000 steps whose selects, order, last page and
-  timing are right, and the last leaves the panel lit. The copies are then all of the originals and
-  no more, with the same revisions, edits and notes, and the author that was given. If a check
-  refuses them, it gives the first patch that fails, and a step where its rule is really broken.
-- So if a name is a command other than a select both before and after an accepted patch, the latest
-  select before it has the same bytes in both. A sequence's start counts as selecting the standard
-  page.
+on the standard page, and a timing row only where it applies.
+- A sequence passes the checks if, and only if, all of these hold:
+  - *Selects:* each one's data is the prefix and one byte.
+  - *Order:* it has exactly one sleep-out and one display-on, and sleep-out comes first.
+  - *Lit panel:* no reset or sleep-in follows sleep-out, and no display-off follows display-on.
+  - *Last page:* it ends on the standard page.
+  - *Timing:* each delay that the table requires comes right after its command, and is long enough.
+- In a sequence that passes, display-on comes after sleep-out and any wait that the table asks for
+  after that. From then on the panel is awake and on, as far as the five commands decide that. The
+  last select, if there is one, has the standard page's bytes.
 - For a model without `page_select`, the code alone decides what a command is and which rows apply,
-  and the three rules about pages refuse nothing.
-- When a check refuses a base or a patch, the rule that it gives is really broken, at the step that
-  the table above says. A patch's refusal always names a step. Of two sleep-outs or display-ons, it
-  never names the one that was already there, given that the base's names are unique. Of
-  several steps that leave the panel dark, it names the earliest.
-- A merged sequence whose selects, order, last page and timing are right is held if, and only if, it
-  has a step that leaves the panel dark. The reason that's found names a step, and a rule that's
-  really broken there.
+  and no rule about pages refuses anything.
+- A base of up to 2,000 steps is accepted if, and only if, it passes and no two of its steps have
+  one name. No patch can then give two steps one name. A longer base never reaches the checks.
+- Merging gives the base with exactly the patches that it's given, applied in order.
+- A posted patch is accepted if, and only if, its edits apply, and the result passes, moves no
+  write, and is within 2,000 steps and 100 patches. The sequence before it has to pass too, but may
+  leave the panel dark. An accepted patch is added whole as the next revision, and the earlier ones
+  are left alone. A refused one changes nothing.
+- Patches can be copied onto a base if, and only if, each in turn meets those conditions there,
+  except that only the last has to leave the panel lit. The copies are then all of those patches and
+  no more, with the same revisions, edits and notes.
+- "Moves no write" means that a command which keeps its name through one patch, and isn't a select,
+  stays on its page. It compares a revision only with the one just before it, on the same base. So a
+  command can change page if it's renamed, if one patch removes it and another puts it back, or if
+  its patch is copied to another model.
+- When a check refuses a base, a patch or a copy, the rule that it gives is really broken, at the
+  step that the table above says. For a patch or a copy it always names a step, and for a copy it
+  gives the first patch that fails. Of two sleep-outs or display-ons, it never names the one that
+  was already there, if the base's names are unique. Of several steps that leave the panel dark, it
+  names the earliest.
+- A merged sequence that passes the other checks is held if, and only if, it leaves the panel dark.
+  The reason that's found is the earliest step that does so, and the rule that it breaks.
 
 **Proved of the routes:**
 - A station, or `GET /batches/:id/sequence`, is only sent a sequence that passes the checks, against
   the timing table and `page_select` in that reply, whatever is stored or cached. That's because
-  it's checked on every call, as below. The cache is asked for the batch that was looked up for the
-  station.
-- A freshly merged sequence is labeled with the batch that was asked for, and with the number of
-  patches that went into it.
+  it's checked on every call, as below.
+- A station's fetch asks the cache for the batch that was looked up for that station.
+- A freshly merged sequence has the `batch_id` that was asked for, and its `revision` is the number
+  of patches that went into it.
 - Saving a posted patch succeeds only if it was accepted, and the cache was told to end its batch's
   entry.
-- Preparing a batch gives checked copies if, and only if, it has `from_batch`. Adding it succeeds
-  only if the call that saves them did.
+- A request with `from_batch` makes a batch only if the copies passed the checks, and the call that
+  saves them succeeded. One without `from_batch` has nothing to copy.
 - Every route but `POST /login` and `GET /healthz` asks for a session or a key.
 
-**Where the proofs stop:** they don't see what a SQL statement finds or changes, and they trust the
-libraries for locking, caching, signing in and HTTP. So they hold for the base, the patches and the
-station's batch that were loaded. That those are the right ones is only tested.
+**Where the proofs stop:** they're about the steps, tables and patches that the checks are given.
+It's only tested that those are the ones that were posted or stored, all of them, and that a route
+replies with the checks' answer. The proofs don't see what a SQL statement finds or changes, and
+they trust the libraries for locking, caching, signing in and HTTP. Nothing checks that a model's
+timing table and `page_select` are right for its controller.
 
 **Checked at run time:** a sequence's selects, order, last page and timing are checked again
-whenever it's read from the database or the cache. Its names aren't, and nor is whether a stored
-patch moved a write. A station gets a 500 if someone has stored a base or a patch by hand that fails
-those checks, and such a cache entry is ignored and merged again. A step that leaves the panel dark
-is looked for just before each reply. The database refuses to change a base, its timing table or
-`page_select`, or a batch's model, or to change or delete a patch.
+whenever it's read from the database or the cache. A cache entry that fails is ignored and merged
+again. A base or a patch that was stored by hand and fails gives its stations a 500, though they may
+get the batch's earlier, cached sequence for up to an hour first. A step that leaves the panel dark
+is looked for just before each reply. Stored names aren't checked again, and nor is whether a stored
+patch moved a write. The database refuses to change a base, its timing table or `page_select`, or a
+batch's model, or to change or delete a patch.
 
 **Only tested:**
 - Loading and saving the right rows, and ending the right cache entry. The server is compared with a
   plain version (src/plain.tests) over drawn patches to five batches of four models and to copies of
   them, as stations move, keys change and the server restarts.
-- That a copy is checked against its own model, is saved whole or not at all, and leaves the
-  original alone. The tests include races, crashes, retries and a stream of other patches.
+- That a copy starts from all of `from_batch`'s patches, is checked against its own model, has the
+  right author and time, is saved whole or not at all, and leaves the original alone. The tests
+  include races, crashes, retries and a stream of other patches.
 - Locking, and that a patch shows at once on every copy of the server. The tests include races,
   crashes and lost replies, and test/two_servers.py races two real servers.
 - That a fetch which races a move or the end of its key gets no later patch.
