@@ -19,7 +19,7 @@ import ./plain
 import ./samples {
   after, base, before, codes, command, delay, ili, ili_select, removing, replacing, timing, to_page,
 }
-import ./sequence { Data, Milliseconds, Name, RequiredDelay, Step }
+import ./sequence { Byte, Data, Milliseconds, Name, RequiredDelay, Step }
 import ./vendor_pages { PageSelect }
 
 with scenarios
@@ -1625,6 +1625,84 @@ test "a copy that races a patch has it whole or not at all, and is never seen ha
     if copy_starts == 0s { expect made.0 == 2 }
     if copy_starts == 300ms { expect made.0 == 3 }
     expect seen.all(reply => reply.status() == 404 or reply.body == shown.body)
+  })
+}
+
+// ## Copies to a revised model
+
+// Two writes on page 1, and then back to the page that's `standard`.
+fn model_p(standard: Byte = 0) -> List<Step> {
+  [to_page("to_1", 1), command("vcom", 83, [120]), pump(43), to_page("home", standard)][..]
+    + base()[3..]
+}
+
+// The same, with its pump on page 4.
+fn model_q() -> List<Step> { model_p()[..2] + [to_page("to_4", 4)] + model_p()[2..] }
+
+fn pump(level: Byte) -> Step { command("pump", 110, [level]) }
+fn vcom_reverse() -> Step { command("vcom_reverse", 85, [123]) }
+
+fn add_paged_model(admin: TestClient, name: Str, steps: List<Step>, standard: Byte = 0) -> Int {
+  post_model(admin, name, steps, [], PageSelect { ..ili_select(), standard }).int_at("id")
+}
+
+fn add_batch_with(admin: TestClient, model: Int, name: Str, history: [List<Edit>]) -> Int {
+  batch = post_batch(admin, model, name).int_at("id")
+  for edits in history { expect post_patch(admin, batch, edits).status() == 201 }
+  batch
+}
+
+fn batch_count(admin: TestClient, model: Int) -> Int {
+  admin.get("/batches?model_id={model}").int_at("items.size")
+}
+
+test "a copy is refused if a write that a patch inserted would land on another page" {
+  with_server(() => {
+    admin = log_in("admin")
+    (p, q) = (add_paged_model(admin, "P", model_p()), add_paged_model(admin, "Q", model_q()))
+    late = add_batch_with(admin, p, "late", [[before("home", vcom_reverse())]])
+    refused = post_copy(admin, q, "B", late)
+    expect refusal_in(refused) == (422, "page_changed", "vcom_reverse")
+    expect refused.text_at("message") == "vcom_reverse would move from page 1 to page 4"
+    expect batch_count(admin, q) == 0 and post_copy(admin, p, "B", late).status() == 201
+
+    early = add_batch_with(admin, p, "early", [[after("vcom", vcom_reverse())]])
+    expect steps_of(admin, post_copy(admin, q, "B", early).int_at("id"))
+      == json.encode(model_q()[..2] + [vcom_reverse()] + model_q()[2..])
+    unpaged = post_model(admin, "unpaged", model_p(), []).int_at("id")
+    expect refusal_in(post_copy(admin, unpaged, "B", early))
+      == (422, "page_changed", "vcom_reverse")
+  })
+}
+
+test "a copy's refusal names the earliest write to change page, in the last revision alone" {
+  with_server(() => {
+    admin = log_in("admin")
+    (p, q) = (add_paged_model(admin, "P", model_p()), add_paged_model(admin, "Q", model_q()))
+    inserting: List<Edit> = [before("home", vcom_reverse())]
+    replaced = add_batch_with(admin, p, "replaced", [inserting, [replacing("pump", pump(44))]])
+    expect refusal_in(post_copy(admin, q, "B", replaced)) == (422, "page_changed", "pump")
+
+    undone = add_batch_with(admin, p, "undone", [inserting, [removing("vcom_reverse")]])
+    copied = post_copy(admin, q, "B", undone)
+    expect (copied.status(), copied.int_at("revision")) == (201, 2)
+    expect steps_of(admin, copied.int_at("id")) == json.encode(model_q())
+  })
+}
+
+test "for a copy, two standard pages are one page, and neither is a vendor page" {
+  with_server(() => {
+    (admin, unpaged) = set_up_batch()
+    _ = post_patch(admin, unpaged, [before("sleep_out", command("te_on", 53, [0]))])
+    p = add_paged_model(admin, "P", model_p())
+    copied = post_copy(admin, p, "B", unpaged).int_at("id")
+    on_16 = add_paged_model(admin, "standard 16", model_p(16), 16)
+    expect post_copy(admin, on_16, "B", copied).int_at("revision") == 1
+
+    early = add_batch_with(admin, p, "early", [[after("vcom", vcom_reverse())]])
+    refused = post_copy(admin, add_paged_model(admin, "standard 1", model_p(1), 1), "B", early)
+    expect refusal_in(refused) == (422, "page_changed", "vcom_reverse")
+    expect refused.text_at("message") == "vcom_reverse would move from page 1 to the standard page"
   })
 }
 
