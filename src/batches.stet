@@ -5,6 +5,7 @@ import json { Json }
 import sql { Row }
 import server/db { Page, Tx }
 import server/http { Created, Request }
+import server/row
 import server/row_ids { Id }
 import server/verbs { Verbs }
 import ./access { Batches, Engineer, Paging }
@@ -34,8 +35,8 @@ fn prepare(engineer: Engineer, take _: http.CallKey, request: Request, new: NewB
   }
 
   from_batch = new.from_batch else return Prepared { new, copied: none }
-  (base, originals) = db.snapshot(tx => read_for_copy(engineer, edit tx, new, from_batch))
-  copied = request.compute(() => copies.make(base, originals, engineer.id) catch e {
+  (base, old_base, originals) = db.snapshot(tx => read_for_copy(engineer, edit tx, new, from_batch))
+  copied = request.compute(() => copies.make(base, old_base, originals, engineer.id) catch e {
     match e {
       Unsuited(unsuited) => fail replies.refused_copy(unsuited)
       OverLimit(limit) => fail replies.over_limit(limit)
@@ -51,7 +52,7 @@ fn read_for_copy(
   edit tx: Tx,
   new: NewBatch,
   from_batch: Int,
-) -> (Checked, Patches) {
+) -> (Checked, Checked?, Patches) {
   base = tx.one<json.AsText<Checked>>(
     "select base from {access.models(engineer)} where id = {new.model_id}"
   ) else fail no_such_model()
@@ -62,7 +63,20 @@ fn read_for_copy(
     select id from {access.batches(engineer)} where model_id = {new.model_id} and name = {new.name}
     """)
   if namesake is not none { fail name_taken() }
-  (base.value, patches.of_batch(engineer, edit tx, from_batch))
+  old_base = base_of(engineer, edit tx, from_batch)
+  (base.value, old_base, patches.of_batch(engineer, edit tx, from_batch))
+}
+
+// This is none if the base is damaged. That gets 500 too, but only if nothing refuses the copy.
+fn base_of(engineer: Engineer, edit tx: Tx, batch_id: Int) -> Checked? {
+  found = tx.one<json.AsText<Checked>>("""
+    select base from {access.models(engineer)}
+    join {access.batches(engineer)} on panel_model.id = batch.model_id where batch.id = {batch_id}
+    """) catch error.Error { status: 500, .. } {
+    return none
+  }
+
+  row.required(found).value
 }
 
 data Batch is Json, Row { id: Id<Batches>, model_id: Int, name: Text, from_batch: Int? }

@@ -1,5 +1,6 @@
 // Decides whether a new batch may start with another batch's patches. They were accepted for that
 // batch's model, which may have other steps, pages and delays, so each is checked again.
+import ./comparison { Sent, keeps_writes }
 import ./patch { Edit }
 import ./refusal { Refusal }
 import ./revision { Damaged, OverLimit, Patch, Patches, merges_safely, steps_at }
@@ -50,9 +51,15 @@ spec fn are_copies(copied: Patches, originals: Patches, author: Str, count: Int)
   }
 }
 
+// The last revision that these patches make of a base.
+spec fn sent_by(base: Checked, patches: Patches) -> Sent? {
+  Sent { steps: try steps_at(base.steps, patches, patches.size), select: base.page_select }
+}
+
 // Copies all of `originals` for a batch whose model has this base, or fails. It goes through them
-// once, where calling `revision.accept` for each would replay all of the earlier ones.
-pub fn make(base: Checked, originals: Patches, author: Str) -> Copies {
+// once, where calling `revision.accept` for each would replay all of the earlier ones. `old_base`
+// is the one that they were accepted for, or none if that's damaged.
+pub fn make(base: Checked, old_base: Checked?, originals: Patches, author: Str) -> Copies {
   claim succeeds == (originals.size <= 100 and suit(base, originals, originals.size))
   claim if succeeds {
     result.patches.size == originals.size
@@ -66,6 +73,14 @@ pub fn make(base: Checked, originals: Patches, author: Str) -> Copies {
   }
 
   claim if succeeds and originals.size > 0 { merges_safely(base, result.patches) }
+
+  // Each of the patches' writes is on the page that it has in the batch that's copied.
+  claim if succeeds {
+    old_base is some(from)
+      and sent_by(from, originals) is some(source)
+      and sent_by(base, originals) is some(copied)
+      and keeps_writes(copied, source, originals, copied.steps.size)
+  }
 
   // A refusal is about the first patch that doesn't suit the base.
   claim if fails Unsuited(refused) {

@@ -1,8 +1,11 @@
 import json
+import ./plain
 import ./refusal { Rule }
 import ./samples {
   after, base, before, command, delay, ili, ili_select, removing, replacing, timing, to_page,
 }
+import ./sequence { Byte, Name }
+import ./vendor_pages { PageSelect }
 
 fn model() -> Checked { revision.check_base(base(), none, timing()) }
 fn paged_model() -> Checked { revision.check_base(ili(), ili_select(), timing()) }
@@ -17,7 +20,7 @@ fn patches_of(history: [List<Edit>], author: Str = "ann") -> Patches {
 }
 
 fn refusal_of(onto: Checked, history: [List<Edit>]) -> (Int, Rule, Text)? {
-  _ = make(onto, patches_of(history), "bo") catch Unsuited(refused) {
+  _ = make(onto, onto, patches_of(history), "bo") catch Unsuited(refused) {
     return (refused.revision, refused.why.rule, refused.why.step else "")
   }
 
@@ -32,8 +35,8 @@ fn napping() -> List<Edit> { [before("display_on", command("nap", 0x10))] }
 
 test "copies have the originals' revisions, edits and notes, and a new author" {
   history = [waiting(200), [removing("gamma")], waiting(150)]
-  expect make(model(), patches_of(history), "bo").patches == patches_of(history, "bo")
-  expect make(model(), Patches(), "bo").patches.is_empty()
+  expect make(model(), model(), patches_of(history), "bo").patches == patches_of(history, "bo")
+  expect make(model(), model(), Patches(), "bo").patches.is_empty()
 }
 
 test "the first patch that doesn't suit the model is named, even if a later one makes up for it" {
@@ -70,8 +73,10 @@ test "a copy may leave the panel dark until its last patch, but can't break anot
 }
 
 test "a copy is within the limits at every revision" {
-  expect make(model(), patches_of(List.filled(100, waiting(150))), "bo").patches.size == 100
+  expect make(model(), model(), patches_of(List.filled(100, waiting(150))), "bo").patches.size
+    == 100
   expect make(
+    model(),
     model(),
     patches_of(List.filled(101, waiting(150))),
     "bo",
@@ -80,11 +85,105 @@ test "a copy is within the limits at every revision" {
   filler = List.filled_by(2_000 - base().size, n => before("reset", delay("wait {n}", 1)))
   expect refusal_of(model(), [filler]) is none
   there_and_back = [filler, [before("reset", delay("one more", 1))], [removing("one more")]]
-  expect make(model(), patches_of(there_and_back), "bo") fails OverLimit.too_many_steps
+  expect make(model(), model(), patches_of(there_and_back), "bo") fails OverLimit.too_many_steps
 }
 
 test "patches that skip a revision aren't copied" {
   var patches = patches_of([waiting(130), waiting(140), waiting(150)])
   _ = patches.swap_remove(2)
-  expect make(model(), patches, "bo") fails Damaged {}
+  expect make(model(), model(), patches, "bo") fails Damaged {}
+}
+
+// ## Copies between drawn models
+
+// With so few names, codes and pages, two models often differ just where a patch is.
+type Label = a | b | c | d
+type Page = Int where 0 <= it <= 2
+type Content = write(is_high: Bool) | wait(is_long: Bool) | select(is_usual_code: Bool, page: Page)
+type Paging = unpaged | paged(is_usual_code: Bool, standard: Page)
+data DrawnModel { paging: Paging, contents: [Content; 3] }
+
+fn select_code(is_usual: Bool) -> vendor_pages.SelectCode {
+  if is_usual { 255 } else { 254 }
+}
+
+fn Content.named(self, name: Name) -> Step {
+  match self {
+    :write(is_high) => command(name, 83, [if is_high { 120 } else { 100 }])
+    :wait(is_long) => delay(name, if is_long { 10 } else { 5 })
+    :select(is_usual_code, page) => command(name, select_code(is_usual_code), [page])
+  }
+}
+
+// Its steps are a, b and c, and then a way back to the standard page.
+fn DrawnModel.to_panel(self) -> plain.Panel {
+  page_select: PageSelect? = match @paging {
+    :unpaged => none
+    :paged(is_usual_code, standard) => PageSelect { code: select_code(is_usual_code), standard }
+  }
+
+  home = command("home", page_select?.code else 255, [page_select?.standard else 0])
+  steps = List.filled_by(3, at => @contents[at].named(Label.all[at].name)) + [home] + base()[3..]
+  plain.Panel { name: "drawn", steps, timing: [], page_select }
+}
+
+type DrawnEdit =
+  | replace(Label, Content)
+  | rename(Label, to: Label, content: Content)
+  | insert(Label, is_after: Bool, content: Content)
+  | insert_last(Label, Content)
+  | remove(Label)
+
+fn DrawnEdit.to_edit(self) -> Edit {
+  match self {
+    :replace(target, content) => replacing(target.name, content.named(target.name))
+    :rename(target, to, content) => replacing(target.name, content.named(to.name))
+    :insert(target, true, content) => after(target.name, content.named("d"))
+    :insert(target, false, content) => before(target.name, content.named("d"))
+    :insert_last(label, content) => before("home", content.named(label.name))
+    :remove(target) => removing(target.name)
+  }
+}
+
+fn new_batch(panel: plain.Panel) -> plain.Batch {
+  plain.Batch { name: "week 1", panel, steps: panel.steps }
+}
+
+fn base_of(panel: plain.Panel) -> Checked {
+  revision.check_base(panel.steps, panel.page_select, panel.timing)
+}
+
+// Posts each edit to a batch of `from`, and after each, copies that batch to `onto`.
+fn compare_copies(from: plain.Panel, onto: plain.Panel, edits: [Edit]) {
+  var source = new_batch(from)
+  for change in edits {
+    _ = source.post([change])
+    var copied = new_batch(onto)
+    allowed = copied.copy_from(source)
+    _ = make(base_of(onto), base_of(from), patches_of(source.history), "bo") catch e {
+      why = match e {
+        Unsuited(refused) => refused.why
+        Refusal(refused) => refused
+        else => fail e
+      }
+
+      expect allowed.has(plain.Refused { error: why.rule.name, step: why.step else "" })
+      continue
+    }
+
+    expect allowed.is_empty()
+  }
+}
+
+type DrawnEdits = List<DrawnEdit> where it.size <= 8
+
+test "a copy between any two models is judged as the plain version judges it" (
+  models: [DrawnModel; 3],
+  edits: DrawnEdits,
+) {
+  for from in models {
+    for onto in models {
+      compare_copies(from.to_panel(), onto.to_panel(), edits.map(change => change.to_edit()))
+    }
+  }
 }

@@ -51,7 +51,29 @@ pub fn Batch.copy_from(edit self, original: Batch) -> List<Refused> {
     if is_last or not @post(edits, may_be_dark: true).is_empty() { return faults }
   }
 
+  @stray_faults(original)
+}
+
+// Only the earliest may be given.
+fn Batch.stray_faults(self, original: Batch) -> List<Refused> {
+  for at, step in @steps {
+    if step is :delay(_) or @panel.is_select(step) or original.panel.is_select(step) { continue }
+    if not @history.any(edits => edits.any(change => step_in(change) == step)) { continue }
+    was = original.steps.find(step) else panic("both batches have each of the patches' steps")
+    if @panel.vendor_page_after(@steps[..at])
+        != original.panel.vendor_page_after(original.steps[..was]) {
+      return [Refused { error: "page_changed", step: name_of(step) }]
+    }
+  }
+
   []
+}
+
+fn step_in(change: Edit) -> Step? {
+  match change {
+    :replace(new) | :insert_before(new) | :insert_after(new) => new.step
+    :remove(_) => none
+  }
 }
 
 pub type Answer = served(List<Step>) | held(Refused) | damaged
@@ -213,6 +235,10 @@ fn Panel.page_after(self, steps: [Step]) -> Int? {
   select = try @page_select
   some(:command(last)) = steps.last_where(step => @is_select(step)) else return select.standard
   last.data[select.prefix.size]
+}
+
+fn Panel.vendor_page_after(self, steps: [Step]) -> Int? {
+  if @page_after(steps) == @page_after([]) { none } else { @page_after(steps) }
 }
 
 fn Panel.is_select(self, step: Step) -> Bool {
