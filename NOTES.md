@@ -35,6 +35,8 @@ below. On any other page, their codes are ordinary registers.
     reason, makes no batch.
 15. A batch that was made without `from_batch` has no `from_batch` in any reply, and no `revision`
     in the one that made it.
+16. Copying never moves a patch's write to another page. The two models' standard pages count as
+    one, and a command that's a select in either model isn't a write.
 
 ## Other rules
 - One deployment serves one factory, so every engineer can see and patch every batch.
@@ -57,14 +59,14 @@ below. On any other page, their codes are ordinary registers.
 - A select may choose the page that the sequence is already on.
 - Delays in a row don't add up. The one step right after a command has to be long enough by itself.
 - Copied patches are checked in order against the new batch's model, as if they were posted to it,
-  even if it's the same model. The first that fails gives the refusal. Nothing compares the two
-  models, so a copied write goes to whichever page its place in the new sequence is on.
+  even if it's the same model. The first that fails gives the refusal.
 - A copy may leave the panel dark at an earlier revision, which no station is sent, but not at its
   last. So a batch that was held can be copied once it's mended. With no patches to copy, a base
   that leaves the panel dark gives a held batch, as it does without `from_batch`.
 - For a new batch, an unknown model or `from_batch` comes before a taken name, and that comes before
   a patch that can't be copied.
-- A copy gets 500 if its model is damaged, or if patches stored by hand skip a revision.
+- A copy gets 500 if its model is damaged, or if patches stored by hand skip a revision. If its
+  `from_batch` is damaged in another way, it gets 500 once each patch has passed on the new model.
 - A patch doesn't say which revision it was written for. If two replace one step, the later wins.
 - An accepted patch can't be withdrawn. Another patch undoes it.
 - Models, batches and stations can't be renamed or deleted. To retire a station, revoke its key.

@@ -12,6 +12,7 @@ import ./access { Batches, Engineer, Paging }
 import ./copies { Copies, Unsuited }
 import ./merged
 import ./patches
+import ./refusal { Refusal }
 import ./replies
 import ./revision { Damaged, OverLimit, Patches }
 import ./sequence { Checked, NewName }
@@ -39,6 +40,7 @@ fn prepare(engineer: Engineer, take _: http.CallKey, request: Request, new: NewB
   copied = request.compute(() => copies.make(base, old_base, originals, engineer.id) catch e {
     match e {
       Unsuited(unsuited) => fail replies.refused_copy(unsuited)
+      Refusal(why) => fail replies.refused(why)
       OverLimit(limit) => fail replies.over_limit(limit)
       Damaged(_) => fail replies.damaged(from_batch)
     }

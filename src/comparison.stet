@@ -1,9 +1,13 @@
 // Compares a copy with its source, the batch that it's copied from. Patches can pass every check on
 // a revised base, and still do something there that their author never saw.
 import ./patch { Edit, position_of }
+import ./refusal { Refusal }
 import ./revision { Patches }
 import ./sequence { Byte, Step }
-import ./vendor_pages { PageSelect, is_standard_at, is_write_at, page_at }
+import ./vendor_pages { PageSelect, is_standard_at, is_write_at, page_at, pages_of, standard_page }
+
+// A batch's last revision, and its model's `page_select`.
+pub data Sent { steps: List<Step>, select: PageSelect? }
 
 // ## The rules
 // These are written from the ticket's words, and share no code with the checks below.
@@ -24,9 +28,6 @@ spec fn vendor_page_at(steps: [Step], select: PageSelect?, at: Int) -> Byte? {
   if is_standard_at(steps, select, at) { none } else { page_at(steps, select, at) }
 }
 
-// A batch's last revision, and its model's `page_select`.
-pub spec data Sent { steps: List<Step>, select: PageSelect? }
-
 // Whether the copy's step at `at` is a patch's, is a write in both models, and is on another page
 // in the source. If a base that was stored by hand repeats a name, only the first can be a patch's.
 pub spec fn has_strayed(copied: Sent, source: Sent, patches: Patches, at: Int) -> Bool {
@@ -42,4 +43,81 @@ pub spec fn has_strayed(copied: Sent, source: Sent, patches: Patches, at: Int) -
 // None of the copy's first `count` steps has strayed.
 pub spec fn keeps_writes(copied: Sent, source: Sent, patches: Patches, count: Int) -> Bool {
   every at in 0..count { not has_strayed(copied, source, patches, at) }
+}
+
+pub spec fn names_first_stray(why: Refusal, copied: Sent, source: Sent, patches: Patches) -> Bool {
+  why.rule is :page_changed and any at in 0..copied.steps.size {
+    why.step == copied.steps[at].name()
+      and has_strayed(copied, source, patches, at)
+      and keeps_writes(copied, source, patches, at)
+  }
+}
+
+// ## The checks
+
+pub fn find_stray(copied: Sent, source: Sent, patches: Patches) -> Refusal? {
+  claim (result is none) == keeps_writes(copied, source, patches, copied.steps.size)
+  claim if result is some(why) { names_first_stray(why, copied, source, patches) }
+
+  given = given_names(patches)
+  (pages, old_pages) = (copied.vendor_pages(), source.vendor_pages())
+  for at, step in copied.steps {
+    invariant keeps_writes(copied, source, patches, at)
+
+    :command(write) = step else continue
+    if copied.select?.code == write.code or source.select?.code == write.code { continue }
+    if not given.has(write.name) or patch.find(copied.steps, write.name) != at { continue }
+    was = patch.find(source.steps, write.name) else continue
+    (from, to) = (old_pages[was], pages[at])
+    if from != to {
+      message = "{write.name} would move from {title(from)} to {title(to)}"
+      return Refusal { rule: :page_changed, step: write.name, message }
+    }
+  }
+
+  none
+}
+
+fn given_names(patches: Patches) -> Set<Text> {
+  claim every name: Text { result.has(name) == is_given(patches, name) }
+
+  var names = Set<Text>()
+  for _, given in patches {
+    invariant every name in names { is_given(patches, name) }
+    invariant every number, done in patches {
+      _rest.has(number) or has_names(names, done.edits.value)
+    }
+
+    spec earlier = names
+    for at, change in given.edits.value {
+      invariant every name in names { is_given(patches, name) }
+      invariant names.has_all(earlier) and has_names(names, given.edits.value[..at])
+
+      if change is :replace(new) | :insert_before(new) | :insert_after(new) {
+        names.add(new.step.name())
+      }
+    }
+  }
+
+  names
+}
+
+spec fn has_names(names: Set<Text>, edits: [Edit]) -> Bool {
+  every change in edits {
+    every name: Text {
+      if gives(change, name) { names.has(name) }
+    }
+  }
+}
+
+// Returns the page that each step is sent on, or none for the standard one.
+fn Sent.vendor_pages(self) -> List<Byte?> {
+  claim result.size == @steps.size
+  claim every at in 0..@steps.size { result[at] == vendor_page_at(@steps, @select, at) }
+
+  pages_of(@steps, @select).map(page => if page == standard_page(@select) { none } else { page })
+}
+
+fn title(vendor_page: Byte?) -> Text {
+  if vendor_page is some(page) { "page {page}" } else { "the standard page" }
 }

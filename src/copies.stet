@@ -1,6 +1,6 @@
 // Decides whether a new batch may start with another batch's patches. They were accepted for that
 // batch's model, which may have other steps, pages and delays, so each is checked again.
-import ./comparison { Sent, keeps_writes }
+import ./comparison { Sent, keeps_writes, names_first_stray }
 import ./patch { Edit }
 import ./refusal { Refusal }
 import ./revision { Damaged, OverLimit, Patch, Patches, merges_safely, steps_at }
@@ -56,11 +56,41 @@ spec fn sent_by(base: Checked, patches: Patches) -> Sent? {
   Sent { steps: try steps_at(base.steps, patches, patches.size), select: base.page_select }
 }
 
+spec fn is_damaged(base: Checked?, patches: Patches) -> Bool {
+  if base is some(readable) { not revision.is_undamaged(readable, patches) } else { true }
+}
+
+// Whether the batch that's copied is undamaged, and the copy passes the comparison with it.
+spec fn match_source(base: Checked, old_base: Checked?, patches: Patches) -> Bool {
+  old_base is some(from)
+    and revision.is_undamaged(from, patches)
+    and sent_by(from, patches) is some(source)
+    and sent_by(base, patches) is some(copied)
+    and keeps_writes(copied, source, patches, copied.steps.size)
+}
+
+// Whether that comparison really fails by the refusal's rule, at the step that it names.
+spec fn explains_mismatch(
+  why: Refusal,
+  base: Checked,
+  old_base: Checked?,
+  patches: Patches,
+) -> Bool {
+  old_base is some(from)
+    and revision.is_undamaged(from, patches)
+    and sent_by(from, patches) is some(source)
+    and sent_by(base, patches) is some(copied)
+    and names_first_stray(why, copied, source, patches)
+}
+
 // Copies all of `originals` for a batch whose model has this base, or fails. It goes through them
 // once, where calling `revision.accept` for each would replay all of the earlier ones. `old_base`
 // is the one that they were accepted for, or none if that's damaged.
 pub fn make(base: Checked, old_base: Checked?, originals: Patches, author: Str) -> Copies {
-  claim succeeds == (originals.size <= 100 and suit(base, originals, originals.size))
+  claim succeeds
+    == (originals.size <= 100
+      and suit(base, originals, originals.size)
+      and match_source(base, old_base, originals))
   claim if succeeds {
     result.patches.size == originals.size
       and are_copies(result.patches, originals, author, originals.size)
@@ -82,6 +112,11 @@ pub fn make(base: Checked, old_base: Checked?, originals: Patches, author: Str) 
       and keeps_writes(copied, source, originals, copied.steps.size)
   }
 
+  // Within one model, the comparison refuses nothing.
+  claim if old_base == base {
+    succeeds == (originals.size <= 100 and suit(base, originals, originals.size))
+  }
+
   // A refusal is about the first patch that doesn't suit the base.
   claim if fails Unsuited(refused) {
     suit(base, originals, refused.revision - 1)
@@ -91,9 +126,15 @@ pub fn make(base: Checked, old_base: Checked?, originals: Patches, author: Str) 
       and explains(refused.why, base, before, original.edits.value)
   }
 
+  // The comparison only refuses a copy whose patches all suit the base.
+  claim if fails Refusal(why) {
+    suit(base, originals, originals.size) and explains_mismatch(why, base, old_base, originals)
+  }
+
   // Any other failure has its cause too.
   claim if fails Damaged(_) {
-    any number in 1..=originals.size { not originals.has(number) }
+    (any number in 1..=originals.size { not originals.has(number) })
+      or (suit(base, originals, originals.size) and is_damaged(old_base, originals))
   }
 
   claim if fails OverLimit(_) {
@@ -120,7 +161,23 @@ pub fn make(base: Checked, old_base: Checked?, originals: Patches, author: Str) 
     patches[done + 1] = Patch { edits: original.edits, note: original.note, author }
   }
 
+  compare_with_source(base, old_base else fail Damaged {}, originals, steps)
   Copies { patches }
+}
+
+// `steps` is the copy's last revision.
+fn compare_with_source(base: Checked, old_base: Checked, patches: Patches, steps: List<Step>) {
+  proved require steps_at(base.steps, patches, patches.size) == some(steps)
+  proved require is_well_formed(steps, base.page_select, base.timing)
+  claim succeeds == match_source(base, old_base, patches)
+  claim if old_base == base { succeeds }
+  claim if fails Refusal(why) { explains_mismatch(why, base, old_base, patches) }
+  claim if fails Damaged(_) { is_damaged(old_base, patches) }
+
+  if old_base == base { return }  // This only saves merging the same sequence again.
+  source = Sent { steps: revision.merge(old_base, patches).steps, select: old_base.page_select }
+  copied = Sent { steps, select: base.page_select }
+  if comparison.find_stray(copied, source, patches) is some(why) { fail why }
 }
 
 // No station is sent a copy's earlier revisions, so those may leave the panel dark. Otherwise a

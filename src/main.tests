@@ -1706,6 +1706,65 @@ test "for a copy, two standard pages are one page, and neither is a vendor page"
   })
 }
 
+test "a copied delay or select may change page, and so may a write that no patch gave" {
+  with_server(() => {
+    admin = log_in("admin")
+    (p, q) = (add_paged_model(admin, "P", model_p()), add_paged_model(admin, "Q", model_q()))
+    unpaged = post_model(admin, "unpaged", model_p(), []).int_at("id")
+    edits: List<Edit> = [before("home", delay("settle", 1)), before("home", to_page("to_7", 7))]
+    for from in [p, unpaged] {
+      batch = add_batch_with(admin, from, "A", [edits])
+      for onto in [p, q, unpaged] {
+        expect post_copy(admin, onto, "from {from}", batch).status() == 201
+      }
+    }
+  })
+}
+
+test "a damaged batch that would suit another model gets 500 there, after any other refusal" {
+  with_server(() => {
+    (admin, tampered) = set_up_batch()
+    tamper_with(tampered)
+    hasty = base()[..4] + [delay("wake_wait", 119), base()[5]]
+    store_model("damaged", json.object().put("steps", hasty).put("timing", timing()).finish())
+    (bare, patched) = (add_batch_with(admin, 2, "bare", []), add_batch_with(admin, 2, "A", []))
+    store_patch(patched, [removing("gamma")])
+
+    lax = post_model(admin, "lax", base(), []).int_at("id")
+    for batch in [tampered, bare, patched] {
+      expect post_copy(admin, lax, "B", batch).status() == 500
+    }
+
+    expect batch_count(admin, lax) == 0
+    p = add_paged_model(admin, "P", model_p())
+    expect refusal_in(post_copy(admin, p, "B", patched)) == (422, "unknown_step", "gamma")
+    expect post_copy(admin, 1, "week 1", patched).status() == 409
+  })
+}
+
+test "a held batch isn't damaged, so it can be copied to a model where it leaves the panel lit" {
+  with_server(() => {
+    admin = log_in("admin")
+    late_gamma = post_model(admin, "late", without(base(), "gamma") + [base()[2]]).int_at("id")
+    held = add_batch_with(admin, late_gamma, "A", [])
+    store_patch(held, [before("gamma", nap())])
+    expect admin.get("/batches/{held}/sequence").status() == 409
+    expect post_copy(admin, add_model(admin, "TFT-240"), "B", held).status() == 201
+  })
+}
+
+test "a repeat of a copy gets its first answer, though the batch could no longer be copied" {
+  with_server(() => {
+    admin = log_in("admin")
+    (p, q) = (add_paged_model(admin, "P", model_p()), add_paged_model(admin, "Q", model_q()))
+    (batch, retrying) =
+      (add_batch_with(admin, p, "A", []), admin.with_header("idempotency-key", "k"))
+    first = post_copy(retrying, q, "B", batch)
+    expect post_patch(admin, batch, [before("home", vcom_reverse())]).status() == 201
+    expect first.status() == 201 and post_copy(retrying, q, "B", batch).body == first.body
+  })
+}
+
 // ## Patches that are slow
 
 // Runs `posts` while no patch can be saved, as if each had a large batch to merge. `meanwhile`

@@ -131,7 +131,7 @@ fn apply_edit(edit steps: List<Step>, change: Edit) {
   }
 }
 
-fn find(steps: [Step], name: Name) -> Size? { steps.find_where(step => step.name() == name) }
+pub fn find(steps: [Step], name: Name) -> Size? { steps.find_where(step => step.name() == name) }
 
 fn check_name_is_free(steps: [Step], name: Name) {
   if find(steps, name) is not none { fail EditError.name_taken(name) }
