@@ -1765,6 +1765,71 @@ test "a repeat of a copy gets its first answer, though the batch could no longer
   })
 }
 
+// The sample panel, with these steps in place of the ones that have their names.
+fn base_with(changed: [Step]) -> List<Step> {
+  base().map(step => changed.first_where(new => new.name() == step.name()) else step)
+}
+
+fn add_revised_model(admin: TestClient, name: Str, changed: [Step]) -> Int {
+  post_model(admin, name, base_with(changed)).int_at("id")
+}
+
+// Its table requires the 200 ms that it waits after sleep-out.
+fn add_strict_model(admin: TestClient) -> Int {
+  rows = [timing()[0], RequiredDelay { after_code: 17, min_ms: 200 }]
+  post_model(admin, "strict", base_with([delay("wake_wait", 200)]), rows).int_at("id")
+}
+
+test "a copy is refused if it would change or drop a step that the revised base changed" {
+  with_server(() => {
+    admin = log_in("admin")
+    model = add_model(admin, "TFT-240")
+    batch = add_batch_with(admin, model, "A", [waiting(150), [replacing("gamma", new_gamma())]])
+    for ms in [200, 130] {
+      onto = add_revised_model(admin, "{ms} ms", [delay("wake_wait", ms)])
+      expect refusal_in(post_copy(admin, onto, "B", batch)) == (422, "base_differs", "wake_wait")
+      expect batch_count(admin, onto) == 0
+    }
+
+    changed = [delay("wake_wait", 200), command("gamma", 225, [1, 2, 3, 4, 5])]
+    both = add_revised_model(admin, "both", changed)
+    for from in [batch, add_batch_with(admin, model, "no gamma", [[removing("gamma")]])] {
+      expect refusal_in(post_copy(admin, both, "B", from)) == (422, "base_differs", "gamma")
+    }
+
+    expect refusal_in(post_copy(admin, add_strict_model(admin), "B", batch))
+      == (422, "delay_too_short", "wake_wait")
+    slow_reset = add_revised_model(admin, "slow reset", [delay("reset_wait", 10)])
+    expect steps_of(admin, post_copy(admin, slow_reset, "B", batch).int_at("id"))
+      == json.encode(base_with([delay("reset_wait", 10), new_gamma(), delay("wake_wait", 150)]))
+  })
+}
+
+test "a copy may end on the revised base's own step, and a posted patch may then change it" {
+  with_server(() => {
+    admin = log_in("admin")
+    batch = add_batch_with(admin, add_model(admin, "TFT-240"), "A", [waiting(150), waiting(200)])
+    slower = add_revised_model(admin, "slower", [delay("wake_wait", 200)])
+    copied = post_copy(admin, slower, "B", batch)
+    expect (copied.status(), copied.int_at("revision")) == (201, 2)
+    expect post_patch(admin, copied.int_at("id"), waiting(150)).status() == 201
+    expect refusal_in(post_copy(admin, add_strict_model(admin), "B", batch))
+      == (422, "delay_too_short", "wake_wait")
+  })
+}
+
+test "a write that changes page is given before an earlier step that the base changed" {
+  with_server(() => {
+    admin = log_in("admin")
+    batch = add_batch_with(admin, add_paged_model(admin, "P", model_p()), "A", [
+      [replacing("vcom", command("vcom", 83, [121])), before("home", vcom_reverse())],
+    ])
+    steps = model_q()[..1] + [command("vcom", 83, [100])] + model_q()[2..]
+    expect refusal_in(post_copy(admin, add_paged_model(admin, "like Q", steps), "B", batch))
+      == (422, "page_changed", "vcom_reverse")
+  })
+}
+
 // ## Patches that are slow
 
 // Runs `posts` while no patch can be saved, as if each had a large batch to merge. `meanwhile`
