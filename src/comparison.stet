@@ -53,6 +53,18 @@ pub spec fn names_first_stray(why: Refusal, copied: Sent, source: Sent, patches:
   }
 }
 
+// Whether `step` is one that a revised base changed: the old one has another under its name.
+spec fn is_revised(step: Step, old_base: [Step]) -> Bool {
+  (any was in old_base { was.name() == step.name() }) and every was in old_base { was != step }
+}
+
+// The copy has each step that was revised, among the first `count` of its base.
+pub spec fn keeps_revised(copied: [Step], base: [Step], old_base: [Step], count: Int) -> Bool {
+  every at in 0..min(count, base.size) {
+    if is_revised(base[at], old_base) { copied.has(base[at]) }
+  }
+}
+
 // ## The checks
 
 pub fn find_stray(copied: Sent, source: Sent, patches: Patches) -> Refusal? {

@@ -1,6 +1,6 @@
 // Decides whether a new batch may start with another batch's patches. They were accepted for that
 // batch's model, which may have other steps, pages and delays, so each is checked again.
-import ./comparison { Sent, keeps_writes, names_first_stray }
+import ./comparison { Sent, keeps_revised, keeps_writes, names_first_stray }
 import ./patch { Edit }
 import ./refusal { Refusal }
 import ./revision { Damaged, OverLimit, Patch, Patches, merges_safely, steps_at }
@@ -110,6 +110,13 @@ pub fn make(base: Checked, old_base: Checked?, originals: Patches, author: Str) 
       and sent_by(from, originals) is some(source)
       and sent_by(base, originals) is some(copied)
       and keeps_writes(copied, source, originals, copied.steps.size)
+  }
+
+  // Each step that the revised base changed reaches the stations as it is.
+  claim if succeeds {
+    old_base is some(from)
+      and steps_at(base.steps, originals, originals.size) is some(copied)
+      and keeps_revised(copied, base.steps, from.steps, base.steps.size)
   }
 
   // Within one model, the comparison refuses nothing.

@@ -51,7 +51,8 @@ pub fn Batch.copy_from(edit self, original: Batch) -> List<Refused> {
     if is_last or not @post(edits, may_be_dark: true).is_empty() { return faults }
   }
 
-  @stray_faults(original)
+  strays = @stray_faults(original)
+  if strays.is_empty() { @undoing_faults(original) } else { strays }
 }
 
 // Only the earliest may be given.
@@ -63,6 +64,19 @@ fn Batch.stray_faults(self, original: Batch) -> List<Refused> {
     if @panel.vendor_page_after(@steps[..at])
         != original.panel.vendor_page_after(original.steps[..was]) {
       return [Refused { error: "page_changed", step: name_of(step) }]
+    }
+  }
+
+  []
+}
+
+// Only the earliest may be given.
+fn Batch.undoing_faults(self, original: Batch) -> List<Refused> {
+  for step in @panel.steps {
+    for was in original.panel.steps {
+      if name_of(was) == name_of(step) and was != step and not @steps.has(step) {
+        return [Refused { error: "base_differs", step: name_of(step) }]
+      }
     }
   }
 
