@@ -37,6 +37,7 @@ below. On any other page, their codes are ordinary registers.
     in the one that made it.
 16. Copying never moves a patch's write to another page. The two models' standard pages count as
     one, and a command that's a select in either model isn't a write.
+17. Copying never changes or drops a step that the revised base changed.
 
 ## Other rules
 - One deployment serves one factory, so every engineer can see and patch every batch.
@@ -74,7 +75,8 @@ below. On any other page, their codes are ordinary registers.
   across the service. One that's taken gets 409.
 - The names in a base that was stored by hand aren't checked again. If two of its steps have one
   name, an edit finds the first. If they're commands on different pages, any patch that leaves a
-  command with that name gets `page_changed`.
+  command with that name gets `page_changed`. For `base_differs`, a step of the new base hasn't
+  changed if it equals either of them.
 - A station has one key. Issuing another ends the old one at once. It doesn't expire, and it
   outlasts the password and the account of the engineer who issued it.
 - A station's key gets 401 on an engineer's route, as a session does on the station's.

@@ -65,6 +65,20 @@ pub spec fn keeps_revised(copied: [Step], base: [Step], old_base: [Step], count:
   }
 }
 
+pub spec fn names_first_undone(
+  why: Refusal,
+  copied: [Step],
+  base: [Step],
+  old_base: [Step],
+) -> Bool {
+  why.rule is :base_differs and any at in 0..base.size {
+    why.step == base[at].name()
+      and is_revised(base[at], old_base)
+      and not copied.has(base[at])
+      and keeps_revised(copied, base, old_base, at)
+  }
+}
+
 // ## The checks
 
 pub fn find_stray(copied: Sent, source: Sent, patches: Patches) -> Refusal? {
@@ -132,4 +146,18 @@ fn Sent.vendor_pages(self) -> List<Byte?> {
 
 fn title(vendor_page: Byte?) -> Text {
   if vendor_page is some(page) { "page {page}" } else { "the standard page" }
+}
+
+pub fn find_undone(copied: [Step], base: [Step], old_base: [Step]) -> Refusal? {
+  claim (result is none) == keeps_revised(copied, base, old_base, base.size)
+  claim if result is some(why) { names_first_undone(why, copied, base, old_base) }
+
+  lost = try base.first_where(step => {
+    not copied.has(step)
+      and not old_base.has(step)
+      and patch.find(old_base, step.name()) is not none
+  })
+
+  message = "the two bases differ in {lost.name()}, and the patches would change or remove it"
+  Refusal { rule: :base_differs, step: lost.name(), message }
 }

@@ -1,6 +1,6 @@
 // Decides whether a new batch may start with another batch's patches. They were accepted for that
 // batch's model, which may have other steps, pages and delays, so each is checked again.
-import ./comparison { Sent, keeps_revised, keeps_writes, names_first_stray }
+import ./comparison { Sent, keeps_revised, keeps_writes, names_first_stray, names_first_undone }
 import ./patch { Edit }
 import ./refusal { Refusal }
 import ./revision { Damaged, OverLimit, Patch, Patches, merges_safely, steps_at }
@@ -67,6 +67,7 @@ spec fn match_source(base: Checked, old_base: Checked?, patches: Patches) -> Boo
     and sent_by(from, patches) is some(source)
     and sent_by(base, patches) is some(copied)
     and keeps_writes(copied, source, patches, copied.steps.size)
+    and keeps_revised(copied.steps, base.steps, from.steps, base.steps.size)
 }
 
 // Whether that comparison really fails by the refusal's rule, at the step that it names.
@@ -80,7 +81,11 @@ spec fn explains_mismatch(
     and revision.is_undamaged(from, patches)
     and sent_by(from, patches) is some(source)
     and sent_by(base, patches) is some(copied)
-    and names_first_stray(why, copied, source, patches)
+    and if keeps_writes(copied, source, patches, copied.steps.size) {
+      names_first_undone(why, copied.steps, base.steps, from.steps)
+    } else {
+      names_first_stray(why, copied, source, patches)
+    }
 }
 
 // Copies all of `originals` for a batch whose model has this base, or fails. It goes through them
@@ -185,6 +190,7 @@ fn compare_with_source(base: Checked, old_base: Checked, patches: Patches, steps
   source = Sent { steps: revision.merge(old_base, patches).steps, select: old_base.page_select }
   copied = Sent { steps, select: base.page_select }
   if comparison.find_stray(copied, source, patches) is some(why) { fail why }
+  if comparison.find_undone(steps, base.steps, old_base.steps) is some(why) { fail why }
 }
 
 // No station is sent a copy's earlier revisions, so those may leave the panel dark. Otherwise a

@@ -25,6 +25,7 @@ pub type Rule =
   | delay_too_short
   | unknown_step
   | name_taken
+  | base_differs
 
 // `step` is none only if a base lacks sleep-out or display-on, so that there's no step to name.
 pub data Refusal { rule: Rule, step: Name?, message: Text }
@@ -192,7 +193,7 @@ pub spec fn explains(
       refused.step == steps[at].name()
         and any earlier in 0..at { refused.step == steps[earlier].name() }
     }
-    :unknown_step => false
+    :unknown_step | :base_differs => false
   }
 }
 
