@@ -3,9 +3,12 @@ import contextlib
 import json
 import os
 import signal
+import socket
 import subprocess
+import threading
 import time
 import urllib.error
+import urllib.parse
 import urllib.request
 
 PORTS = [int(os.environ["PORT"]), int(os.environ["PORT"]) + 1]
@@ -28,7 +31,7 @@ def call(server, method, path, token=None, body=None, status=200):
         reply = refusal
     text = reply.read()
     assert reply.status == status, (method, path, reply.status, text[:300])
-    return json.loads(text) if text else None
+    return json.loads(text) if reply.headers.get_content_type() == "application/json" else text
 
 
 def wait_until_up(server):
@@ -64,6 +67,35 @@ def pause(server, seconds):
     servers[server].send_signal(signal.SIGSTOP)
     time.sleep(seconds)
     servers[server].send_signal(signal.SIGCONT)
+
+
+class Link:
+    """Relays connections to the database, for a server whose DATABASE_URL is `url`."""
+
+    def __init__(self, on_send=lambda data: None):
+        self.on_send = on_send  # It's given what the server sends, before the database is.
+        self.database = urllib.parse.urlsplit(os.environ["DATABASE_URL"])
+        self.listener = socket.create_server(("127.0.0.1", 0))
+        user, port = self.database.netloc.rpartition("@")[0], self.listener.getsockname()[1]
+        self.url = self.database._replace(netloc=f"{user}@127.0.0.1:{port}").geturl()
+        threading.Thread(target=self.serve, daemon=True).start()
+
+    def serve(self):
+        while True:
+            near, _ = self.listener.accept()
+            far = socket.create_connection((self.database.hostname, self.database.port))
+            for ends in [(near, far, self.on_send), (far, near)]:
+                threading.Thread(target=self.relay, args=ends, daemon=True).start()
+
+    def relay(self, source, sink, on_data=lambda data: None):
+        with contextlib.suppress(OSError):
+            sink.setsockopt(socket.IPPROTO_TCP, socket.TCP_NODELAY, 1)
+            while data := source.recv(65536):
+                on_data(data)
+                sink.sendall(data)
+        for end in (source, sink):
+            with contextlib.suppress(OSError):
+                end.shutdown(socket.SHUT_RDWR)
 
 
 def command(name, code, data=()):
