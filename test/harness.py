@@ -16,7 +16,8 @@ PASSWORD = "the admin's password"
 servers = []  # their processes
 
 
-def call(server, method, path, token=None, body=None, status=200):
+def send(server, method, path, token=None, body=None, key=None):
+    """Returns the reply's status and body. `key` is an Idempotency-Key."""
     request = urllib.request.Request(
         f"http://127.0.0.1:{PORTS[server % 2]}{path}",
         method=method,
@@ -25,13 +26,21 @@ def call(server, method, path, token=None, body=None, status=200):
     )
     if token:
         request.add_header("authorization", f"Bearer {token}")
+    if key:
+        request.add_header("idempotency-key", key)
     try:
         reply = urllib.request.urlopen(request, timeout=60)
     except urllib.error.HTTPError as refusal:
         reply = refusal
     text = reply.read()
-    assert reply.status == status, (method, path, reply.status, text[:300])
-    return json.loads(text) if reply.headers.get_content_type() == "application/json" else text
+    is_json = reply.headers.get_content_type() == "application/json"
+    return reply.status, json.loads(text) if is_json else text
+
+
+def call(server, method, path, token=None, body=None, status=200):
+    got, reply = send(server, method, path, token, body)
+    assert got == status, (method, path, got, str(reply)[:300])
+    return reply
 
 
 def wait_until_up(server):
@@ -72,8 +81,8 @@ def pause(server, seconds):
 class Link:
     """Relays connections to the database, for a server whose DATABASE_URL is `url`."""
 
-    def __init__(self, on_send=lambda data: None):
-        self.on_send = on_send  # It's given what the server sends, before the database is.
+    def __init__(self):
+        self.on_send = lambda data: None  # It sees what the server sends before the database does.
         self.database = urllib.parse.urlsplit(os.environ["DATABASE_URL"])
         self.listener = socket.create_server(("127.0.0.1", 0))
         user, port = self.database.netloc.rpartition("@")[0], self.listener.getsockname()[1]
@@ -84,14 +93,15 @@ class Link:
         while True:
             near, _ = self.listener.accept()
             far = socket.create_connection((self.database.hostname, self.database.port))
-            for ends in [(near, far, self.on_send), (far, near)]:
+            for ends in [(near, far, True), (far, near, False)]:
                 threading.Thread(target=self.relay, args=ends, daemon=True).start()
 
-    def relay(self, source, sink, on_data=lambda data: None):
+    def relay(self, source, sink, is_from_server):
         with contextlib.suppress(OSError):
             sink.setsockopt(socket.IPPROTO_TCP, socket.TCP_NODELAY, 1)
             while data := source.recv(65536):
-                on_data(data)
+                if is_from_server:
+                    self.on_send(data)
                 sink.sendall(data)
         for end in (source, sink):
             with contextlib.suppress(OSError):
