@@ -19,7 +19,8 @@ below. On any other page, their codes are ordinary registers.
 6. A station's key fetches its own batch's sequence and does nothing else. It never gets a patch
    that was accepted after the station moved or the key ended. Only a signed-in engineer changes
    anything.
-7. Patches that are waiting for their turn don't hold up a station, or any request but a patch.
+7. A waiting patch holds up no station, and no request but a patch, whether it's waiting for its
+   turn or for another patch's lock. If its session ends meanwhile, it isn't saved.
 8. No admin can disable a later one.
 9. A station never receives a sequence with a reset or a sleep-in after sleep-out, or a display-off
    after display-on, whenever it was stored. They're allowed earlier, and a base or a patch that
@@ -100,7 +101,9 @@ below. On any other page, their codes are ordinary registers.
 - Each copy of the server works on two patches at a time, and engineers take turns. A patch that
   has waited 20 s for its turn gets 503, and isn't saved.
 - A request has 30 s. A copy of the server that freezes during a patch can hold up other patches
-  for as long.
+  for as long, and the ending of any session of that patch's author.
+- A patch waits for a lock 250 ms at a time, and logs a line each time. Ending its session can wait
+  for the try that's under way.
 - A body that's too large gets 413. A value past one of those sizes gets 400, as do a base of over
   2,000 steps, an unknown field, a null `page_select` or `page`, and a NUL in a name, a target or a
   note.

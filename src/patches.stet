@@ -47,10 +47,25 @@ const max_at_once = 2
 // The wait for a turn leaves the patch 10 of its request's 30 s.
 fn post(engineer: Engineer, request: Request, id: Int, new: NewPatch) -> Response {
   slots.run_when_free("patches", () => max_at_once, 20s, () => {
-    idempotency_sql.write(request, engineer, tx => {
-      http.json(201, json.encode(add(engineer, edit tx, id, new))).any_repeat()
-    })
+    add_when_unlocked(engineer, request, id, new)
   }) else fail error.unavailable("too many patches are waiting")
+}
+
+// Postgres's code for a statement that gave up on a lock.
+const lock_not_available = "55P03"
+
+// A transaction holds its caller's account, so ending their session waits for it, and their other
+// writes then wait too, each with a connection. So `save` soon gives up on a lock, and the patch
+// begins again, which checks its session again. The request's time limit ends the tries.
+fn add_when_unlocked(engineer: Engineer, request: Request, id: Int, new: NewPatch) -> Response {
+  loop {
+    return idempotency_sql.write(request, engineer, tx => {
+      http.json(201, json.encode(add(engineer, edit tx, id, new))).any_repeat()
+    }) catch e {
+      if e.code == lock_not_available { continue }
+      fail e
+    }
+  }
 }
 
 fn add(engineer: Engineer, edit tx: Tx, id: Int, new: NewPatch) -> Added {
@@ -81,6 +96,7 @@ pub fn save(edit tx: Tx, model_id: Int, batch_id: Int, new: Patch) -> Int {
   claim if succeeds { revision.accept(new: new) returned _ }
   claim if succeeds { merged.forget(batch_id: batch_id) returned _ }
 
+  tx.execute("set local lock_timeout = '250ms'")
   (_, saved) = db_group.update_several(
     edit tx,
     Locked {},

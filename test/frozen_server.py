@@ -120,6 +120,16 @@ def freeze_as_it_saves(admin, other_key, ending, least_seconds=0):
     assert outcome == ((401, 0) if ending else (201, 1)), outcome
 
 
+def retry_while_frozen(admin, other_key):
+    """Each of these begins its transaction several times, and the patch is still saved once."""
+    trial = Trial(admin, other_key, "retries")
+    with trial.frozen_patch(lambda data: NOTE.encode() in data):
+        posts = [trial.post("a key") for _ in range(3)]
+        time.sleep(1)
+    replies = [posted.result() for posted in posts] + [trial.post("a key").result()]
+    assert replies == [(201, {"revision": 1})] * 4 and trial.revision() == 1, replies
+
+
 def freeze_at_each_step(admin, other_key):
     """So the waiting patches meet each set of locks that a patch ever holds."""
     has_waited = False
@@ -153,4 +163,5 @@ with two_servers(DATABASE_URL=link.url) as session:
         freeze_as_it_saves(session, station_key, how)
         lock_by_hand(session, station_key, "st_group", how)
         lock_by_hand(session, station_key, "patch", how)
+    retry_while_frozen(session, station_key)
     freeze_as_it_saves(session, station_key, None, least_seconds=15)
