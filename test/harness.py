@@ -87,11 +87,24 @@ class Link:
         self.listener = socket.create_server(("127.0.0.1", 0))
         user, port = self.database.netloc.rpartition("@")[0], self.listener.getsockname()[1]
         self.url = self.database._replace(netloc=f"{user}@127.0.0.1:{port}").geturl()
+        self.is_cut, self.accepted = False, []
         threading.Thread(target=self.serve, daemon=True).start()
+
+    @contextlib.contextmanager
+    def cut(self):
+        """Ends each connection, and each new one."""
+        self.is_cut = True
+        hang_up(*self.accepted)
+        yield
+        self.is_cut = False
 
     def serve(self):
         while True:
             near, _ = self.listener.accept()
+            self.accepted.append(near)
+            if self.is_cut:
+                hang_up(near)
+                continue
             far = socket.create_connection((self.database.hostname, self.database.port))
             for ends in [(near, far, True), (far, near, False)]:
                 threading.Thread(target=self.relay, args=ends, daemon=True).start()
@@ -103,9 +116,13 @@ class Link:
                 if is_from_server:
                     self.on_send(data)
                 sink.sendall(data)
-        for end in (source, sink):
-            with contextlib.suppress(OSError):
-                end.shutdown(socket.SHUT_RDWR)
+        hang_up(source, sink)
+
+
+def hang_up(*connections):
+    for connection in connections:
+        with contextlib.suppress(OSError):
+            connection.shutdown(socket.SHUT_RDWR)
 
 
 def command(name, code, data=()):
