@@ -1952,6 +1952,39 @@ test "a patch that gets no turn in 20 s is told to try again, and isn't saved" {
   })
 }
 
+// ## Health
+
+// A slow reply counts toward the 10 s.
+fn health_becomes(status: Int) -> Bool {
+  began = Clock.monotonic()
+  becomes_true(10s, () => anonymous().get("/healthz").status() == status)
+    and Clock.monotonic() - began <= 10s
+}
+
+test "however the database is lost, and for however long, /healthz follows it within 10 s" {
+  fault = each(scenarios.PeerResponse.down, :stall, :drop)
+  (outage, fetch_count) = (each(0s, 7s, 5m), each(0, 20))
+  with_server(() => {
+    (admin, batch) = set_up_batch()
+    station = add_station(admin, batch)
+    _ = tasks.map_index(fetch_count, _ => fetch(station))  // This opens more connections.
+    expect anonymous().get("/healthz").status() == 200
+
+    set_peer("sql", fault)
+    _ = tasks.all(
+      () => tasks.map_index(fetch_count, _ => fetch(station)),
+      () => {
+        expect health_becomes(503)
+        wait(outage)
+        expect anonymous().get("/healthz").status() == 503
+
+        set_peer("sql", :ok)
+        expect health_becomes(200) and fetch(station).status() == 200
+      },
+    )
+  })
+}
+
 // ## What's kept private
 
 test "neither a stranger nor another batch's station can tell that a batch was patched" {
@@ -2565,6 +2598,7 @@ test "whatever patches are waiting, everything else is answered at once" (queue:
         var changed = copy factory
         for action in [Action.assign(2, 2), :revoke_key(1), :issue_key(3)] { changed.act(action) }
         changed.compare()
+        expect anonymous().get("/healthz").status() == 200
         _ = post_batch(ann, add_model(ann, "TFT-320"), "week 1").int_at("id")
         expect Clock.monotonic() - began < 5s
       },
