@@ -104,6 +104,8 @@ below. On any other page, their codes are ordinary registers.
   for as long, and the ending of any session of that patch's author.
 - A patch waits for a lock 250 ms at a time, and logs a line each time. Ending its session can wait
   for the try that's under way.
+- `GET /healthz` gives 503 if the database hasn't answered it in 3 s. One that's read-only still
+  counts as there.
 - A body that's too large gets 413. A value past one of those sizes gets 400, as do a base of over
   2,000 steps, an unknown field, a null `page_select` or `page`, and a NUL in a name, a target or a
   note.

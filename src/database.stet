@@ -1,4 +1,5 @@
-// The tables.
+// The tables, and whether they can be reached.
+import tasks
 import server/api_keys_sql
 import server/cached
 import server/db
@@ -88,4 +89,10 @@ pub Migrations is db.Schema {
     db.step("add_from_batch", "alter table batch add column from_batch bigint references batch")
       .ignorable(),
   ]
+}
+
+// This is a read outside any transaction. Those have connections that are kept for them, and this
+// one takes no lock, so no patch can hold it up. A database that's gone may just be silent.
+pub fn is_reachable() -> Bool {
+  tasks.limit_waits(3s, () => db.one<Int>("select 1") == 1) catch _ { false }
 }

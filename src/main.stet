@@ -46,7 +46,7 @@ fn add_routes(edit router: http.Router<Text>) {
   merged.add_routes(edit router)
   stations.add_routes(edit router)
   station_keys.add_routes(edit router)
-  router.health("/healthz", () => true)
+  router.health("/healthz", database.is_reachable)
 }
 
 // HOSTS lists the names that the server answers to, and DATABASE_URL names the database.

@@ -1975,7 +1975,7 @@ test "however the database is lost, and for however long, /healthz follows it wi
       () => tasks.map_index(fetch_count, _ => fetch(station)),
       () => {
         expect health_becomes(503)
-        wait(outage)
+        wait(250ms + outage)  // Another core may reuse its last answer for 250 ms.
         expect anonymous().get("/healthz").status() == 503
 
         set_peer("sql", :ok)
