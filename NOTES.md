@@ -72,8 +72,13 @@ below. On any other page, their codes are ordinary registers.
 - A patch doesn't say which revision it was written for. If two replace one step, the later wins.
 - An accepted patch can't be withdrawn. Another patch undoes it.
 - Models, batches and stations can't be renamed or deleted. To retire a station, revoke its key.
-- Names are compared exactly. A batch's is unique within its model, and a model's or a station's
-  across the service. One that's taken gets 409.
+- The names of steps, models, batches and stations are compared exactly. A batch's is unique within
+  its model, and a model's or a station's across the service. One that's taken gets 409.
+- Accounts' names are the same if they differ only in case, or in whether an accented letter is one
+  character or two. One that's taken gets 409, even if that account is disabled. A name is listed as
+  it was first given. A login also ignores spaces around it.
+- An account's name is 1 to 64 bytes. It has no slash, no invisible character but a plain space, and
+  no space at either end, and isn't `.` or `..`. Any other gets 400, or as ADMIN_NAME adds nobody.
 - The names in a base that was stored by hand aren't checked again. If two of its steps have one
   name, an edit finds the first. If they're commands on different pages, any patch that leaves a
   command with that name gets `page_changed`. For `base_differs`, a step of the new base hasn't
@@ -96,8 +101,8 @@ below. On any other page, their codes are ordinary registers.
   Copied patches count toward both limits, so a copy of a full batch is full too.
 - A patch has 1 to 500 edits in at most 64 KiB, with a note of up to 1,000 bytes. A model has at
   most 1 MiB, and 256 timing rows.
-- A name is 1 to 100 bytes, a command has up to 4,096 bytes of data, and a delay is 1 ms to 10
-  minutes.
+- Any name but an account's is 1 to 100 bytes, a command has up to 4,096 bytes of data, and a delay
+  is 1 ms to 10 minutes.
 - Each copy of the server works on two patches at a time, and engineers take turns. A patch that
   has waited 20 s for its turn gets 503, and isn't saved.
 - A request has 30 s. A copy of the server that freezes during a patch can hold up other patches

@@ -21,6 +21,10 @@ To replace an admin, start the server with a new ADMIN_NAME and ADMIN_PASSWORD. 
 outranks every earlier one, and can disable them with `DELETE /engineers/:id`. An account's `role`
 is its rank: 0 for an engineer, 1 for the first admin, and higher for each later one.
 
+**The new name has to differ by more than its case** from every account's, even a disabled one's. If
+there's an `admin`, `ADMIN_NAME=Admin` adds nobody and gives no warning, and the old password still
+works. So log in as the new admin to be sure. NOTES.md has the rules for an account's name.
+
 Don't run a version from before ranks and held batches on an upgraded database. It would serve the
 held sequences, and give a new admin the lowest admin's rank. Nor should a version from before
 vendor pages run once a model has `page_select`. It would ignore the pages, and either answer 500 or

@@ -109,6 +109,7 @@ test "only the admin adds and disables engineers" {
     expect admin.delete("/engineers/{ann_id}").status() == 204
     expect ann.get("/models").status() == 401
     expect try_login("ann", password_of("ann")).status() == 403
+    expect post_engineer(admin, "Ann").status() == 409
     expect admin.get("/batches/{batch}/patches").text_at("items.0.author") == ann_id
     expect admin.get("/engineers").text_at("items.1.id") == ann_id
   })
@@ -163,6 +164,37 @@ test "a name that has been used changes nobody's rank or password" {
     expect second.get("/engineers").body == listed
     expect try_login(name, "a different secret").status() == 401
     expect log_in("admin").delete("/engineers/{id_of("second")}").status() == 403
+  })
+}
+
+test "an account's name is compared without its case, or how its accents were typed" {
+  with_server(() => {
+    start_with_admin("Admin")
+    admin = log_in("admin")
+    listed = admin.get("/engineers")
+    expect listed.int_at("items.size") == 1
+    expect (listed.text_at("items.0.name"), listed.int_at("items.0.role")) == ("admin", 1)
+
+    for (name, same) in [("line_a", "LINE_A"), ("Zoë", "zoe\u{308}")] {
+      expect post_engineer(admin, name).status() == 201
+      expect post_engineer(admin, same).status() == 409
+      expect try_login(" {same} ", password_of(name)).text_at("name") == name
+    }
+  })
+}
+
+test "an account's name is up to 64 bytes, all visible, and can be part of a path" {
+  with_server(() => {
+    admin = log_in("admin")
+    malformed: List<Text> = ["", " a", "a ", "a\tb", "a\u{200b}b", "a/b", ".", ".."]
+    for name in malformed + ["a".repeat(65), "é".repeat(33), "a".repeat(100)] {
+      expect post_engineer(admin, name).status() == 400
+    }
+
+    start_with_admin("a".repeat(65))
+    expect admin.get("/engineers").int_at("items.size") == 1
+    expect post_engineer(admin, "a".repeat(64)).status() == 201
+    expect post_engineer(admin, "a b").status() == 201
   })
 }
 
