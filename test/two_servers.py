@@ -2,7 +2,7 @@
 """Runs two copies of the built server on one database: first a race, then the largest requests.
 
 The argument is how many of the largest patches to post. slow/full_batch.sh posts all that fit.
-The batch that has them is then copied.
+The batch that has them is then copied, within its model and to a revised one.
 """
 import sys
 import time
@@ -55,6 +55,7 @@ def largest_with_pages(token):
 def fill(token, model, steps, timing, **more):
     print(f"{model}:")
     patches, key = set_up(token, model, steps, timing, **more)
+    model_id, last = call(0, "GET", "/models", token)["items"][-1]["id"], steps[-1]
 
     # Each patch has nearly 64 KiB of edits, which all search to the end of the sequence.
     for revision in range(1, PATCH_COUNT + 1):
@@ -75,12 +76,19 @@ def fill(token, model, steps, timing, **more):
         began = time.time()
         assert call(0, "GET", "/station/sequence", key)["steps"] == steps
         print(f"the {kind} fetch took {time.time() - began:.2f} s")
-    copy(token, patches, steps)
+    copy(token, patches, model_id, steps)
+
+    # Each write that the patches leave alone differs in its last byte.
+    revised = [
+        {**step, "data": step["data"][:-1] + [0]} if step["name"].startswith("register") else step
+        for step in steps[:-1]
+    ]
+    body = {"name": f"{model}, revised", "steps": revised + [last], "timing": timing, **more}
+    copy(token, patches, call(0, "POST", "/models", token, body, 201)["id"], revised + steps[-1:])
 
 
-def copy(token, patches, steps):
+def copy(token, patches, model, steps):
     original = int(patches.split("/")[2])
-    model = call(0, "GET", "/models", token)["items"][-1]["id"]
 
     # A stream of small patches, each of which commits first, mustn't keep a copy from finishing.
     is_copying = True
