@@ -1,9 +1,11 @@
 # Notes
 
 ## Open questions about the spec
-- Should a copy be accepted if only its last revision suits the new model? Say that one patch sets a
-  delay that's too short there, and a later one lengthens it. SPEC.md lets a patch apply only if the
-  merged sequence passes, so for now the copy is refused, as that patch would be if it were posted.
+- Should one engineer's writes be limited to a few at a time? Ending a session of a *frozen* patch's
+  author waits for that patch, and any writes that they then send wait too, each with a connection.
+  A dozen or so use up that server's connections, and its stations wait until the freeze ends, for
+  up to 30 s. A limit would prevent that, but would make their writes queue at other times too, so
+  for now there's none.
 
 ## Rules that must always hold
 Reset, sleep-in, sleep-out, display-off and display-on count only on the standard page, here and
@@ -39,6 +41,8 @@ below. On any other page, their codes are ordinary registers.
 16. Copying never moves a patch's write to another page. The two models' standard pages count as
     one, and a command that's a select in either model isn't a write.
 17. Copying never changes or drops a step that the revised base changed.
+18. A copy is refused if any of its patches fails the checks on the new model, even if a later one
+    mends that. The one exception is an earlier revision that only leaves the panel dark.
 
 ## Other rules
 - One deployment serves one factory, so every engineer can see and patch every batch.
