@@ -15,7 +15,8 @@ Postgres 14 or later, and creates its own tables. Any number of copies can share
     tmp/main
 
 It listens on 127.0.0.1:8080, unless you set HOST or PORT. When you deploy it, set HOSTS to the
-names that it answers to.
+names that it answers to, and have the load balancer ask `GET /healthz`. That gives 503 within 10 s
+of the server losing its database, and 200 within 10 s of getting it back.
 
 To replace an admin, start the server with a new ADMIN_NAME and ADMIN_PASSWORD. The new admin
 outranks every earlier one, and can disable them with `DELETE /engineers/:id`. An account's `role`
@@ -122,6 +123,25 @@ The other may be of any model.
 - After that it's an ordinary batch, and a patch to either never shows in the other.
 - A `from_batch` that doesn't exist gets 404, and one that's null or isn't a whole number gets 400.
 
+### Copying to a revised model
+If every patch passes, the new batch's sequence is compared with `from_batch`'s. Only their last
+revisions count. The first of these that applies gives a 422, and no batch is made:
+
+| `error` | The rule | `step` names |
+|-|-|-|
+| `page_changed` | Each command that a patch inserted, or gave as a replacement, is on the page that it has in `from_batch` | The earliest that isn't |
+| `base_differs` | Where both bases have a step of one name, and they differ at all, the sequence still has the new base's step, exactly | The earliest in the new base that's changed or gone |
+
+A command that's a select in either model may be on any page. The two standard pages count as one
+page, whatever their numbers, and match no vendor page. A `from_batch` that's damaged has no
+sequence to compare, so it gets 500 here. None of this refuses a copy within one model.
+
+After a refusal, start a batch without `from_batch`, and post the patches that you still want.
+
+**The limits:** steps are matched by name alone. So if a patch inserts a write that the new base has
+under another name, it's sent twice. Copies that an earlier version made are still served, and were
+never compared.
+
 ## Routes
 | Who | Route | Body, or what it returns |
 |-|-|-|
@@ -145,7 +165,7 @@ The other may be of any model.
 | An admin | `POST /engineers` | `name`, `password` |
 | | `DELETE /engineers/:id` | Disables an engineer or an earlier admin |
 | Anyone | `POST /login` | `name`, `password`. The reply has a `token` |
-| | `GET /healthz` | Whether the server is up |
+| | `GET /healthz` | 200 if this server can reach its database, and otherwise 503 |
 
 Lists of models, batches, patches and stations come in pages: pass a reply's `next` as `?after=`. To
 retry a patch or a copy safely, send it with an `Idempotency-Key` header.
@@ -204,17 +224,21 @@ on the standard page, and a timing row only where it applies.
   leave the panel dark. An accepted patch is added whole as the next revision, and the earlier ones
   are left alone. A refused one changes nothing.
 - Patches can be copied onto a base if, and only if, each in turn meets those conditions there,
-  except that only the last has to leave the panel lit. The copies are then all of those patches and
-  no more, with the same revisions, edits and notes.
+  except that only the last has to leave the panel lit, and the batch that they come from is
+  undamaged, and both [rules for a revised model](#copying-to-a-revised-model) hold. The copies are
+  then all of those patches and no more, with the same revisions, edits and notes.
+- So in a copy's last revision, a write that has the name of a patch's step is on the page that it
+  has in `from_batch`, and each step that the revised base changed is there as that base has it.
+  Between equal bases, neither rule refuses anything. If a base that was stored by hand has two
+  steps with one name, only the first one's page is compared.
 - "Moves no write" means that a command which keeps its name through one patch, and isn't a select,
   stays on its page. It compares a revision only with the one just before it, on the same base. So a
-  command can change page if it's renamed, if one patch removes it and another puts it back, or if
-  its patch is copied to another model.
+  command can change page if it's renamed, or if one patch removes it and another puts it back.
 - When a check refuses a base, a patch or a copy, the rule that it gives is really broken, at the
-  step that the table above says. For a patch or a copy it always names a step, and for a copy it
-  gives the first patch that fails. Of two sleep-outs or display-ons, it never names the one that
-  was already there, if the base's names are unique. Of several steps that leave the panel dark, it
-  names the earliest.
+  step that the tables above say. For a patch or a copy it always names a step. For a copy it gives
+  the first patch that fails, or if none does, `page_changed` before `base_differs`. Of two
+  sleep-outs or display-ons, it never names the one that was already there, if the base's names are
+  unique. Of several steps that leave the panel dark, it names the earliest.
 - A merged sequence that passes the other checks is held if, and only if, it leaves the panel dark.
   The reason that's found is the earliest step that does so, and the rule that it breaks.
 
@@ -249,17 +273,21 @@ batch's model, or to change or delete a patch.
 - Loading and saving the right rows, and ending the right cache entry. The server is compared with a
   plain version (src/plain.tests) over drawn patches to five batches of four models and to copies of
   them, as stations move, keys change and the server restarts.
-- That a copy starts from all of `from_batch`'s patches, is checked against its own model, has the
-  right author and time, is saved whole or not at all, and leaves the original alone. The tests
-  include races, crashes, retries and a stream of other patches.
+- That a copy starts from all of `from_batch`'s patches, is checked against its own model and
+  `from_batch`'s, has the right author and time, is saved whole or not at all, and leaves the
+  original alone. The tests include races, crashes, retries and a stream of other patches.
 - Locking, and that a patch shows at once on every copy of the server. The tests include races,
   crashes and lost replies, and test/two_servers.py races two real servers.
 - That a fetch which races a move or the end of its key gets no later patch.
 - That waiting patches hold up nothing else and all get through, and that requests survive a core
   that's busy for seconds (test/busy_core.py, which needs psql).
+- That ending a waiting patch's session doesn't wait, and that the patch isn't then saved.
+  test/frozen_server.py, which also needs psql, freezes a real server at each step of a patch.
+- That `GET /healthz` follows a database that refuses connections, drops them or goes silent.
+  test/lost_database.py cuts off one of two real servers.
 - That rows like an earlier version's still open, and what a held batch's routes answer.
-- Admins' ranks, and who can disable whom. The tests include admins from before there were ranks,
-  and test/new_admins.py starts two real servers at once with new names.
+- Accounts' names, admins' ranks, and who can disable whom. The tests include admins from before
+  there were ranks, and test/new_admins.py starts two real servers at once with new names.
 - Who may call what, that a station or a stranger can't tell that another batch was patched, and
   that no key, session token or password is stored or logged as it was sent.
 - Which rows and which `page_select` get 400, and that a model without pages, or a batch without
@@ -270,5 +298,5 @@ batch's model, or to change or delete a patch.
 The full batch in slow/full_batch.sh takes up to 0.8 s to patch and 0.6 s to merge, with pages or
 without. One whose names have 100 bytes takes up to 1.4 s. A merge keeps a core for that long, so
 other requests can wait a few seconds if many such batches are fetched at once, as after a restart.
-Copying a full batch takes up to 2 s and about 100 MB. Copies don't queue, so that memory adds up if
-many are made at once.
+Copying a full batch takes up to 2 s and about 100 MB, and to another model, one merge longer.
+Copies don't queue, so that memory adds up if many are made at once.

@@ -32,7 +32,7 @@ claim never uses Db.write except [
 ]
 
 fn add_routes(edit router: http.Router<Text>) {
-  // Whoever isn't signed in can only log in, or ask whether the server is up.
+  // Whoever isn't signed in can only log in, or ask whether the server is healthy.
   claim before http.Router.adds(_, route, _) {
     route.entry is :credential | :staff
       or route.text == "POST /login"
