@@ -109,7 +109,6 @@ fn given_names(patches: Patches) -> Set<Text> {
 
   var names = Set<Text>()
   for _, given in patches {
-    invariant every name in names { is_given(patches, name) }
     invariant every number, done in patches {
       _rest.has(number) or has_names(names, done.edits.value)
     }
