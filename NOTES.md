@@ -1,48 +1,34 @@
 # Notes
 
-## Open questions about the spec
-- Should one engineer's writes be limited to a few at a time? Ending a session of a *frozen* patch's
-  author waits for that patch, and any writes that they then send wait too, each with a connection.
-  A dozen or so use up that server's connections, and its stations wait until the freeze ends, for
-  up to 30 s. A limit would prevent that, but would make their writes queue at other times too, so
-  for now there's none.
-
 ## Rules that must always hold
 Reset, sleep-in, sleep-out, display-off and display-on count only on the standard page, here and
 below. On any other page, their codes are ordinary registers.
 
-1. A sequence has exactly one sleep-out and one display-on, and sleep-out comes first.
-2. Every delay that the model's timing table requires after a command is there, and is at least as
-   long as the table says.
-3. A patch is applied whole or not at all, and a refusal names the step that it broke.
+1. A station never receives a sequence that fails one of these checks, whenever it was stored:
+   - It has exactly one sleep-out and one display-on, and sleep-out comes first.
+   - Every delay that the model's timing table requires after a command is there, and is at least as
+     long as the table says.
+   - No reset or sleep-in follows sleep-out, and no display-off follows display-on. They're allowed
+     earlier.
+   - Each select's data is the prefix and one byte, and the sequence ends on the standard page.
+2. A patch is applied whole or not at all, and a refusal names the step that it broke.
+3. No accepted patch moves a command that keeps its name, other than a select, to another page.
 4. A batch's sequence is always its model's base with exactly its accepted patches applied in
    order, even if engineers post at the same moment, and from the moment that a patch is accepted.
-5. A station never receives a sequence that failed these checks.
-6. A station's key fetches its own batch's sequence and does nothing else. It never gets a patch
+5. A copy has all of its source's patches, or it isn't made. Copying never changes the source, and a
+   later patch to either batch never shows in the other.
+6. A copy's patches are checked in order as if they were posted to it, even within one model. The
+   first that fails refuses the copy, even if a later one mends that. The one exception is a
+   revision before the last that only leaves the panel dark.
+7. Copying never moves a patch's write to another page, and never changes or drops a step that the
+   revised base changed. The two models' standard pages count as one, and a command that's a select
+   in either model isn't a write.
+8. A station's key fetches its own batch's sequence and does nothing else. It never gets a patch
    that was accepted after the station moved or the key ended. Only a signed-in engineer changes
    anything.
-7. A waiting patch holds up no station, and no request but a patch, whether it's waiting for its
+9. A waiting patch holds up no station, and no request but a patch, whether it's waiting for its
    turn or for another patch's lock. If its session ends meanwhile, it isn't saved.
-8. No admin can disable a later one.
-9. A station never receives a sequence with a reset or a sleep-in after sleep-out, or a display-off
-   after display-on, whenever it was stored. They're allowed earlier, and a base or a patch that
-   has none of them and passes the other checks is accepted.
-10. No accepted patch moves a command that keeps its name, other than a select, to another page.
-11. A station only receives a sequence that ends on the standard page, and whose order, lit panel
-    and delays are right, page by page.
-12. A model without `page_select` has only the standard page. No page's rule refuses it, and no
-    reply about it has a `page_select` or a `page`.
-13. Copying never changes the batch that's copied, and a later patch to either batch never shows in
-    the other.
-14. A new batch has all of the patches that it was to copy. A request that's refused, for any
-    reason, makes no batch.
-15. A batch that was made without `from_batch` has no `from_batch` in any reply, and no `revision`
-    in the one that made it.
-16. Copying never moves a patch's write to another page. The two models' standard pages count as
-    one, and a command that's a select in either model isn't a write.
-17. Copying never changes or drops a step that the revised base changed.
-18. A copy is refused if any of its patches fails the checks on the new model, even if a later one
-    mends that. The one exception is an earlier revision that only leaves the panel dark.
+10. No admin can disable a later one.
 
 ## Other rules
 - One deployment serves one factory, so every engineer can see and patch every batch.
@@ -64,11 +50,7 @@ below. On any other page, their codes are ordinary registers.
   one that the sequence never selects.
 - A select may choose the page that the sequence is already on.
 - Delays in a row don't add up. The one step right after a command has to be long enough by itself.
-- Copied patches are checked in order against the new batch's model, as if they were posted to it,
-  even if it's the same model. The first that fails gives the refusal.
-- A copy may leave the panel dark at an earlier revision, which no station is sent, but not at its
-  last. So a batch that was held can be copied once it's mended. With no patches to copy, a base
-  that leaves the panel dark gives a held batch, as it does without `from_batch`.
+- A copy with no patches is held if its base leaves the panel dark, as any new batch is.
 - For a new batch, an unknown model or `from_batch` comes before a taken name, and that comes before
   a patch that can't be copied.
 - A copy gets 500 if its model is damaged, or if patches stored by hand skip a revision. If its
@@ -97,6 +79,7 @@ below. On any other page, their codes are ordinary registers.
 - Admins from before ranks outrank each other in the order that they joined.
 - Starting the server with a name that has been used before, by an admin or an engineer, changes
   nobody's rank or password, and enables nobody.
+- A session ends 30 days after its login, however often it's used.
 - An engineer has at most 20 sessions. Another login ends the least recently used.
 - A forgotten password can't be reset: an admin disables the account and adds another, under a new
   name.
