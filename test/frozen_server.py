@@ -6,14 +6,13 @@ A scene can't show this, since the database's own timeouts don't follow its cloc
 import contextlib
 import itertools
 import os
-import signal
 import subprocess
 import threading
 import time
 from concurrent.futures import ThreadPoolExecutor, wait
 
 from harness import (
-    PASSWORD, TIMING, WAKE_UP, Link, call, command, send, servers, set_up, two_servers,
+    PASSWORD, TIMING, WAKE_UP, Link, call, command, freeze, send, set_up, thaw, two_servers,
 )
 
 EDITS = [{"op": "replace", "target": "display_on", "step": command("display_on", 0x29, [0])}]
@@ -50,12 +49,12 @@ class Trial:
         """
         is_frozen = threading.Event()
 
-        def freeze(data):
+        def freeze_if_last(data):
             if not is_frozen.is_set() and is_last_sent(data):
-                servers[1].send_signal(signal.SIGSTOP)
+                freeze(1)
                 is_frozen.set()
 
-        link.on_send = freeze
+        link.on_send = freeze_if_last
         body = {"edits": EDITS, "note": NOTE}
         posted = pool.submit(send, 1, "POST", self.first_patches, self.admin, body, self.engineer)
         try:
@@ -64,7 +63,7 @@ class Trial:
             yield is_frozen.is_set()
         finally:
             is_frozen.set()
-            servers[1].send_signal(signal.SIGCONT)
+            thaw(1)
         assert posted.result() == (201, {"revision": 1}), posted.result()
 
     def post(self, key=None):

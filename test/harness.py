@@ -72,10 +72,20 @@ def two_servers(admins=("admin", "admin"), **settings):
             process.wait()
 
 
-def pause(server, seconds):
+def freeze(server):
+    """Returns once all of its threads have stopped. They can run on for a while after the signal."""
     servers[server].send_signal(signal.SIGSTOP)
-    time.sleep(seconds)
+    os.waitpid(servers[server].pid, os.WUNTRACED)
+
+
+def thaw(server):
     servers[server].send_signal(signal.SIGCONT)
+
+
+def pause(server, seconds):
+    freeze(server)
+    time.sleep(seconds)
+    thaw(server)
 
 
 class Link:
