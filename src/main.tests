@@ -29,9 +29,24 @@ with Keys, KeyChecks = FakeKeys.with_keys([("DATABASE_URL", "".bytes)])
 
 fn password_of(name: Str) -> Text { "{name} has a password" }
 
-fn with_server(scene: fn()) {
-  variables: List<Text> = ["ADMIN_NAME=admin", "ADMIN_PASSWORD={password_of("admin")}"]
-  test_db.run(main, database.Migrations.steps, settings: variables, scene)
+fn admin_settings(name: Str, password: Str) -> List<Text> {
+  ["ADMIN_NAME={name}", "ADMIN_PASSWORD={password}"]
+}
+
+fn with_server(scene: fn()) { with_database(database.Migrations.steps, [], scene) }
+
+// The server starts on an earlier version's database, which has `rows`. It has had the migrations
+// up to the first that mentions `lacks`, which is a table or a column.
+fn with_old_database(lacks: Str, rows: Sql, scene: fn()) {
+  all = database.Migrations.steps
+  count = all.find_where(step => step.statement().with_placeholders().contains(lacks))
+    else panic("a migration adds what the old database lacks")
+  with_database(all[..count], [rows], scene)
+}
+
+fn with_database(migrations: [db.Step], inserts: [Sql], scene: fn()) {
+  variables = admin_settings("admin", password_of("admin"))
+  test_db.run(main, migrations, settings: variables, inserts: inserts, scene)
 }
 
 fn credentials(name: Str, password: Str) -> Text {
@@ -48,6 +63,16 @@ fn post_engineer(client: TestClient, name: Str) -> Reply {
   client.post("/engineers", credentials(name, password_of(name)))
 }
 
+fn post_password(admin: TestClient, password: Str) -> Reply {
+  change = json.object().put("old_password", password_of("admin")).put("password", password)
+  admin.post("/password", change.finish())
+}
+
+fn base_object(steps: List<Step>, rows: List<RequiredDelay>, select: PageSelect?) -> json.Writer {
+  object = json.object().put("steps", steps).put("timing", rows)
+  if select is some(given) { object.put("page_select", given) } else { object }
+}
+
 fn post_model(
   client: TestClient,
   name: Str,
@@ -55,9 +80,7 @@ fn post_model(
   rows: List<RequiredDelay> = timing(),
   select: PageSelect? = none,
 ) -> Reply {
-  var body = json.object().put("name", name).put("steps", steps).put("timing", rows)
-  if select is some(given) { body = body.put("page_select", given) }
-  client.post("/models", body.finish())
+  client.post("/models", base_object(steps, rows, select).put("name", name).finish())
 }
 
 fn add_model(client: TestClient, name: Str) -> Int { post_model(client, name, base()).int_at("id") }
@@ -125,9 +148,7 @@ test "the admin can't disable themselves, and an engineer can't disable the admi
   })
 }
 
-fn start_with_admin(name: Str) {
-  start(["ADMIN_NAME={name}", "ADMIN_PASSWORD={password_of(name)}"])
-}
+fn start_with_admin(name: Str) { start(admin_settings(name, password_of(name))) }
 
 fn id_of(name: Str) -> Text { try_login(name, password_of(name)).text_at("id") }
 
@@ -160,7 +181,7 @@ test "a name that has been used changes nobody's rank or password" {
     _ = post_engineer(second, "ann")
     listed = second.get("/engineers").body
 
-    start(["ADMIN_NAME={name}", "ADMIN_PASSWORD=a different secret"])
+    start(admin_settings(name, "a different secret"))
     expect second.get("/engineers").body == listed
     expect try_login(name, "a different secret").status() == 401
     expect log_in("admin").delete("/engineers/{id_of("second")}").status() == 403
@@ -218,9 +239,7 @@ const unranked_members: Sql = """
   """
 
 test "admins from before there were ranks get them in order, below any new admin" {
-  variables: List<Text> = ["ADMIN_NAME=admin", "ADMIN_PASSWORD={password_of("admin")}"]
-  earlier_steps = database.Migrations.steps[..15]
-  test_db.run(main, earlier_steps, settings: variables, inserts: [unranked_members], () => {
+  with_old_database(lacks: "admin_rank", rows: unranked_members, () => {
     admin = log_in("admin")
     listed = admin.get("/engineers")
     for at, ranked in ["first 1", "ann 0", "second 2", "third 3", "admin 4"] {
@@ -268,9 +287,7 @@ test "a session ends at a logout, or at a new password" {
     expect first.post("/logout", "").status() == 204
     expect first.get("/models").status() == 401 and second.get("/models").status() == 200
 
-    change =
-      json.object().put("old_password", password_of("admin")).put("password", "a newer secret")
-    renewed = as_user("admin").with_login(second.post("/password", change.finish()))
+    renewed = as_user("admin").with_login(post_password(second, "a newer secret"))
     expect second.get("/models").status() == 401 and renewed.get("/models").status() == 200
     expect try_login("admin", password_of("admin")).status() == 401
     expect try_login("admin", "a newer secret").status() == 200
@@ -419,13 +436,11 @@ test "the database refuses to rewrite a batch's history" {
     (admin, batch) = set_up_batch()
     _ = post_patch(admin, batch, [removing("gamma")])
     _ = add_model(admin, "TFT-320")
-    with db.Pool = db.new_pool(), db.Db = test_db.of_scene() {
-      expect db.execute("update patch set edits = '[]'") fails error.Error { .. }
-      expect db.execute("delete from patch") fails error.Error { .. }
-      expect db.execute("update panel_model set base = '[]'") fails error.Error { .. }
-      expect db.execute("update batch set model_id = 2") fails error.Error { .. }
-      _ = db.execute("update batch set name = 'renamed'")
-    }
+    expect run_sql("update patch set edits = '[]'") fails error.Error { .. }
+    expect run_sql("delete from patch") fails error.Error { .. }
+    expect run_sql("update panel_model set base = '[]'") fails error.Error { .. }
+    expect run_sql("update batch set model_id = 2") fails error.Error { .. }
+    run_sql("update batch set name = 'renamed'")
   })
 }
 
@@ -449,20 +464,29 @@ test "a patch shows at once in its batch's sequence, and in no other's" {
   })
 }
 
-// Adds a batch's first patch without any check, as an earlier version or someone with psql could.
-fn store_patch(batch: Int, edits: List<Edit>) {
-  stored = json.AsText(edits)
-  with db.Pool = db.new_pool(), db.Db = test_db.of_scene() {
-    _ = db.execute("""
-      insert into patch (batch_id, revision, edits, note, author) values ({batch}, 1, {stored}, '', '')
-      """)
-  }
+fn run_sql(statement: sql.Statement) {
+  with db.Pool = db.new_pool(), db.Db = test_db.of_scene() { _ = db.execute(statement) }
 }
 
-fn store_model(name: Str, base_json: Str) {
-  with db.Pool = db.new_pool(), db.Db = test_db.of_scene() {
-    _ = db.execute("insert into panel_model (name, base) values ({name}, {base_json}::text::jsonb)")
-  }
+// Adds a batch's first patch without any check, as an earlier version or someone with psql could.
+fn store_patch(batch: Int, edits: List<Edit>) {
+  run_sql("""
+    insert into patch (batch_id, revision, edits, note, author)
+    values ({batch}, 1, {json.AsText(edits)}, '', '')
+    """)
+}
+
+fn store_model(
+  name: Str,
+  steps: List<Step>,
+  rows: List<RequiredDelay> = timing(),
+  select: PageSelect? = none,
+) {
+  store_model_json(name, base_object(steps, rows, select).finish())
+}
+
+fn store_model_json(name: Str, base_json: Str) {
+  run_sql("insert into panel_model (name, base) values ({name}, {base_json}::text::jsonb)")
 }
 
 fn tamper_with(batch: Int) { store_patch(batch, [removing("wake_wait")]) }
@@ -534,9 +558,10 @@ test "a station is assigned to one batch at a time" {
   })
 }
 
+fn confirmation(name: Str) -> Text { json.object().put("password", password_of(name)).finish() }
+
 fn post_key(engineer: Str, station: Int) -> Reply {
-  log_in(engineer)
-    .post("/stations/{station}/key", json.object().put("password", password_of(engineer)).finish())
+  log_in(engineer).post("/stations/{station}/key", confirmation(engineer))
 }
 
 fn with_key(issued: Reply) -> TestClient {
@@ -601,7 +626,7 @@ test "a station fetches its own batch's sequence, and follows its patches and it
 test "a station's key does nothing else, and nothing else stands in for it" {
   with_server(() => {
     (admin, batch) = set_up_batch()
-    station = with_key(post_key("admin", post_station(admin, "line 1", batch).int_at("id")))
+    station = add_station(admin, batch)
     expect station.get("/batches/{batch}/sequence").status() == 401
     expect post_patch(station, batch, [removing("gamma")]).status() == 401
     expect assign(station, 1, batch).status() == 401
@@ -634,10 +659,8 @@ test "a key needs a password, and works until it's replaced or revoked" {
 test "a station's key outlasts its issuer's password, and a year" {
   with_server(() => {
     (admin, batch) = set_up_batch()
-    station = with_key(post_key("admin", post_station(admin, "line 1", batch).int_at("id")))
-    change =
-      json.object().put("old_password", password_of("admin")).put("password", "a newer secret")
-    expect admin.post("/password", change.finish()).status() == 200
+    station = add_station(admin, batch)
+    expect post_password(admin, "a newer secret").status() == 200
     move_clock(24h * 366)
     expect fetch(station).status() == 200
   })
@@ -660,7 +683,7 @@ test "a station sees a patch from the moment that it's accepted, whatever else i
   with_server(() => {
     (admin, batch) = set_up_batch()
     other = post_batch(admin, 1, "week 2").int_at("id")
-    station = with_key(post_key("admin", post_station(admin, "line 1", batch).int_at("id")))
+    station = add_station(admin, batch)
     patched = json.encode(with_new_gamma())
     _ = tasks.all(
       () => {
@@ -697,7 +720,7 @@ test "a station never gets a patch that was accepted after it lost the batch" {
   with_server(() => {
     (admin, batch) = set_up_batch()
     other = post_batch(admin, 1, "week 2").int_at("id")
-    station = with_key(post_key("admin", post_station(admin, "line 1", batch).int_at("id")))
+    station = add_station(admin, batch)
     earlier = fetch(station)
     set_peer("sql", :slow(100ms), optional: true)
     (seen, _) = tasks.all(
@@ -731,8 +754,7 @@ test "whatever fails as a key is replaced, the station is left with just one" {
     (admin, batch) = set_up_batch()
     id = post_station(admin, "line 1", batch).int_at("id")
     first = post_key("admin", id)
-    confirmation = json.object().put("password", password_of("admin")).finish()
-    second = simulate(() => admin.post("/stations/{id}/key", confirmation))
+    second = simulate(() => admin.post("/stations/{id}/key", confirmation("admin")))
     expect becomes_true(1m, () => admin.get("/stations").end is :status(200))
 
     is_replaced = admin.get("/stations/{id}/key").text_at("id") != first.text_at("id")
@@ -746,7 +768,7 @@ test "whatever fails as a key is replaced, the station is left with just one" {
 test "a station gets an error, and no sequence, if its batch was tampered with" {
   with_server(() => {
     (admin, batch) = set_up_batch()
-    station = with_key(post_key("admin", post_station(admin, "line 1", batch).int_at("id")))
+    station = add_station(admin, batch)
     tamper_with(batch)
     refused = fetch(station)
     expect refused.status() == 500 and not refused.contains("sleep_out")
@@ -764,12 +786,12 @@ const tamperings: [(Str, Str); 4] = [
 test "a base that was stored by hand is served only if it passes the checks" {
   with_server(() => {
     admin = log_in("admin")
-    sound = json.object().put("steps", base()).put("timing", timing()).finish()
+    sound = base_object(base(), timing(), none).finish()
     for at, stored in [sound] + tamperings.map(((from, to)) => sound.replace(from, to)) {
       name = "by hand {at}"
-      store_model(name, stored)
+      store_model_json(name, stored)
       batch = post_batch(admin, at + 1, name).int_at("id")
-      station = with_key(post_key("admin", post_station(admin, name, batch).int_at("id")))
+      station = add_station(admin, batch, name)
       expect fetch(station).status() == if stored == sound { 200 } else { 500 }
       expect fetch(station).contains("sleep_out") == (stored == sound)
 
@@ -803,7 +825,7 @@ test "a cache entry that fails the checks is merged again" with cached.Store = O
   (from, to) = tamperings[each(0..tamperings.size)]
   with_server(() => {
     (admin, batch) = set_up_batch()
-    station = with_key(post_key("admin", post_station(admin, "line 1", batch).int_at("id")))
+    station = add_station(admin, batch)
     sound = fetch(station)
     expect sound.json_at("steps") == json.encode(base())
 
@@ -825,8 +847,8 @@ fn refusal_in(reply: Reply) -> (Int, Text, Text) {
   (reply.status(), reply.text_at("error"), reply.text_at("step"))
 }
 
-fn add_station(admin: TestClient, batch: Int) -> TestClient {
-  with_key(post_key("admin", post_station(admin, "line 1", batch).int_at("id")))
+fn add_station(admin: TestClient, batch: Int, name: Str = "line 1") -> TestClient {
+  with_key(post_key("admin", post_station(admin, name, batch).int_at("id")))
 }
 
 test "a sleep-in after sleep-out is refused, and doesn't reach the station" {
@@ -925,7 +947,7 @@ test "a model whose stored base leaves the panel dark still opens, and its new b
     (admin, batch) = set_up_batch()
     station = add_station(admin, batch)
     steps = base() + [off()]
-    store_model("TFT-320", json.object().put("steps", steps).put("timing", timing()).finish())
+    store_model("TFT-320", steps)
     expect admin.get("/models/2").json_at("steps") == json.encode(steps)
 
     added = post_batch(admin, 2, "week 1")
@@ -1092,8 +1114,7 @@ test "a name that was stored by hand on two pages can't hide a move" {
   with_server(() => {
     admin = log_in("admin")
     steps = paged_base() + [to_page("to_4", 4), command("vcom", 83), to_page("done", 0)]
-    stored = json.object().put("steps", steps).put("timing", timing())
-    store_model("by hand", stored.put("page_select", ili_select()).finish())
+    store_model("by hand", steps, timing(), ili_select())
     batch = post_batch(admin, 1, "week 1").int_at("id")
     for change in [
       replacing("to_4", to_page("to_4", 1)),
@@ -1256,7 +1277,7 @@ test "a row can't have a page if it's for the select, or its model has no pages"
 
     // A delay that someone meant to require mustn't be ignored.
     on_page_3 = [RequiredDelay { after_code: 224, page: 3, min_ms: 1 }]
-    store_model("by hand", json.object().put("steps", base()).put("timing", on_page_3).finish())
+    store_model("by hand", base(), on_page_3)
     expect fetch(add_station(admin, post_batch(admin, 1, "week 1").int_at("id"))).status() == 500
   })
 }
@@ -1300,8 +1321,7 @@ test "a bad select or a vendor page at the end gets 500, in a base or a patch st
   with_server(() => {
     (admin, patched) = set_up_paged_batch(paged_base())
     store_patch(patched, ending.reversed().map(step => after("display_on", step)))
-    stored = json.object().put("steps", base() + ending).put("timing", timing())
-    store_model("by hand", stored.put("page_select", ili_select()).finish())
+    store_model("by hand", base() + ending, timing(), ili_select())
     station = add_station(admin, patched)
     for batch in [patched, post_batch(admin, 2, "week 1").int_at("id")] {
       _ = assign(admin, 1, batch)
@@ -1533,10 +1553,7 @@ test "a held batch can be copied once it's mended, and a damaged one can't" {
     damaged = post_batch(admin, 1, "damaged").int_at("id")
     tamper_with(damaged)
     expect refusal_in(post_copy(admin, 1, "C", damaged)) == (422, "delay_missing", "sleep_out")
-    with db.Pool = db.new_pool(), db.Db = test_db.of_scene() {
-      _ = db.execute("insert into patch values ({held}, 4, '[]', '', '')")
-    }
-
+    run_sql("insert into patch values ({held}, 4, '[]', '', '')")
     expect post_copy(admin, 1, "C", held).status() == 500
     expect admin.get("/batches").int_at("items.size") == 3
   })
@@ -1546,9 +1563,8 @@ test "a copy onto a dark base is held only if it has no patches, and a damaged b
   with_server(() => {
     (admin, patched) = set_up_patched_batch()
     empty = post_batch(admin, 1, "week 2").int_at("id")
-    dark = json.object().put("steps", base() + [off()]).put("timing", timing()).finish()
-    store_model("dark", dark)
-    store_model("damaged", dark.replace(`"ms":120`, `"ms":119`))
+    store_model("dark", base() + [off()])
+    store_model("damaged", base_with([delay("wake_wait", 119)]) + [off()])
     expect refusal_in(post_copy(admin, 2, "B", patched))
       == (422, "display_off_after_display_on", "off")
     held = post_copy(admin, 2, "B", empty).int_at("id")
@@ -1559,20 +1575,12 @@ test "a copy onto a dark base is held only if it has no patches, and a damaged b
 }
 
 test "a batch from before there were copies is listed as it was, and can be copied" {
-  variables: List<Text> = ["ADMIN_NAME=admin", "ADMIN_PASSWORD={password_of("admin")}"]
-  test_db.run(
-    main,
-    database.Migrations.steps[..16],
-    settings: variables,
-    inserts: [old_batch],
-    () => {
-      admin = log_in("admin")
-      expect admin.get("/batches").json_at("items") == `[{"id":1,"model_id":1,"name":"week 1"}]`
-      expect post_copy(admin, 1, "week 2", 1).int_at("revision") == 1
-      expect steps_of(admin, 2)
-        == json.encode([command("sleep_out", 17), command("display_on", 41)])
-    },
-  )
+  with_old_database(lacks: "from_batch", rows: old_batch, () => {
+    admin = log_in("admin")
+    expect admin.get("/batches").json_at("items") == `[{"id":1,"model_id":1,"name":"week 1"}]`
+    expect post_copy(admin, 1, "week 2", 1).int_at("revision") == 1
+    expect steps_of(admin, 2) == json.encode([command("sleep_out", 17), command("display_on", 41)])
+  })
 }
 
 const old_batch: Sql = """
@@ -1757,8 +1765,7 @@ test "a damaged batch that would suit another model gets 500 there, after any ot
   with_server(() => {
     (admin, tampered) = set_up_batch()
     tamper_with(tampered)
-    hasty = base()[..4] + [delay("wake_wait", 119), base()[5]]
-    store_model("damaged", json.object().put("steps", hasty).put("timing", timing()).finish())
+    store_model("damaged", base_with([delay("wake_wait", 119)]))
     (bare, patched) = (add_batch_with(admin, 2, "bare", []), add_batch_with(admin, 2, "A", []))
     store_patch(patched, [removing("gamma")])
 
@@ -1899,7 +1906,7 @@ test "a station doesn't wait for a queue of patches to another model" {
   with_server(() => {
     (admin, batch) = set_up_batch()
     other = post_batch(admin, add_model(admin, "TFT-320"), "week 1").int_at("id")
-    station = with_key(post_key("admin", post_station(admin, "line 1", other).int_at("id")))
+    station = add_station(admin, other)
     replies = with_patches_held(
       () => tasks.map_index(20, _ => post_patch(admin, batch, [replacing("gamma", new_gamma())])),
       () => {
@@ -2024,7 +2031,7 @@ test "neither a stranger nor another batch's station can tell that a batch was p
   two_worlds.run(with_server, worlds => {
     (admin, batch) = set_up_batch()
     other = post_batch(admin, 1, "week 2").int_at("id")
-    station = with_key(post_key("admin", post_station(admin, "line 1", other).int_at("id")))
+    station = add_station(admin, other)
     _ = worlds.secretly(
       owner: admin,
       outsiders: [station, anonymous()],
@@ -2356,8 +2363,7 @@ fn Factory.act(edit self, action: Action) {
       @end_key(id)
 
       // Logging in for each key would in the end push out this session.
-      confirmation = json.object().put("password", password_of("admin")).finish()
-      @stations[id - 1].key = @admin.post("/stations/{id}/key", confirmation)
+      @stations[id - 1].key = @admin.post("/stations/{id}/key", confirmation("admin"))
     }
     :revoke_key(id) => {
       expect @admin.delete("/stations/{id}/key").status() == 204
