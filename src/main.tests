@@ -17,7 +17,9 @@ import server/two_worlds
 import ./patch { Edit }
 import ./plain
 import ./samples {
-  after, base, before, codes, command, delay, ili, ili_select, removing, replacing, timing, to_page,
+  after, base, base_with, before, codes, command, delay, ili, ili_select, nap, new_gamma, off,
+  paged_base, removing, replacing, short_delays, te_on, timing, to_page, vcom, waiting,
+  with_new_gamma, without,
 }
 import ./sequence { Byte, Data, Milliseconds, Name, RequiredDelay, Step }
 import ./vendor_pages { PageSelect }
@@ -106,8 +108,6 @@ fn patch_count(client: TestClient, batch: Int) -> Int {
 fn steps_of(client: TestClient, batch: Int) -> Text {
   client.get("/batches/{batch}/sequence").json_at("steps")
 }
-
-fn new_gamma() -> Step { command("gamma", 0xE0, [14, 30, 27]) }
 
 // ## Accounts
 
@@ -445,8 +445,6 @@ test "the database refuses to rewrite a batch's history" {
 }
 
 // ## Merged sequences
-
-fn with_new_gamma() -> List<Step> { base()[..2] + [new_gamma()] + base()[3..] }
 
 test "a patch shows at once in its batch's sequence, and in no other's" {
   with_server(() => {
@@ -840,9 +838,6 @@ test "a cache entry that fails the checks is merged again" with cached.Store = O
 
 // ## Sequences that leave the panel dark
 
-fn nap() -> Step { command("nap", 0x10) }
-fn off() -> Step { command("off", 0x28) }
-
 fn refusal_in(reply: Reply) -> (Int, Text, Text) {
   (reply.status(), reply.text_at("error"), reply.text_at("step"))
 }
@@ -978,13 +973,6 @@ test "a dark sequence that's already in the cache is held too" with cached.Store
 }
 
 // ## Vendor pages
-
-// The sample panel, with a write on page 1 before its gamma.
-fn paged_base() -> List<Step> {
-  base()[..2]
-    + [to_page("to_power", 1), command("vcom", 83, [120]), to_page("to_standard", 0)]
-    + base()[2..]
-}
 
 // Returns the admin, and a new batch of a model that has the ILI's `page_select`.
 fn set_up_paged_batch(
@@ -1127,8 +1115,6 @@ test "a name that was stored by hand on two pages can't hide a move" {
     expect post_patch(admin, batch, renames).status() == 201
   })
 }
-
-fn without(steps: [Step], name: Str) -> List<Step> { steps.filter(step => step.name() != name) }
 
 test "on a vendor page, the five commands' codes are registers that need no delay" {
   with_server(() => {
@@ -1371,9 +1357,6 @@ fn post_copy(client: TestClient, model: Int, name: Str, from_batch: Int) -> Repl
   client.post("/batches", body.finish())
 }
 
-fn vcom() -> Step { command("vcom", 197, [62]) }
-fn waiting(ms: Milliseconds) -> List<Edit> { [replacing("wake_wait", delay("wake_wait", ms))] }
-
 // Returns the admin, and a batch of the sample panel that has two patches.
 fn set_up_patched_batch() -> (TestClient, Int) {
   (admin, batch) = set_up_batch()
@@ -1439,13 +1422,12 @@ test "a batch and its copy go their own ways, and each can be copied again" {
       == `[{"id":1,"model_id":1,"name":"week 1"},{"id":2,"model_id":1,"name":"B","from_batch":1},`
         + `{"id":3,"model_id":1,"name":"C","from_batch":2}]`
 
-    te_on = command("te_on", 53, [0])
-    model = post_model(admin, "TFT-240B", base()[..3] + [te_on] + base()[3..]).int_at("id")
+    model = post_model(admin, "TFT-240B", base()[..3] + [te_on()] + base()[3..]).int_at("id")
     revised = post_copy(admin, model, "B", a)
     expect revised.int_at("revision") == 3 and revised.int_at("model_id") == model
     shown = admin.get("/batches/{revised.int_at("id")}/sequence")
     expect shown.text_at("model") == "TFT-240B"
-    expect shown.json_at("steps") == corrected([vcom(), te_on], 150)
+    expect shown.json_at("steps") == corrected([vcom(), te_on()], 150)
   })
 }
 
@@ -1505,7 +1487,7 @@ test "a copy that doesn't suit its model is refused by the step that it broke, a
     listed = admin.get("/batches").body
     slower = base()[..4] + [delay("wake_wait", 150), base()[5]]
     late_gamma = without(base(), "gamma") + [base()[2]]
-    longest = base() + waits(2_000 - base().size)
+    longest = base() + short_delays(2_000 - base().size)
     for steps in [without(base(), "gamma"), base() + [vcom()], late_gamma, longest] {
       _ = post_model(admin, "model {admin.get("/models").int_at("items.size")}", steps)
     }
@@ -1671,19 +1653,26 @@ test "a copy that races a patch has it whole or not at all, and is never seen ha
 // ## Copies to a revised model
 
 // Two writes on page 1, and then back to the page that's `standard`.
-fn model_p(standard: Byte = 0) -> List<Step> {
+fn pump_on_page_1(standard: Byte = 0) -> List<Step> {
   [to_page("to_1", 1), command("vcom", 83, [120]), pump(43), to_page("home", standard)][..]
     + base()[3..]
 }
 
-// The same, with its pump on page 4.
-fn model_q() -> List<Step> { model_p()[..2] + [to_page("to_4", 4)] + model_p()[2..] }
+fn pump_on_page_4() -> List<Step> {
+  pump_on_page_1()[..2] + [to_page("to_4", 4)] + pump_on_page_1()[2..]
+}
 
 fn pump(level: Byte) -> Step { command("pump", 110, [level]) }
 fn vcom_reverse() -> Step { command("vcom_reverse", 85, [123]) }
 
 fn add_paged_model(admin: TestClient, name: Str, steps: List<Step>, standard: Byte = 0) -> Int {
   post_model(admin, name, steps, [], PageSelect { ..ili_select(), standard }).int_at("id")
+}
+
+// Returns a model, and a revised one whose pump is on another page.
+fn add_pump_models(admin: TestClient) -> (Int, Int) {
+  original = add_paged_model(admin, "original", pump_on_page_1())
+  (original, add_paged_model(admin, "revised", pump_on_page_4()))
 }
 
 fn add_batch_with(admin: TestClient, model: Int, name: Str, history: [List<Edit>]) -> Int {
@@ -1699,17 +1688,18 @@ fn batch_count(admin: TestClient, model: Int) -> Int {
 test "a copy is refused if a write that a patch inserted would land on another page" {
   with_server(() => {
     admin = log_in("admin")
-    (p, q) = (add_paged_model(admin, "P", model_p()), add_paged_model(admin, "Q", model_q()))
-    late = add_batch_with(admin, p, "late", [[before("home", vcom_reverse())]])
-    refused = post_copy(admin, q, "B", late)
+    (original, revised) = add_pump_models(admin)
+    late = add_batch_with(admin, original, "late", [[before("home", vcom_reverse())]])
+    refused = post_copy(admin, revised, "B", late)
     expect refusal_in(refused) == (422, "page_changed", "vcom_reverse")
     expect refused.text_at("message") == "vcom_reverse would move from page 1 to page 4"
-    expect batch_count(admin, q) == 0 and post_copy(admin, p, "B", late).status() == 201
+    expect batch_count(admin, revised) == 0
+      and post_copy(admin, original, "B", late).status() == 201
 
-    early = add_batch_with(admin, p, "early", [[after("vcom", vcom_reverse())]])
-    expect steps_of(admin, post_copy(admin, q, "B", early).int_at("id"))
-      == json.encode(model_q()[..2] + [vcom_reverse()] + model_q()[2..])
-    unpaged = post_model(admin, "unpaged", model_p(), []).int_at("id")
+    early = add_batch_with(admin, original, "early", [[after("vcom", vcom_reverse())]])
+    expect steps_of(admin, post_copy(admin, revised, "B", early).int_at("id"))
+      == json.encode(pump_on_page_4()[..2] + [vcom_reverse()] + pump_on_page_4()[2..])
+    unpaged = post_model(admin, "unpaged", pump_on_page_1(), []).int_at("id")
     expect refusal_in(post_copy(admin, unpaged, "B", early))
       == (422, "page_changed", "vcom_reverse")
   })
@@ -1718,29 +1708,31 @@ test "a copy is refused if a write that a patch inserted would land on another p
 test "a copy's refusal names the earliest write to change page, in the last revision alone" {
   with_server(() => {
     admin = log_in("admin")
-    (p, q) = (add_paged_model(admin, "P", model_p()), add_paged_model(admin, "Q", model_q()))
+    (original, revised) = add_pump_models(admin)
     inserting: List<Edit> = [before("home", vcom_reverse())]
-    replaced = add_batch_with(admin, p, "replaced", [inserting, [replacing("pump", pump(44))]])
-    expect refusal_in(post_copy(admin, q, "B", replaced)) == (422, "page_changed", "pump")
+    replaced =
+      add_batch_with(admin, original, "replaced", [inserting, [replacing("pump", pump(44))]])
+    expect refusal_in(post_copy(admin, revised, "B", replaced)) == (422, "page_changed", "pump")
 
-    undone = add_batch_with(admin, p, "undone", [inserting, [removing("vcom_reverse")]])
-    copied = post_copy(admin, q, "B", undone)
+    undone = add_batch_with(admin, original, "undone", [inserting, [removing("vcom_reverse")]])
+    copied = post_copy(admin, revised, "B", undone)
     expect (copied.status(), copied.int_at("revision")) == (201, 2)
-    expect steps_of(admin, copied.int_at("id")) == json.encode(model_q())
+    expect steps_of(admin, copied.int_at("id")) == json.encode(pump_on_page_4())
   })
 }
 
 test "for a copy, two standard pages are one page, and neither is a vendor page" {
   with_server(() => {
     (admin, unpaged) = set_up_batch()
-    _ = post_patch(admin, unpaged, [before("sleep_out", command("te_on", 53, [0]))])
-    p = add_paged_model(admin, "P", model_p())
-    copied = post_copy(admin, p, "B", unpaged).int_at("id")
-    on_16 = add_paged_model(admin, "standard 16", model_p(16), 16)
+    _ = post_patch(admin, unpaged, [before("sleep_out", te_on())])
+    original = add_paged_model(admin, "original", pump_on_page_1())
+    copied = post_copy(admin, original, "B", unpaged).int_at("id")
+    on_16 = add_paged_model(admin, "standard 16", pump_on_page_1(16), 16)
     expect post_copy(admin, on_16, "B", copied).int_at("revision") == 1
 
-    early = add_batch_with(admin, p, "early", [[after("vcom", vcom_reverse())]])
-    refused = post_copy(admin, add_paged_model(admin, "standard 1", model_p(1), 1), "B", early)
+    early = add_batch_with(admin, original, "early", [[after("vcom", vcom_reverse())]])
+    refused =
+      post_copy(admin, add_paged_model(admin, "standard 1", pump_on_page_1(1), 1), "B", early)
     expect refusal_in(refused) == (422, "page_changed", "vcom_reverse")
     expect refused.text_at("message") == "vcom_reverse would move from page 1 to the standard page"
   })
@@ -1749,12 +1741,12 @@ test "for a copy, two standard pages are one page, and neither is a vendor page"
 test "a copied delay or select may change page, and so may a write that no patch gave" {
   with_server(() => {
     admin = log_in("admin")
-    (p, q) = (add_paged_model(admin, "P", model_p()), add_paged_model(admin, "Q", model_q()))
-    unpaged = post_model(admin, "unpaged", model_p(), []).int_at("id")
+    (original, revised) = add_pump_models(admin)
+    unpaged = post_model(admin, "unpaged", pump_on_page_1(), []).int_at("id")
     edits: List<Edit> = [before("home", delay("settle", 1)), before("home", to_page("to_7", 7))]
-    for from in [p, unpaged] {
+    for from in [original, unpaged] {
       batch = add_batch_with(admin, from, "A", [edits])
-      for onto in [p, q, unpaged] {
+      for onto in [original, revised, unpaged] {
         expect post_copy(admin, onto, "from {from}", batch).status() == 201
       }
     }
@@ -1775,8 +1767,8 @@ test "a damaged batch that would suit another model gets 500 there, after any ot
     }
 
     expect batch_count(admin, lax) == 0
-    p = add_paged_model(admin, "P", model_p())
-    expect refusal_in(post_copy(admin, p, "B", patched)) == (422, "unknown_step", "gamma")
+    original = add_paged_model(admin, "original", pump_on_page_1())
+    expect refusal_in(post_copy(admin, original, "B", patched)) == (422, "unknown_step", "gamma")
     expect post_copy(admin, 1, "week 1", patched).status() == 409
   })
 }
@@ -1795,18 +1787,13 @@ test "a held batch isn't damaged, so it can be copied to a model where it leaves
 test "a repeat of a copy gets its first answer, though the batch could no longer be copied" {
   with_server(() => {
     admin = log_in("admin")
-    (p, q) = (add_paged_model(admin, "P", model_p()), add_paged_model(admin, "Q", model_q()))
+    (original, revised) = add_pump_models(admin)
     (batch, retrying) =
-      (add_batch_with(admin, p, "A", []), admin.with_header("idempotency-key", "k"))
-    first = post_copy(retrying, q, "B", batch)
+      (add_batch_with(admin, original, "A", []), admin.with_header("idempotency-key", "k"))
+    first = post_copy(retrying, revised, "B", batch)
     expect post_patch(admin, batch, [before("home", vcom_reverse())]).status() == 201
-    expect first.status() == 201 and post_copy(retrying, q, "B", batch).body == first.body
+    expect first.status() == 201 and post_copy(retrying, revised, "B", batch).body == first.body
   })
-}
-
-// The sample panel, with these steps in place of the ones that have their names.
-fn base_with(changed: [Step]) -> List<Step> {
-  base().map(step => changed.first_where(new => new.name() == step.name()) else step)
 }
 
 fn add_revised_model(admin: TestClient, name: Str, changed: [Step]) -> Int {
@@ -1860,11 +1847,11 @@ test "a copy may end on the revised base's own step, and a posted patch may then
 test "a write that changes page is given before an earlier step that the base changed" {
   with_server(() => {
     admin = log_in("admin")
-    batch = add_batch_with(admin, add_paged_model(admin, "P", model_p()), "A", [
+    batch = add_batch_with(admin, add_paged_model(admin, "original", pump_on_page_1()), "A", [
       [replacing("vcom", command("vcom", 83, [121])), before("home", vcom_reverse())],
     ])
-    steps = model_q()[..1] + [command("vcom", 83, [100])] + model_q()[2..]
-    expect refusal_in(post_copy(admin, add_paged_model(admin, "like Q", steps), "B", batch))
+    steps = pump_on_page_4()[..1] + [command("vcom", 83, [100])] + pump_on_page_4()[2..]
+    expect refusal_in(post_copy(admin, add_paged_model(admin, "revised", steps), "B", batch))
       == (422, "page_changed", "vcom_reverse")
   })
 }
@@ -1874,7 +1861,7 @@ test "a write that changes page is given before an earlier step that the base ch
 // Runs `posts` while no patch can be saved, as if each had a large batch to merge. `meanwhile`
 // begins once they've all arrived, and the patches go on when it's done. With `at_lock`, they wait
 // for their model's lock, and other writes to their table go through.
-fn with_patches_held(
+fn with_patches_blocked(
   posts: concurrent fn() -> List<Reply>,
   meanwhile: concurrent fn(),
   at_lock: Bool = false,
@@ -1907,7 +1894,7 @@ test "a station doesn't wait for a queue of patches to another model" {
     (admin, batch) = set_up_batch()
     other = post_batch(admin, add_model(admin, "TFT-320"), "week 1").int_at("id")
     station = add_station(admin, other)
-    replies = with_patches_held(
+    replies = with_patches_blocked(
       () => tasks.map_index(20, _ => post_patch(admin, batch, [replacing("gamma", new_gamma())])),
       () => {
         asked = Clock.monotonic()
@@ -1922,7 +1909,7 @@ test "a station doesn't wait for a queue of patches to another model" {
 test "a copy doesn't wait for a queue of patches to the batch that it copies" {
   with_server(() => {
     (admin, batch) = set_up_patched_batch()
-    replies = with_patches_held(
+    replies = with_patches_blocked(
       () => tasks.map_index(20, _ => post_patch(admin, batch, waiting(150))),
       () => {
         asked = Clock.monotonic()
@@ -1939,7 +1926,7 @@ test "a copy doesn't wait for a queue of patches to the batch that it copies" {
 test "a patch isn't crowded out by the ones that queue behind it" {
   with_server(() => {
     (admin, batch) = set_up_batch()
-    replies = with_patches_held(
+    replies = with_patches_blocked(
       () => tasks.map_index(60, _ => post_patch(admin, batch, [replacing("gamma", new_gamma())])),
       () => {},
     )
@@ -1952,7 +1939,7 @@ test "a patch that's waiting isn't saved once its author is disabled" {
     (admin, batch) = set_up_batch()
     ann_id = post_engineer(admin, "ann").text_at("id")
     posters = [admin, admin, log_in("ann")]
-    replies = with_patches_held(
+    replies = with_patches_blocked(
       () => tasks.map_index(3, i => {
         wait(1s * i)
         post_patch(posters[i], batch, [replacing("gamma", new_gamma())])
@@ -1968,7 +1955,7 @@ test "retries that wait beside their first try don't apply it again" {
   with_server(() => {
     (admin, batch) = set_up_batch()
     retrying = admin.with_header("idempotency-key", "k")
-    replies = with_patches_held(
+    replies = with_patches_blocked(
       () => tasks.map_index(4, _ => post_patch(retrying, batch, [replacing("gamma", new_gamma())])),
       () => {},
     )
@@ -1981,7 +1968,7 @@ test "retries that wait beside their first try don't apply it again" {
 test "a patch that gets no turn in 20 s is told to try again, and isn't saved" {
   with_server(() => {
     (admin, batch) = set_up_batch()
-    replies = with_patches_held(
+    replies = with_patches_blocked(
       () => tasks.map_index(3, _ => post_patch(admin, batch, [replacing("gamma", new_gamma())])),
       () => wait(17s),
     )
@@ -2067,7 +2054,7 @@ test "a key is shown once, and no key, session or password is stored or logged" 
 // ## Pages
 
 // Follows a list's `next` to its end, and returns that field of each item, page by page.
-fn pages_of(client: TestClient, path: Str, field: Str) -> List<List<Int>> {
+fn follow_list(client: TestClient, path: Str, field: Str) -> List<List<Int>> {
   var pages = List<List<Int>>(), reply = client.get(path)
   loop {
     page = json.parse(reply.body)
@@ -2096,12 +2083,12 @@ test "a list's pages have each of its rows once, in order" {
     }
 
     for list in ["models", "batches", "stations"] {
-      expect pages_of(admin, "/{list}?limit=2", "id") == [[1, 2], [3, 4], [5]]
+      expect follow_list(admin, "/{list}?limit=2", "id") == [[1, 2], [3, 4], [5]]
     }
 
-    expect pages_of(admin, "/batches?limit=2&model_id=1", "id") == [[1, 3], [5]]
-    expect pages_of(admin, "/batches?limit=2&model_id=2", "id") == [[2, 4]]
-    expect pages_of(admin, "/batches/2/patches?limit=2", "revision") == [[1, 2], [3]]
+    expect follow_list(admin, "/batches?limit=2&model_id=1", "id") == [[1, 3], [5]]
+    expect follow_list(admin, "/batches?limit=2&model_id=2", "id") == [[2, 4]]
+    expect follow_list(admin, "/batches/2/patches?limit=2", "revision") == [[1, 2], [3]]
     expect admin.get("/models?after=guess").status() == 400
   })
 }
@@ -2109,13 +2096,11 @@ test "a list's pages have each of its rows once, in order" {
 // ## Limits
 // The numbers are written out, as NOTES.md gives them, so that these notice if the code's change.
 
-fn waits(count: Size) -> List<Step> { List.filled_by(count, n => delay("wait {n}", 1)) }
-
 test "a sequence has at most 2,000 steps, whether a base or a patch makes it" {
   with_server(() => {
     admin = log_in("admin")
-    expect post_model(admin, "too long", base() + waits(2_001 - base().size)).status() == 400
-    model = post_model(admin, "longest", base() + waits(2_000 - base().size)).int_at("id")
+    expect post_model(admin, "too long", base() + short_delays(2_001 - base().size)).status() == 400
+    model = post_model(admin, "longest", base() + short_delays(2_000 - base().size)).int_at("id")
     batch = post_batch(admin, model, "week 1").int_at("id")
 
     one_more = after("gamma", delay("one more", 1))
@@ -2622,7 +2607,7 @@ test "whatever patches are waiting, everything else is answered at once" (queue:
     _ = post_engineer(factory.admin, "ann")
     (admin, ann) = (log_in("admin"), log_in("ann"))
     rewrite: List<Edit> = [replacing("display_on", command("display_on", 0x29, [0]))]
-    replies = with_patches_held(
+    replies = with_patches_blocked(
       () => tasks.map(
         queue,
         queued => post_patch(
@@ -2661,7 +2646,7 @@ test "however a long queue is shared among batches, each patch gets through" (ro
     ids = List.filled_by(60, n => round[n % round.size])
     rewrite: List<Edit> = [replacing("display_on", command("display_on", 0x29, [0]))]
     replies =
-      with_patches_held(() => tasks.map(ids, id => post_patch(admin, id, rewrite)), () => {})
+      with_patches_blocked(() => tasks.map(ids, id => post_patch(admin, id, rewrite)), () => {})
     expect replies.all(reply => reply.status() == 201)
 
     for id in ids { _ = factory.batches[id - 1].post(rewrite) }

@@ -1,11 +1,10 @@
 import ./plain
 import ./refusal { Rule }
 import ./samples {
-  after, base, before, codes, command, delay, ili, ili_select, removing, replacing, timing, to_page,
+  after, base, before, checked_base, codes, command, delay, ili, ili_select, removing, replacing,
+  timing, to_page,
 }
 import ./sequence { Name }
-
-fn model() -> Checked { check_base(base(), none, timing()) }
 
 fn patch_of(edits: List<Edit>) -> Patch {
   Patch { edits: json.AsText(edits), note: "", author: "ann" }
@@ -14,7 +13,7 @@ fn patch_of(edits: List<Edit>) -> Patch {
 // Tries a patch on a new batch.
 fn refusal_of(edits: List<Edit>) -> (Rule, Text)? {
   var patches = Patches()
-  accept(model(), edit patches, patch_of(edits)) catch Refusal(refused) {
+  accept(checked_base(), edit patches, patch_of(edits)) catch Refusal(refused) {
     expect patches.is_empty()
     return (refused.rule, refused.step else "")
   }
@@ -52,13 +51,15 @@ test "a base can't have two steps with one name" {
 
 test "patches apply in the order that they were accepted" {
   var patches = Patches()
-  expect merge(model(), patches).steps == base()
+  expect merge(checked_base(), patches).steps == base()
 
-  accept(model(), edit patches, patch_of([replacing("wake_wait", delay("wake_wait", 200))]))
-  accept(model(), edit patches, patch_of([after("wake_wait", command("tearing", 0x35, [0]))]))
-  accept(model(), edit patches, patch_of([replacing("wake_wait", delay("wake_wait", 150))]))
+  accept(checked_base(), edit patches, patch_of([replacing("wake_wait", delay("wake_wait", 200))]))
+  accept(checked_base(), edit patches, patch_of([
+    after("wake_wait", command("tearing", 0x35, [0])),
+  ]))
+  accept(checked_base(), edit patches, patch_of([replacing("wake_wait", delay("wake_wait", 150))]))
   changed = [delay("wake_wait", 150), command("tearing", 0x35, [0])]
-  expect merge(model(), patches).steps == base()[..4] + changed + base()[5..]
+  expect merge(checked_base(), patches).steps == base()[..4] + changed + base()[5..]
 }
 
 test "a refusal names the step that the patch broke" {
@@ -187,21 +188,24 @@ test "drawn patches to a paged model are judged as the plain version does" (draw
 test "a batch takes patches up to its limit" {
   var patches = Patches()
   same = patch_of([replacing("gamma", command("gamma", 0xE0))])
-  for _ in 0..100 { accept(model(), edit patches, same) }
-  expect accept(model(), edit patches, same) fails OverLimit.too_many_patches
+  for _ in 0..100 { accept(checked_base(), edit patches, same) }
+  expect accept(checked_base(), edit patches, same) fails OverLimit.too_many_patches
 }
 
 test "a sequence grows up to its limit" {
   var patches = Patches()
   filler = List.filled_by(2_000 - base().size, n => before("reset", delay("wait {n}", 1)))
-  accept(model(), edit patches, patch_of(filler))
+  accept(checked_base(), edit patches, patch_of(filler))
   one_more = patch_of([before("reset", delay("one more", 1))])
-  expect accept(model(), edit patches, one_more) fails OverLimit.too_many_steps
+  expect accept(checked_base(), edit patches, one_more) fails OverLimit.too_many_steps
 }
 
 test "patches that were tampered with aren't merged" {
   harmless = patch_of([removing("gamma")])
-  expect merge(model(), Map.of_pairs([(2, harmless)])) fails Damaged {}
-  expect merge(model(), Map.of_pairs([(1, harmless), (2, harmless)])) fails Damaged {}
-  expect merge(model(), Map.of_pairs([(1, patch_of([removing("wake_wait")]))])) fails Damaged {}
+  expect merge(checked_base(), Map.of_pairs([(2, harmless)])) fails Damaged {}
+  expect merge(checked_base(), Map.of_pairs([(1, harmless), (2, harmless)])) fails Damaged {}
+  expect merge(
+    checked_base(),
+    Map.of_pairs([(1, patch_of([removing("wake_wait")]))]),
+  ) fails Damaged {}
 }
