@@ -1,7 +1,7 @@
 // These tests run the real server beside an empty database, on a simulated network and clock.
 import error
 import json
-import keys { FakeKeys }
+import keys { FakeKeys, KeyChecks, Keys }
 import sql
 import tasks
 import time
@@ -23,23 +23,32 @@ import ./samples {
 }
 import ./sequence { Byte, Data, Milliseconds, Name, RequiredDelay, Step }
 import ./vendor_pages { PageSelect }
+import ./scenes/helpers/api {
+  add_batch_with, add_model, add_station, assign, base_object, confirmation, fetch, log_in,
+  patch_count, post_batch, post_copy, post_engineer, post_key, post_model, post_password,
+  post_patch, post_station, refusal_in, set_up_batch, set_up_paged_batch, set_up_patched_batch,
+  steps_of, try_login, with_key,
+}
+import ./scenes/helpers/by_hand {
+  OpenCache, run_sql, store_model, store_model_json, store_patch, tamper_with, with_patches_blocked,
+}
 
 with scenarios
 
-// The test database accepts any client, so its password is empty.
-with Keys, KeyChecks = FakeKeys.with_keys([("DATABASE_URL", "".bytes)])
+pub fn password_of(name: Str) -> Text { "{name} has a password" }
 
-fn password_of(name: Str) -> Text { "{name} has a password" }
-
-fn admin_settings(name: Str, password: Str) -> List<Text> {
+pub fn admin_settings(name: Str, password: Str) -> List<Text> {
   ["ADMIN_NAME={name}", "ADMIN_PASSWORD={password}"]
 }
 
-fn with_server(scene: fn()) { with_database(database.Migrations.steps, [], scene) }
+// The test database accepts any client, so its password is empty.
+pub fn database_keys() -> FakeKeys { FakeKeys.with_keys([("DATABASE_URL", "".bytes)]) }
+
+pub fn with_server(scene: fn()) { with_database(database.Migrations.steps, [], scene) }
 
 // The server starts on an earlier version's database, which has `rows`. It has had the migrations
 // up to the first that mentions `lacks`, which is a table or a column.
-fn with_old_database(lacks: Str, rows: Sql, scene: fn()) {
+pub fn with_old_database(lacks: Str, rows: Sql, scene: fn()) {
   all = database.Migrations.steps
   count = all.find_where(step => step.statement().with_placeholders().contains(lacks))
     else panic("a migration adds what the old database lacks")
@@ -48,65 +57,9 @@ fn with_old_database(lacks: Str, rows: Sql, scene: fn()) {
 
 fn with_database(migrations: [db.Step], inserts: [Sql], scene: fn()) {
   variables = admin_settings("admin", password_of("admin"))
-  test_db.run(main, migrations, settings: variables, inserts: inserts, scene)
-}
-
-fn credentials(name: Str, password: Str) -> Text {
-  json.object().put("name", name).put("password", password).finish()
-}
-
-fn try_login(name: Str, password: Str) -> Reply {
-  anonymous().post("/login", credentials(name, password))
-}
-
-fn log_in(name: Str) -> TestClient { as_user(name).with_login(try_login(name, password_of(name))) }
-
-fn post_engineer(client: TestClient, name: Str) -> Reply {
-  client.post("/engineers", credentials(name, password_of(name)))
-}
-
-fn post_password(admin: TestClient, password: Str) -> Reply {
-  change = json.object().put("old_password", password_of("admin")).put("password", password)
-  admin.post("/password", change.finish())
-}
-
-fn base_object(steps: List<Step>, rows: List<RequiredDelay>, select: PageSelect?) -> json.Writer {
-  object = json.object().put("steps", steps).put("timing", rows)
-  if select is some(given) { object.put("page_select", given) } else { object }
-}
-
-fn post_model(
-  client: TestClient,
-  name: Str,
-  steps: List<Step>,
-  rows: List<RequiredDelay> = timing(),
-  select: PageSelect? = none,
-) -> Reply {
-  client.post("/models", base_object(steps, rows, select).put("name", name).finish())
-}
-
-fn add_model(client: TestClient, name: Str) -> Int { post_model(client, name, base()).int_at("id") }
-
-fn post_batch(client: TestClient, model: Int, name: Str) -> Reply {
-  client.post("/batches", json.object().put("model_id", model).put("name", name).finish())
-}
-
-// Returns the admin, and a new batch of the sample panel.
-fn set_up_batch() -> (TestClient, Int) {
-  admin = log_in("admin")
-  (admin, post_batch(admin, add_model(admin, "TFT-240"), "week 1").int_at("id"))
-}
-
-fn post_patch(client: TestClient, batch: Int, edits: List<Edit>) -> Reply {
-  client.post("/batches/{batch}/patches", json.object().put("edits", edits).finish())
-}
-
-fn patch_count(client: TestClient, batch: Int) -> Int {
-  client.get("/batches/{batch}/patches").int_at("items.size")
-}
-
-fn steps_of(client: TestClient, batch: Int) -> Text {
-  client.get("/batches/{batch}/sequence").json_at("steps")
+  with Keys, KeyChecks = database_keys() {
+    test_db.run(main, migrations, settings: variables, inserts: inserts, scene)
+  }
 }
 
 // ## Accounts
@@ -462,33 +415,6 @@ test "a patch shows at once in its batch's sequence, and in no other's" {
   })
 }
 
-fn run_sql(statement: sql.Statement) {
-  with db.Pool = db.new_pool(), db.Db = test_db.of_scene() { _ = db.execute(statement) }
-}
-
-// Adds a batch's first patch without any check, as an earlier version or someone with psql could.
-fn store_patch(batch: Int, edits: List<Edit>) {
-  run_sql("""
-    insert into patch (batch_id, revision, edits, note, author)
-    values ({batch}, 1, {json.AsText(edits)}, '', '')
-    """)
-}
-
-fn store_model(
-  name: Str,
-  steps: List<Step>,
-  rows: List<RequiredDelay> = timing(),
-  select: PageSelect? = none,
-) {
-  store_model_json(name, base_object(steps, rows, select).finish())
-}
-
-fn store_model_json(name: Str, base_json: Str) {
-  run_sql("insert into panel_model (name, base) values ({name}, {base_json}::text::jsonb)")
-}
-
-fn tamper_with(batch: Int) { store_patch(batch, [removing("wake_wait")]) }
-
 test "a sequence is cached, and is checked again when it's next merged" {
   with_server(() => {
     (admin, batch) = set_up_batch()
@@ -534,14 +460,6 @@ test "whatever fails, a patch is applied whole or not at all, and an accepted on
 
 // ## Stations
 
-fn post_station(client: TestClient, name: Str, batch: Int) -> Reply {
-  client.post("/stations", json.object().put("name", name).put("batch_id", batch).finish())
-}
-
-fn assign(client: TestClient, station: Int, batch: Int) -> Reply {
-  client.put("/stations/{station}/batch", json.object().put("batch_id", batch).finish())
-}
-
 test "a station is assigned to one batch at a time" {
   with_server(() => {
     (admin, batch) = set_up_batch()
@@ -555,18 +473,6 @@ test "a station is assigned to one batch at a time" {
     expect admin.get("/stations").int_at("items.0.batch_id") == next
   })
 }
-
-fn confirmation(name: Str) -> Text { json.object().put("password", password_of(name)).finish() }
-
-fn post_key(engineer: Str, station: Int) -> Reply {
-  log_in(engineer).post("/stations/{station}/key", confirmation(engineer))
-}
-
-fn with_key(issued: Reply) -> TestClient {
-  as_user("station").with_header("authorization", "Bearer {issued.text_at("key")}")
-}
-
-fn fetch(station: TestClient) -> Reply { station.get("/station/sequence") }
 
 test "names are compared exactly" {
   with_server(() => {
@@ -800,25 +706,6 @@ test "a base that was stored by hand is served only if it passes the checks" {
   })
 }
 
-// A cache whose entries a test can edit, as someone could if they were kept in another service.
-shared type OpenCache { entries: Map<Text, Text> = Map() }
-
-OpenCache is cached.Store {
-  fn load(self, key: Str) -> cached.Store.load {
-    :found(Frozen.of(copy @entries.get(key) else return :missing))
-  }
-
-  fn add(edit self, key: Str, text: Frozen<Text>, _ttl: Duration) -> cached.Store.add {
-    if @entries.has(key) { return :taken }
-    @entries[key] = copy text
-    :done
-  }
-}
-
-fn OpenCache.tamper(edit self, from: Str, to: Str) {
-  for _, edit text in @entries { text = text.replace(from, to) }
-}
-
 test "a cache entry that fails the checks is merged again" with cached.Store = OpenCache {} {
   (from, to) = tamperings[each(0..tamperings.size)]
   with_server(() => {
@@ -837,14 +724,6 @@ test "a cache entry that fails the checks is merged again" with cached.Store = O
 }
 
 // ## Sequences that leave the panel dark
-
-fn refusal_in(reply: Reply) -> (Int, Text, Text) {
-  (reply.status(), reply.text_at("error"), reply.text_at("step"))
-}
-
-fn add_station(admin: TestClient, batch: Int, name: Str = "line 1") -> TestClient {
-  with_key(post_key("admin", post_station(admin, name, batch).int_at("id")))
-}
 
 test "a sleep-in after sleep-out is refused, and doesn't reach the station" {
   with_server(() => {
@@ -973,16 +852,6 @@ test "a dark sequence that's already in the cache is held too" with cached.Store
 }
 
 // ## Vendor pages
-
-// Returns the admin, and a new batch of a model that has the ILI's `page_select`.
-fn set_up_paged_batch(
-  steps: List<Step>,
-  rows: List<RequiredDelay> = timing(),
-) -> (TestClient, Int) {
-  admin = log_in("admin")
-  model = post_model(admin, "ILI", steps, rows, ili_select()).int_at("id")
-  (admin, post_batch(admin, model, "week 1").int_at("id"))
-}
 
 // The routes that give a model's steps and its rows.
 fn replies_about(admin: TestClient, batch: Int) -> List<Reply> {
@@ -1352,20 +1221,6 @@ test "a page_select that's out of range makes no model, and one at the edge does
 
 // ## Batches that start from another's patches
 
-fn post_copy(client: TestClient, model: Int, name: Str, from_batch: Int) -> Reply {
-  body = json.object().put("model_id", model).put("name", name).put("from_batch", from_batch)
-  client.post("/batches", body.finish())
-}
-
-// Returns the admin, and a batch of the sample panel that has two patches.
-fn set_up_patched_batch() -> (TestClient, Int) {
-  (admin, batch) = set_up_batch()
-  noted = json.object().put("note", "warmer gamma").put("edits", [replacing("gamma", new_gamma())])
-  expect admin.post("/batches/{batch}/patches", noted.finish()).status() == 201
-  expect post_patch(admin, batch, [after("gamma", vcom())]).status() == 201
-  (admin, batch)
-}
-
 // The sample panel with its new gamma, then `writes`, and a wait of `ms` after sleep-out.
 fn corrected(writes: [Step], ms: Milliseconds) -> Text {
   ending = [base()[3], delay("wake_wait", ms), base()[5]]
@@ -1675,12 +1530,6 @@ fn add_pump_models(admin: TestClient) -> (Int, Int) {
   (original, add_paged_model(admin, "revised", pump_on_page_4()))
 }
 
-fn add_batch_with(admin: TestClient, model: Int, name: Str, history: [List<Edit>]) -> Int {
-  batch = post_batch(admin, model, name).int_at("id")
-  for edits in history { expect post_patch(admin, batch, edits).status() == 201 }
-  batch
-}
-
 fn batch_count(admin: TestClient, model: Int) -> Int {
   admin.get("/batches?model_id={model}").int_at("items.size")
 }
@@ -1857,37 +1706,6 @@ test "a write that changes page is given before an earlier step that the base ch
 }
 
 // ## Patches that are slow
-
-// Runs `posts` while no patch can be saved, as if each had a large batch to merge. `meanwhile`
-// begins once they've all arrived, and the patches go on when it's done. With `at_lock`, they wait
-// for their model's lock, and other writes to their table go through.
-fn with_patches_blocked(
-  posts: concurrent fn() -> List<Reply>,
-  meanwhile: concurrent fn(),
-  at_lock: Bool = false,
-) -> List<Reply> {
-  var holder = test_db.of_scene()
-  holder.idle_transaction_timeout = none
-  with db.Pool = db.new_pool(), db.Db = holder {
-    (replies, _) = tasks.all(
-      () => {
-        wait(1s)
-        posts()
-      },
-      () => db.transaction_no_retry(tx => {
-        _ = if at_lock {
-          tx.execute_and_count("lock table st_group in share mode")
-        } else {
-          tx.execute_and_count("lock table patch in share mode")
-        }
-
-        wait(5s)
-        meanwhile()
-      }),
-    )
-    replies
-  }
-}
 
 test "a station doesn't wait for a queue of patches to another model" {
   with_server(() => {
