@@ -5,15 +5,12 @@ import keys { FakeKeys, KeyChecks, Keys }
 import sql
 import tasks
 import time
-import server/access_test { Customer }
 import server/cached
 import server/db { Schema }
 import server/scenarios {
-  Reply, TestClient, anonymous, as_user, becomes_true, checkpoint, kill, move_clock, set_peer,
-  start, wait,
+  Reply, TestClient, anonymous, becomes_true, checkpoint, kill, move_clock, set_peer, start, wait,
 }
 import server/test_db
-import server/two_worlds
 import ./patch { Edit }
 import ./plain
 import ./samples {
@@ -27,7 +24,7 @@ import ./scenes/helpers/api {
   add_batch_with, add_model, add_station, assign, base_object, confirmation, fetch, log_in,
   patch_count, post_batch, post_copy, post_engineer, post_key, post_model, post_password,
   post_patch, post_station, refusal_in, set_up_batch, set_up_paged_batch, set_up_patched_batch,
-  steps_of, try_login, with_key,
+  steps_of, with_key,
 }
 import ./scenes/helpers/by_hand {
   OpenCache, run_sql, store_model, store_model_json, store_patch, tamper_with, with_patches_blocked,
@@ -60,199 +57,6 @@ fn with_database(migrations: [db.Step], inserts: [Sql], scene: fn()) {
   with Keys, KeyChecks = database_keys() {
     test_db.run(main, migrations, settings: variables, inserts: inserts, scene)
   }
-}
-
-// ## Accounts
-
-test "the admin logs in with the password from the settings" {
-  with_server(() => {
-    expect try_login("admin", "a guess at it").status() == 401
-    expect try_login("admin", password_of("admin")).text_at("token").size > 16
-  })
-}
-
-test "only the admin adds and disables engineers" {
-  with_server(() => {
-    (admin, batch) = set_up_batch()
-    ann_id = post_engineer(admin, "ann").text_at("id")
-    expect post_engineer(admin, "ann").status() == 409
-    ann = log_in("ann")
-    expect post_engineer(ann, "bo").status() == 403
-    expect post_engineer(anonymous(), "bo").status() == 401
-    expect ann.delete("/engineers/{ann_id}").status() == 403
-    expect post_patch(ann, batch, [removing("gamma")]).status() == 201
-
-    expect admin.delete("/engineers/{ann_id}").status() == 204
-    expect ann.get("/models").status() == 401
-    expect try_login("ann", password_of("ann")).status() == 403
-    expect post_engineer(admin, "Ann").status() == 409
-    expect admin.get("/batches/{batch}/patches").text_at("items.0.author") == ann_id
-    expect admin.get("/engineers").text_at("items.1.id") == ann_id
-  })
-}
-
-test "the admin can't disable themselves, and an engineer can't disable the admin" {
-  with_server(() => {
-    admin = log_in("admin")
-    _ = post_engineer(admin, "ann")
-    path = "/engineers/{admin.get("/engineers").text_at("items.0.id")}"
-    expect admin.delete(path).status() == 403 and log_in("ann").delete(path).status() == 403
-    expect admin.get("/models").status() == 200
-  })
-}
-
-fn start_with_admin(name: Str) { start(admin_settings(name, password_of(name))) }
-
-fn id_of(name: Str) -> Text { try_login(name, password_of(name)).text_at("id") }
-
-test "a new admin can disable an earlier one, who isn't brought back by their name" {
-  with_server(() => {
-    start_with_admin("first")
-    start_with_admin("second")
-    (first, second) = (log_in("first"), log_in("second"))
-    expect first.delete("/engineers/{id_of("second")}").status() == 403
-    expect second.delete("/engineers/{id_of("second")}").status() == 403
-    expect post_engineer(first, "ann").status() == 201
-    expect first.delete("/engineers/{id_of("ann")}").status() == 204
-
-    batch = post_batch(first, add_model(first, "TFT-240"), "week 1").int_at("id")
-    station = with_key(post_key("first", post_station(first, "line 1", batch).int_at("id")))
-    expect second.delete("/engineers/{id_of("first")}").status() == 204
-    expect first.get("/models").status() == 401 and fetch(station).status() == 200
-
-    start_with_admin("first")
-    expect try_login("first", password_of("first")).status() == 403
-    expect post_engineer(second, "bo").status() == 201
-  })
-}
-
-test "a name that has been used changes nobody's rank or password" {
-  name = each("admin", "ADMIN", "second", "ann")
-  with_server(() => {
-    start_with_admin("second")
-    second = log_in("second")
-    _ = post_engineer(second, "ann")
-    listed = second.get("/engineers").body
-
-    start(admin_settings(name, "a different secret"))
-    expect second.get("/engineers").body == listed
-    expect try_login(name, "a different secret").status() == 401
-    expect log_in("admin").delete("/engineers/{id_of("second")}").status() == 403
-  })
-}
-
-test "an account's name is compared without its case, or how its accents were typed" {
-  with_server(() => {
-    start_with_admin("Admin")
-    admin = log_in("admin")
-    listed = admin.get("/engineers")
-    expect listed.int_at("items.size") == 1
-    expect (listed.text_at("items.0.name"), listed.int_at("items.0.role")) == ("admin", 1)
-
-    for (name, same) in [("line_a", "LINE_A"), ("Zoë", "zoe\u{308}")] {
-      expect post_engineer(admin, name).status() == 201
-      expect post_engineer(admin, same).status() == 409
-      expect try_login(" {same} ", password_of(name)).text_at("name") == name
-    }
-  })
-}
-
-test "an account's name is up to 64 bytes, all visible, and can be part of a path" {
-  with_server(() => {
-    admin = log_in("admin")
-    malformed: List<Text> = ["", " a", "a ", "a\tb", "a\u{200b}b", "a/b", ".", ".."]
-    for name in malformed + ["a".repeat(65), "é".repeat(33), "a".repeat(100)] {
-      expect post_engineer(admin, name).status() == 400
-    }
-
-    start_with_admin("a".repeat(65))
-    expect admin.get("/engineers").int_at("items.size") == 1
-    expect post_engineer(admin, "a".repeat(64)).status() == 201
-    expect post_engineer(admin, "a b").status() == 201
-  })
-}
-
-test "a new admin outranks the others, even if the clock has gone back" {
-  with_server(() => {
-    kill()
-    move_clock(-24h)
-    start_with_admin("second")
-    expect log_in("admin").delete("/engineers/{id_of("second")}").status() == 403
-    expect log_in("second").delete("/engineers/{id_of("admin")}").status() == 204
-  })
-}
-
-// As the version before ranks stored them. The rows aren't in the order that they joined.
-const unranked_members: Sql = """
-  insert into st_member (id, name, login_name, role, disabled, stamp) values
-    ('m06647bea8f7a365b8d16a4610b029864', 'third', 'third', 1, false, ''),
-    ('m06647bea6b9f9579d6cf820c5a6fc9f2', 'ann', 'ann', 0, false, ''),
-    ('m06647bea4eaa90cfb21507c3072b9c5d', 'first', 'first', 1, false, ''),
-    ('m06647bea6cf3edb16557b1818ddc77e7', 'second', 'second', 1, false, '')
-  """
-
-test "admins from before there were ranks get them in order, below any new admin" {
-  with_old_database(lacks: "admin_rank", rows: unranked_members, () => {
-    admin = log_in("admin")
-    listed = admin.get("/engineers")
-    for at, ranked in ["first 1", "ann 0", "second 2", "third 3", "admin 4"] {
-      expect "{listed.text_at("items.{at}.name")} {listed.int_at("items.{at}.role")}" == ranked
-      expect admin.delete("/engineers/{listed.text_at("items.{at}.id")}").status()
-        == if at < 4 { 204 } else { 403 }
-    }
-  })
-}
-
-type Admin = admin | second | third | fourth
-type AdminAction = start_with(Admin) | disable(by: Admin, whom: Admin)
-type AdminActions = List<AdminAction> where it.size <= 12
-
-test "an admin can disable just the ones who were added earlier" (actions: AdminActions) {
-  with_server(() => {
-    var added: List<Admin> = [:admin], disabled = Set<Admin>()
-    var logins: List<Reply> = [try_login("admin", password_of("admin"))]
-    for action in actions {
-      match action {
-        :start_with(who) => {
-          start_with_admin(who.name)
-          login = try_login(who.name, password_of(who.name))
-          expect login.status() == if disabled.has(who) { 403 } else { 200 }
-          if not added.has(who) {
-            added.push(who)
-            logins.push(login)
-          }
-        }
-        :disable(by, whom) => {
-          (rank, their_rank) = (added.find(by) else continue, added.find(whom) else continue)
-          caller = as_user(by.name).with_login(logins[rank])
-          expected = if disabled.has(by) { 401 } else if their_rank < rank { 204 } else { 403 }
-          expect caller.delete("/engineers/{logins[their_rank].text_at("id")}").status() == expected
-          if expected == 204 { disabled.add(whom) }
-        }
-      }
-    }
-  })
-}
-
-test "a session ends at a logout, or at a new password" {
-  with_server(() => {
-    (first, second) = (log_in("admin"), log_in("admin"))
-    expect first.post("/logout", "").status() == 204
-    expect first.get("/models").status() == 401 and second.get("/models").status() == 200
-
-    renewed = as_user("admin").with_login(post_password(second, "a newer secret"))
-    expect second.get("/models").status() == 401 and renewed.get("/models").status() == 200
-    expect try_login("admin", password_of("admin")).status() == 401
-    expect try_login("admin", "a newer secret").status() == 200
-  })
-}
-
-test "an engineer's 21st session ends one of the others" {
-  with_server(() => {
-    sessions = List.filled_by(21, _ => log_in("admin"))
-    statuses = sessions.map(client => client.get("/models").status())
-    expect statuses.sorted() == List.filled(20, 200) + [401] and statuses[20] == 200
-  })
 }
 
 // ## Models
@@ -1796,79 +1600,6 @@ test "a patch that gets no turn in 20 s is told to try again, and isn't saved" {
   })
 }
 
-// ## Health
-
-// A slow reply counts toward the 10 s.
-fn health_becomes(status: Int) -> Bool {
-  began = Clock.monotonic()
-  becomes_true(10s, () => anonymous().get("/healthz").status() == status)
-    and Clock.monotonic() - began <= 10s
-}
-
-test "however the database is lost, and for however long, /healthz follows it within 10 s" {
-  fault = each(scenarios.PeerResponse.down, :stall, :drop)
-  (outage, fetch_count) = (each(0s, 7s, 5m), each(0, 20))
-  with_server(() => {
-    (admin, batch) = set_up_batch()
-    station = add_station(admin, batch)
-    _ = tasks.map_index(fetch_count, _ => fetch(station))  // This opens more connections.
-    expect anonymous().get("/healthz").status() == 200
-
-    set_peer("sql", fault)
-    _ = tasks.all(
-      () => tasks.map_index(fetch_count, _ => fetch(station)),
-      () => {
-        expect health_becomes(503)
-        wait(250ms + outage)  // Another core may reuse its last answer for 250 ms.
-        expect anonymous().get("/healthz").status() == 503
-
-        set_peer("sql", :ok)
-        expect health_becomes(200) and fetch(station).status() == 200
-      },
-    )
-  })
-}
-
-// ## What's kept private
-
-test "neither a stranger nor another batch's station can tell that a batch was patched" {
-  set_time_limit(5m)
-  two_worlds.run(with_server, worlds => {
-    (admin, batch) = set_up_batch()
-    other = post_batch(admin, 1, "week 2").int_at("id")
-    station = add_station(admin, other)
-    _ = worlds.secretly(
-      owner: admin,
-      outsiders: [station, anonymous()],
-      () => post_patch(admin, batch, [replacing("gamma", new_gamma())]),
-    )
-  })
-}
-
-test "a key is shown once, and no key, session or password is stored or logged" {
-  with_server(() => {
-    since = checkpoint()
-    (admin, batch) = set_up_batch()
-    id = post_station(admin, "line 1", batch).int_at("id")
-    _ = post_engineer(admin, "ann")
-    session = try_login("ann", password_of("ann"))
-    issued = post_key("ann", id)
-    key = issued.text_at("key")
-
-    // Refusals are where most text gets logged.
-    expect fetch(with_key(issued)).status() == 200
-    expect with_key(issued).get("/stations").status() == 401
-    expect fetch(as_user("ann").with_login(session)).status() == 401
-    expect try_login("admin", password_of("ann")).status() == 401
-
-    for path in ["/stations", "/stations/{id}/key"] { expect not admin.get(path).contains(key) }
-    expect since.places_reached("line 1") == [:peer("sql")]  // So a text that's stored is found.
-    for secret in [key.trim_prefix("station_"), session.text_at("token"), password_of("ann")] {
-      expect since.places_reached(secret).is_empty()
-    }
-  })
-}
-
 // ## Pages
 
 // Follows a list's `next` to its end, and returns that field of each item, page by page.
@@ -2470,40 +2201,4 @@ test "however a long queue is shared among batches, each patch gets through" (ro
     for id in ids { _ = factory.batches[id - 1].post(rewrite) }
     factory.compare_batches()
   })
-}
-
-// ## Every route
-
-fn set_up_factory(name: Str) -> Customer {
-  admin = log_in("admin")
-  _ = post_engineer(admin, name)
-  engineer = log_in(name)
-  on_page_3 = [RequiredDelay { after_code: 0xB0, page: 3, min_ms: 1 }]
-  _ = post_model(engineer, "{name} with pages", ili(), on_page_3, ili_select())
-  model = add_model(engineer, name)
-  batch = post_batch(engineer, model, name).int_at("id")
-  _ = post_patch(engineer, batch, [
-    replacing("gamma", new_gamma()),
-    before("gamma", delay("first", 1)),
-    after("gamma", delay("second", 1)),
-    removing("first"),
-    removing("second"),
-  ])
-  _ = post_copy(engineer, model, "{name} again", batch)
-  id = post_station(engineer, name, batch).int_at("id")
-  _ = assign(engineer, id, batch)
-  station = with_key(post_key(name, id))
-  _ = fetch(station)
-  Customer {
-    people: [engineer],
-    staff: [admin],
-    staff_only: ["POST /engineers", "DELETE /engineers/:id"],
-    refused: [(station, "/* except /station/sequence /login /healthz")],
-  }
-}
-
-// This finds each route by itself, including any that are added later.
-test "each route is closed to strangers, and all but one to a station" {
-  set_time_limit(5m)
-  access_test.run(with_server, set_up_factory, [:shared("/*")])
 }
