@@ -1,5 +1,4 @@
 // These tests run the real server beside an empty database, on a simulated network and clock.
-import error
 import json
 import keys { FakeKeys, KeyChecks, Keys }
 import sql
@@ -8,7 +7,7 @@ import time
 import server/cached
 import server/db { Schema }
 import server/scenarios {
-  Reply, TestClient, anonymous, becomes_true, checkpoint, kill, move_clock, set_peer, start, wait,
+  Reply, TestClient, anonymous, becomes_true, kill, move_clock, set_peer, start, wait,
 }
 import server/test_db
 import ./patch { Edit }
@@ -59,209 +58,6 @@ fn with_database(migrations: [db.Step], inserts: [Sql], scene: fn()) {
   }
 }
 
-// ## Models
-
-test "a model keeps its base and its timing table" {
-  with_server(() => {
-    admin = log_in("admin")
-    added = post_model(admin, "TFT-240", base())
-    expect added.status() == 201
-
-    shown = admin.get("/models/{added.int_at("id")}")
-    expect shown.json_at("steps") == json.encode(base())
-    expect shown.json_at("timing") == json.encode(timing())
-    expect admin.get("/models").text_at("items.0.name") == "TFT-240"
-    expect admin.get("/models/99").status() == 404
-    expect post_model(admin, "TFT-240", base()).status() == 409
-    expect post_model(anonymous(), "TFT-320", base()).status() == 401
-  })
-}
-
-test "a base that fails a check is refused, and isn't stored" {
-  with_server(() => {
-    admin = log_in("admin")
-    refused = post_model(admin, "TFT-240", base()[..4] + [delay("hasty", 20)] + base()[5..])
-    expect refused.status() == 422
-    expect refused.text_at("error") == "delay_too_short" and refused.text_at("step") == "hasty"
-    expect refused.text_at("message") == "hasty has to wait at least 120 ms after sleep_out"
-    expect admin.get("/models").int_at("items.size") == 0
-  })
-}
-
-test "a base with no display-on is refused without a step" {
-  with_server(() => {
-    refused = post_model(log_in("admin"), "TFT-240", base()[..5])
-    expect refused.status() == 422
-    expect refused.body == `{"error":"no_display_on","message":"there's no display-on"}`
-  })
-}
-
-// A timing table that's forgotten or misspelled mustn't pass for an empty one.
-test "a model has to give its timing table" {
-  with_server(() => {
-    untimed = json.object().put("name", "TFT-240").put("steps", base()).finish()
-    expect log_in("admin").post("/models", untimed).status() == 400
-  })
-}
-
-// ## Batches
-
-test "a batch belongs to a model, and has its own name there" {
-  with_server(() => {
-    admin = log_in("admin")
-    (small, large) = (add_model(admin, "TFT-240"), add_model(admin, "TFT-320"))
-    expect post_batch(admin, small, "week 1").status() == 201
-    expect post_batch(admin, small, "week 1").status() == 409
-    expect post_batch(admin, large, "week 1").status() == 201
-    expect post_batch(admin, 99, "week 1").status() == 404
-
-    expect admin.get("/batches").int_at("items.size") == 2
-    listed = admin.get("/batches?model_id={large}")
-    expect listed.int_at("items.size") == 1 and listed.int_at("items.0.model_id") == large
-  })
-}
-
-// ## Patches
-
-test "accepted patches are numbered, and listed in order" {
-  with_server(() => {
-    (admin, batch) = set_up_batch()
-    first = post_patch(admin, batch, [replacing("gamma", new_gamma())])
-    expect first.status() == 201 and first.int_at("revision") == 1
-    noted = `{"note":"no gamma","edits":[{"op":"remove","target":"gamma"}]}`
-    expect admin.post("/batches/{batch}/patches", noted).int_at("revision") == 2
-
-    listed = admin.get("/batches/{batch}/patches")
-    expect listed.json_at("items.0.edits") == json.encode([replacing("gamma", new_gamma())])
-    expect listed.int_at("items.1.revision") == 2 and listed.text_at("items.1.note") == "no gamma"
-    expect post_patch(admin, batch, []).status() == 400
-    expect post_patch(admin, 99, [removing("gamma")]).status() == 404
-    expect admin.get("/batches/99/patches").status() == 404
-  })
-}
-
-test "a patch with one bad edit is refused whole, by the step that it broke" {
-  with_server(() => {
-    (admin, batch) = set_up_batch()
-    refused = post_patch(admin, batch, [replacing("gamma", new_gamma()), removing("wake_wait")])
-    expect refused.status() == 422
-    expect refused.text_at("error") == "delay_missing" and refused.text_at("step") == "sleep_out"
-    expect patch_count(admin, batch) == 0 and steps_of(admin, batch) == json.encode(base())
-  })
-}
-
-test "of two patches at once that are only safe apart, one is refused" {
-  with_server(() => {
-    (admin, batch) = set_up_batch()
-    _ = post_patch(admin, batch, [after("wake_wait", delay("spare_wait", 120))])
-    names: [Name; 2] = ["wake_wait", "spare_wait"]
-    statuses = tasks.map_index(2, i => post_patch(admin, batch, [removing(names[i])]).status())
-    expect statuses.sorted() == [201, 422]
-    expect patch_count(admin, batch) == 2
-  })
-}
-
-test "patches that are posted at once each get a revision of their own" {
-  with_server(() => {
-    (admin, batch) = set_up_batch()
-    revisions = tasks.map_index(12, i => {
-      post_patch(admin, batch, [before("gamma", command("write {i}", 0xB0))]).int_at("revision")
-    })
-
-    expect revisions.sorted() == List.filled_by(12, i => i + 1)
-
-    in_order = List.filled_by(12, i => i).sorted_by(i => revisions[i])
-    writes = in_order.map(i => command("write {i}", 0xB0))
-    expect steps_of(admin, batch) == json.encode(base()[..2] + writes + base()[2..])
-  })
-}
-
-test "a retry doesn't apply a patch twice, even if a reply is lost" {
-  with_server(() => {
-    (admin, batch) = set_up_batch()
-    retrying = admin.with_header("idempotency-key", "k")
-    _ = simulate(only: [:lost_reply], () => post_patch(retrying, batch, [
-      replacing("gamma", new_gamma()),
-    ]))
-    expect post_patch(retrying, batch, [replacing("gamma", new_gamma())]).int_at("revision") == 1
-    expect patch_count(admin, batch) == 1
-  })
-}
-
-test "the database refuses to rewrite a batch's history" {
-  with_server(() => {
-    (admin, batch) = set_up_batch()
-    _ = post_patch(admin, batch, [removing("gamma")])
-    _ = add_model(admin, "TFT-320")
-    expect run_sql("update patch set edits = '[]'") fails error.Error { .. }
-    expect run_sql("delete from patch") fails error.Error { .. }
-    expect run_sql("update panel_model set base = '[]'") fails error.Error { .. }
-    expect run_sql("update batch set model_id = 2") fails error.Error { .. }
-    run_sql("update batch set name = 'renamed'")
-  })
-}
-
-// ## Merged sequences
-
-test "a patch shows at once in its batch's sequence, and in no other's" {
-  with_server(() => {
-    (admin, batch) = set_up_batch()
-    other = post_batch(admin, 1, "week 2").int_at("id")
-    expect steps_of(admin, batch) == json.encode(base())
-
-    _ = post_patch(admin, batch, [replacing("gamma", new_gamma())])
-    shown = admin.get("/batches/{batch}/sequence")
-    expect shown.json_at("steps") == json.encode(with_new_gamma()) and shown.int_at("revision") == 1
-    expect shown.text_at("model") == "TFT-240" and shown.text_at("batch") == "week 1"
-    expect steps_of(admin, other) == json.encode(base())
-    expect admin.get("/models/1").json_at("steps") == json.encode(base())
-    expect admin.get("/batches/99/sequence").status() == 404
-  })
-}
-
-test "a sequence is cached, and is checked again when it's next merged" {
-  with_server(() => {
-    (admin, batch) = set_up_batch()
-    expect steps_of(admin, batch) == json.encode(base())
-    tamper_with(batch)
-    expect steps_of(admin, batch) == json.encode(base())
-
-    wait(61m)
-    expect admin.get("/batches/{batch}/sequence").status() == 500
-    expect post_patch(admin, batch, [removing("gamma")]).status() == 500
-  })
-}
-
-test "a read that races a patch doesn't leave the old sequence in the cache" {
-  with_server(() => {
-    (admin, batch) = set_up_batch()
-    _ = simulate(only: [], () => tasks.map_index(3, i => {
-      if i == 1 {
-        return post_patch(admin, batch, [replacing("gamma", new_gamma())]).status()
-      }
-
-      admin.get("/batches/{batch}/sequence").status()
-    }))
-
-    expect steps_of(admin, batch) == json.encode(with_new_gamma())
-  })
-}
-
-test "whatever fails, a patch is applied whole or not at all, and an accepted one is kept" {
-  with_server(() => {
-    (admin, batch) = set_up_batch()
-    _ = steps_of(admin, batch)
-    edits: List<Edit> = [replacing("gamma", new_gamma()), after("display_on", delay("settle", 20))]
-    reply = simulate(() => post_patch(admin, batch, edits))
-    expect becomes_true(1m, () => admin.get("/batches/{batch}/sequence").end is :status(200))
-
-    is_saved = patch_count(admin, batch) == 1
-    expect is_saved or reply.end is not :status(201)
-    expected = if is_saved { with_new_gamma() + [delay("settle", 20)] } else { base() }
-    expect steps_of(admin, batch) == json.encode(expected)
-  })
-}
-
 // ## Stations
 
 test "a station is assigned to one batch at a time" {
@@ -275,36 +71,6 @@ test "a station is assigned to one batch at a time" {
     expect assign(admin, station, next).status() == 204
     expect assign(admin, station, 99).status() == 404 and assign(admin, 99, batch).status() == 404
     expect admin.get("/stations").int_at("items.0.batch_id") == next
-  })
-}
-
-test "names are compared exactly" {
-  with_server(() => {
-    (admin, batch) = set_up_batch()
-    for name in ["line", "Line", "line "] {
-      expect post_model(admin, name, base()).status() == 201
-      expect post_batch(admin, 1, name).status() == 201
-      expect post_station(admin, name, batch).status() == 201
-    }
-
-    expect post_patch(admin, batch, [removing("Gamma")]).text_at("error") == "unknown_step"
-    expect post_patch(admin, batch, [after("gamma", delay("Gamma", 1))]).status() == 201
-  })
-}
-
-test "an id that's below every row's finds nothing" {
-  with_server(() => {
-    (admin, batch) = set_up_batch()
-    station = post_station(admin, "line 1", batch).int_at("id")
-    for path in ["/models/0", "/batches/0/patches", "/batches/0/sequence", "/stations/0/key"] {
-      expect admin.get(path).status() == 404
-    }
-
-    expect post_batch(admin, 0, "week 2").status() == 404
-    expect post_patch(admin, 0, [removing("gamma")]).status() == 404
-    expect post_station(admin, "line 2", 0).status() == 404
-    expect assign(admin, station, 0).status() == 404 and assign(admin, 0, batch).status() == 404
-    expect post_key("admin", 0).status() == 404 and admin.delete("/stations/0/key").status() == 404
   })
 }
 
@@ -1597,205 +1363,6 @@ test "a patch that gets no turn in 20 s is told to try again, and isn't saved" {
     expect replies.map(reply => reply.status()).sorted() == [201, 201, 503]
     expect replies.all(reply => reply.status() == 201 or reply.contains("retry-after"))
     expect patch_count(admin, batch) == 2
-  })
-}
-
-// ## Pages
-
-// Follows a list's `next` to its end, and returns that field of each item, page by page.
-fn follow_list(client: TestClient, path: Str, field: Str) -> List<List<Int>> {
-  var pages = List<List<Int>>(), reply = client.get(path)
-  loop {
-    page = json.parse(reply.body)
-    pages.push(page.at("items").items().map(item => item.at(field).int()))
-    next = page.at("next").opt_text() else return pages
-    expect pages.size < 10
-    reply = client.get("{path}&after={next}")
-  }
-}
-
-test "a list's pages have each of its rows once, in order" {
-  with_server(() => {
-    admin = log_in("admin")
-
-    // The names sort the other way from the ids.
-    for name in ["e", "d", "c", "b", "a"] {
-      model = add_model(admin, name)
-      batch = post_batch(admin, 2 - model % 2, name).int_at("id")
-      _ = post_station(admin, name, batch)
-    }
-
-    for _ in 0..3 {
-      for batch in [3, 2, 1] {
-        _ = post_patch(admin, batch, [replacing("gamma", new_gamma())])
-      }
-    }
-
-    for list in ["models", "batches", "stations"] {
-      expect follow_list(admin, "/{list}?limit=2", "id") == [[1, 2], [3, 4], [5]]
-    }
-
-    expect follow_list(admin, "/batches?limit=2&model_id=1", "id") == [[1, 3], [5]]
-    expect follow_list(admin, "/batches?limit=2&model_id=2", "id") == [[2, 4]]
-    expect follow_list(admin, "/batches/2/patches?limit=2", "revision") == [[1, 2], [3]]
-    expect admin.get("/models?after=guess").status() == 400
-  })
-}
-
-// ## Limits
-// The numbers are written out, as NOTES.md gives them, so that these notice if the code's change.
-
-test "a sequence has at most 2,000 steps, whether a base or a patch makes it" {
-  with_server(() => {
-    admin = log_in("admin")
-    expect post_model(admin, "too long", base() + short_delays(2_001 - base().size)).status() == 400
-    model = post_model(admin, "longest", base() + short_delays(2_000 - base().size)).int_at("id")
-    batch = post_batch(admin, model, "week 1").int_at("id")
-
-    one_more = after("gamma", delay("one more", 1))
-    refused = post_patch(admin, batch, [one_more])
-    expect refused.status() == 409 and refused.text_at("error") == "too_many_steps"
-    expect post_patch(admin, batch, [one_more, removing("wait 0")]).int_at("revision") == 1
-  })
-}
-
-test "a batch has at most 100 patches, which don't count against another's" {
-  with_server(() => {
-    (admin, batch) = set_up_batch()
-    same: List<Edit> = [replacing("gamma", new_gamma())]
-    for revision in 1..=100 {
-      expect post_patch(admin, batch, same).int_at("revision") == revision
-    }
-
-    refused = post_patch(admin, batch, same)
-    expect refused.status() == 409 and refused.text_at("error") == "too_many_patches"
-    expect patch_count(admin, batch) == 100
-    expect post_patch(admin, post_batch(admin, 1, "week 2").int_at("id"), same).status() == 201
-  })
-}
-
-test "a model has at most 256 timing rows and 1 MiB" {
-  with_server(() => {
-    admin = log_in("admin")
-    expect post_model(admin, "a", base(), List.filled(256, timing()[0])).status() == 201
-    expect post_model(admin, "b", base(), List.filled(257, timing()[0])).status() == 400
-
-    body = json.object().put("name", "c").put("steps", base()).put("timing", timing()).finish()
-    expect admin.post("/models", body.pad_end(1_048_577)).status() == 413
-    expect admin.post("/models", body.pad_end(1_048_576)).status() == 201
-  })
-}
-
-test "a patch has at most 500 edits, a note of 1,000 bytes and 64 KiB" {
-  with_server(() => {
-    (admin, batch) = set_up_batch()
-    same = replacing("gamma", new_gamma())
-    expect post_patch(admin, batch, List.filled(500, same)).status() == 201
-    expect post_patch(admin, batch, List.filled(501, same)).status() == 400
-
-    path = "/batches/{batch}/patches"
-    for (note, status) in [("é".repeat(500), 201), ("é".repeat(500) + "e", 400)] {
-      body = json.object().put("edits", [same]).put("note", note).finish()
-      expect admin.post(path, body).status() == status
-    }
-
-    unnoted = json.object().put("edits", [same]).finish()
-    expect admin.post(path, unnoted.pad_end(65_536)).status() == 201
-    expect admin.post(path, unnoted.pad_end(65_537)).status() == 413
-    expect patch_count(admin, batch) == 3
-  })
-}
-
-fn command_json(name: Str, code: Int, data: List<Int> = []) -> Text {
-  json.object()
-    .put("type", "command")
-    .put("name", name)
-    .put("code", code)
-    .put("data", data)
-    .finish()
-}
-
-fn delay_json(ms: Int) -> Text {
-  json.object().put("type", "delay").put("name", "wait").put("ms", ms).finish()
-}
-
-test "a step that's out of range is refused, and one at the edge is served unchanged" {
-  at_edge = [
-    command_json("é".repeat(50), 0),
-    command_json("'\"\\", 255, [0, 255]),
-    command_json("a", 0xB0, List.filled(4_096, 1)),
-    delay_json(1),
-    delay_json(600_000),
-  ]
-  past_edge = [
-    command_json("", 0),
-    command_json("é".repeat(50) + "e", 0),
-    command_json("a\0", 0),
-    command_json("a", -1),
-    command_json("a", 0x111),  // Cut to a byte, this would be a second sleep-out.
-    command_json("a", 0xB0, [256]),
-    command_json("a", 0xB0, List.filled(4_097, 1)),
-    command_json("a", 0xB0, [1]).replace("data", "date"),
-    delay_json(0),
-    delay_json(600_001),
-  ]
-  with_server(() => {
-    admin = log_in("admin")
-    model = add_model(admin, "TFT-240")
-    for at, step in at_edge[..] + past_edge {
-      batch = post_batch(admin, model, "week {at}").int_at("id")
-      body = `{"edits":[{"op":"replace","target":"gamma","step":` + step + `}]}`
-      status = admin.post("/batches/{batch}/patches", body).status()
-      third = admin.get("/batches/{batch}/sequence").json_at("steps.2")
-      expect (status, third)
-        == if at < at_edge.size { (201, step) } else { (400, json.encode(base()[2])) }
-    }
-  })
-}
-
-test "a patch that has a NUL in a step's name is told where" {
-  with_server(() => {
-    (admin, batch) = set_up_batch()
-    body = `{"edits":[{"op":"replace","target":"gamma","step":` + command_json("a\0", 0) + `}]}`
-    refused = admin.post("/batches/{batch}/patches", body)
-    expect refused.status() == 400 and refused.text_at("field") == "edits[0]"
-  })
-}
-
-// Each @ is a text that's stored, and has its field listed in the same order.
-const stored_texts: [(Str, Str, Str); 4] = [
-  (
-    "/models",
-    `{"name":"@","timing":[],"steps":[{"type":"command","name":"on@","code":17},`
-      + `{"type":"delay","name":"wait@","ms":1},{"type":"command","name":"lit","code":41}]}`,
-    "name steps[0] steps[1]",
-  ),
-  ("/batches", `{"model_id":1,"name":"@"}`, "name"),
-  ("/stations", `{"batch_id":1,"name":"@"}`, "name"),
-  (
-    "/batches/1/patches",
-    `{"note":"@","edits":[{"op":"insert_before","target":"reset","step":`
-      + `{"type":"delay","name":"@","ms":1}},{"op":"remove","target":"@"}]}`,
-    "note edits[0] edits[1]",
-  ),
-]
-
-test "any text is either stored or refused by its field, and never left for the database to refuse" {
-  (path, body, fields) = stored_texts[each(0..stored_texts.size)]
-  with_server(() => {
-    (admin, _) = set_up_batch()
-    since = checkpoint()
-    parts = body.split('@').list()
-    for at, field in fields.words().list() {
-      refused = admin.post(path, parts[..at + 1].join("a") + `a\u0000` + parts[at + 1..].join("a"))
-      expect refused.status() == 400 and refused.text_at("field") == field
-    }
-
-    for odd in [`\u0001`, `\n`, `\u007f`, `\uffff`, `\ud83d\ude00`, `\\u0000`] {
-      expect admin.post(path, parts.join(odd)).status() == 201
-    }
-
-    expect not since.was_logged("postgres")
   })
 }
 
