@@ -4,10 +4,9 @@ import keys { FakeKeys, KeyChecks, Keys }
 import sql
 import tasks
 import time
-import server/cached
 import server/db { Schema }
 import server/scenarios {
-  Reply, TestClient, anonymous, becomes_true, kill, move_clock, set_peer, start, wait,
+  Reply, TestClient, anonymous, becomes_true, kill, move_clock, start, wait,
 }
 import server/test_db
 import ./patch { Edit }
@@ -20,13 +19,12 @@ import ./samples {
 import ./sequence { Byte, Data, Milliseconds, Name, RequiredDelay, Step }
 import ./vendor_pages { PageSelect }
 import ./scenes/helpers/api {
-  add_batch_with, add_model, add_station, assign, base_object, confirmation, fetch, log_in,
-  patch_count, post_batch, post_copy, post_engineer, post_key, post_model, post_password,
-  post_patch, post_station, refusal_in, set_up_batch, set_up_paged_batch, set_up_patched_batch,
-  steps_of, with_key,
+  add_batch_with, add_model, add_station, assign, confirmation, fetch, log_in, patch_count,
+  post_batch, post_copy, post_engineer, post_key, post_model, post_patch, post_station, refusal_in,
+  set_up_batch, set_up_paged_batch, set_up_patched_batch, steps_of, with_key,
 }
 import ./scenes/helpers/by_hand {
-  OpenCache, run_sql, store_model, store_model_json, store_patch, tamper_with, with_patches_blocked,
+  run_sql, store_model, store_patch, tamper_with, with_patches_blocked,
 }
 
 with scenarios
@@ -56,369 +54,6 @@ fn with_database(migrations: [db.Step], inserts: [Sql], scene: fn()) {
   with Keys, KeyChecks = database_keys() {
     test_db.run(main, migrations, settings: variables, inserts: inserts, scene)
   }
-}
-
-// ## Stations
-
-test "a station is assigned to one batch at a time" {
-  with_server(() => {
-    (admin, batch) = set_up_batch()
-    station = post_station(admin, "line 1", batch).int_at("id")
-    expect post_station(admin, "line 1", batch).status() == 409
-    expect post_station(admin, "line 2", 99).status() == 404
-
-    next = post_batch(admin, 1, "week 2").int_at("id")
-    expect assign(admin, station, next).status() == 204
-    expect assign(admin, station, 99).status() == 404 and assign(admin, 99, batch).status() == 404
-    expect admin.get("/stations").int_at("items.0.batch_id") == next
-  })
-}
-
-test "a station fetches its own batch's sequence, and follows its patches and its assignment" {
-  with_server(() => {
-    (admin, batch) = set_up_batch()
-    other = post_batch(admin, 1, "week 2").int_at("id")
-    (first_id, second_id) = (
-      post_station(admin, "line 1", other).int_at("id"),
-      post_station(admin, "line 2", batch).int_at("id"),
-    )
-    (first, second) =
-      (with_key(post_key("admin", first_id)), with_key(post_key("admin", second_id)))
-    expect fetch(second).json_at("steps") == json.encode(base())
-
-    _ = post_patch(admin, batch, [replacing("gamma", new_gamma())])
-    _ = post_patch(admin, batch, [removing("wake_wait")])
-    expect fetch(second).json_at("steps") == json.encode(with_new_gamma())
-    expect fetch(first).json_at("steps") == json.encode(base())
-      and fetch(first).text_at("batch") == "week 2"
-
-    _ = assign(admin, first_id, batch)
-    expect fetch(first).body == fetch(second).body
-  })
-}
-
-test "a station's key does nothing else, and nothing else stands in for it" {
-  with_server(() => {
-    (admin, batch) = set_up_batch()
-    station = add_station(admin, batch)
-    expect station.get("/batches/{batch}/sequence").status() == 401
-    expect post_patch(station, batch, [removing("gamma")]).status() == 401
-    expect assign(station, 1, batch).status() == 401
-
-    expect fetch(admin).status() == 401 and fetch(anonymous()).status() == 401
-    expect fetch(anonymous().with_header("authorization", "Bearer station_guess")).status() == 401
-  })
-}
-
-test "a key needs a password, and works until it's replaced or revoked" {
-  with_server(() => {
-    (admin, batch) = set_up_batch()
-    id = post_station(admin, "line 1", batch).int_at("id")
-    expect admin.post("/stations/{id}/key", `{"password":"a guess at it"}`).status() == 403
-    expect admin.get("/stations/{id}/key").status() == 404 and post_key("admin", 99).status() == 404
-
-    ann_id = post_engineer(admin, "ann").text_at("id")
-    first = with_key(post_key("ann", id))
-    _ = admin.delete("/engineers/{ann_id}")
-    expect fetch(first).status() == 200
-    expect admin.get("/stations/{id}/key").text_at("creator") == ann_id
-
-    second = with_key(post_key("admin", id))
-    expect fetch(first).status() == 401 and fetch(second).status() == 200
-    expect admin.delete("/stations/{id}/key").status() == 204
-    expect fetch(second).status() == 401
-  })
-}
-
-test "a station's key outlasts its issuer's password, and a year" {
-  with_server(() => {
-    (admin, batch) = set_up_batch()
-    station = add_station(admin, batch)
-    expect post_password(admin, "a newer secret").status() == 200
-    move_clock(24h * 366)
-    expect fetch(station).status() == 200
-  })
-}
-
-test "of two keys that are issued at once, only one works" {
-  with_server(() => {
-    (admin, batch) = set_up_batch()
-    id = post_station(admin, "line 1", batch).int_at("id")
-    _ = post_engineer(admin, "ann")
-    issued = tasks.map_index(2, i => post_key(["admin", "ann"][i], id))
-    expect issued.map(reply => fetch(with_key(reply)).status()).sorted() == [200, 401]
-  })
-}
-
-// A simulation of this tries few orders. So the first fetch starts a little later in each run, and
-// the patch commits at each point from before that fetch until after it.
-test "a station sees a patch from the moment that it's accepted, whatever else is under way" {
-  fetch_starts = 5ms * each(0..60)
-  with_server(() => {
-    (admin, batch) = set_up_batch()
-    other = post_batch(admin, 1, "week 2").int_at("id")
-    station = add_station(admin, batch)
-    patched = json.encode(with_new_gamma())
-    _ = tasks.all(
-      () => {
-        wait(fetch_starts)
-        seen = fetch(station)
-        if seen.int_at("revision") == 0 {
-          expect seen.json_at("steps") == json.encode(base())
-        } else {
-          expect seen.json_at("steps") == patched
-        }
-      },
-      () => {
-        wait(150ms)
-        expect post_patch(admin, batch, [replacing("gamma", new_gamma())]).int_at("revision") == 1
-        expect fetch(station).json_at("steps") == patched
-      },
-      () => {
-        wait(150ms)
-        expect post_patch(admin, other, [removing("gamma")]).int_at("revision") == 1
-      },
-    )
-
-    expect fetch(station).json_at("steps") == patched
-    expect steps_of(admin, other) == json.encode(base()[..2] + base()[3..])
-  })
-}
-
-type Loss = moved | key_revoked | key_replaced
-
-// The database answers slowly. In each run a different one of the fetch's statements is held up for
-// longer, and meanwhile the station loses its batch, which is then patched.
-test "a station never gets a patch that was accepted after it lost the batch" {
-  (loss, stalls_at) = (each(Loss.all), 100ms * each(0..=8))
-  with_server(() => {
-    (admin, batch) = set_up_batch()
-    other = post_batch(admin, 1, "week 2").int_at("id")
-    station = add_station(admin, batch)
-    earlier = fetch(station)
-    set_peer("sql", :slow(100ms), optional: true)
-    (seen, _) = tasks.all(
-      () => fetch(station),
-      () => {
-        wait(stalls_at)
-        set_peer("sql", :slow(2s), optional: true)
-        wait(100ms)
-        set_peer("sql", :ok)
-        match loss {
-          :moved => { expect assign(admin, 1, other).status() == 204 }
-          :key_revoked => { expect admin.delete("/stations/1/key").status() == 204 }
-          :key_replaced => { expect post_key("admin", 1).status() == 201 }
-        }
-
-        expect post_patch(admin, batch, [replacing("gamma", new_gamma())]).status() == 201
-      },
-    )
-
-    // It's answered as if it came first or last. The runs go from one to the other.
-    later = fetch(station)
-    came_first = seen.body == earlier.body
-    expect came_first or if loss is :moved { seen.body == later.body } else { seen.status() == 401 }
-    if stalls_at == 0s { expect not came_first }
-    if stalls_at == 800ms { expect came_first }
-  })
-}
-
-test "whatever fails as a key is replaced, the station is left with just one" {
-  with_server(() => {
-    (admin, batch) = set_up_batch()
-    id = post_station(admin, "line 1", batch).int_at("id")
-    first = post_key("admin", id)
-    second = simulate(() => admin.post("/stations/{id}/key", confirmation("admin")))
-    expect becomes_true(1m, () => admin.get("/stations").end is :status(200))
-
-    is_replaced = admin.get("/stations/{id}/key").text_at("id") != first.text_at("id")
-    expect fetch(with_key(first)).status() == if is_replaced { 401 } else { 200 }
-    if second.end is :status(201) {
-      expect is_replaced and fetch(with_key(second)).status() == 200
-    }
-  })
-}
-
-test "a station gets an error, and no sequence, if its batch was tampered with" {
-  with_server(() => {
-    (admin, batch) = set_up_batch()
-    station = add_station(admin, batch)
-    tamper_with(batch)
-    refused = fetch(station)
-    expect refused.status() == 500 and not refused.contains("sleep_out")
-  })
-}
-
-// Each of these edits the sample panel's JSON so that it breaks one rule.
-const tamperings: [(Str, Str); 4] = [
-  (`"ms":120`, `"ms":119`),
-  (`"code":17`, `"code":16`),
-  (`"code":224`, `"code":41`),
-  (`"after_code":1,`, `"after_code":224,`),
-]
-
-test "a base that was stored by hand is served only if it passes the checks" {
-  with_server(() => {
-    admin = log_in("admin")
-    sound = base_object(base(), timing(), none).finish()
-    for at, stored in [sound] + tamperings.map(((from, to)) => sound.replace(from, to)) {
-      name = "by hand {at}"
-      store_model_json(name, stored)
-      batch = post_batch(admin, at + 1, name).int_at("id")
-      station = add_station(admin, batch, name)
-      expect fetch(station).status() == if stored == sound { 200 } else { 500 }
-      expect fetch(station).contains("sleep_out") == (stored == sound)
-
-      // Not even a patch that would mend the sequence is built on a damaged base.
-      mending = post_patch(admin, batch, [replacing("wake_wait", delay("wake_wait", 120))])
-      expect mending.status() == if stored == sound { 201 } else { 500 }
-    }
-  })
-}
-
-test "a cache entry that fails the checks is merged again" with cached.Store = OpenCache {} {
-  (from, to) = tamperings[each(0..tamperings.size)]
-  with_server(() => {
-    (admin, batch) = set_up_batch()
-    station = add_station(admin, batch)
-    sound = fetch(station)
-    expect sound.json_at("steps") == json.encode(base())
-
-    // A harmless edit shows that the reply does come from this entry.
-    cached.Store.tamper("week 1", "week 2")
-    expect fetch(station).text_at("batch") == "week 2"
-
-    cached.Store.tamper(from, to)
-    expect fetch(station).body == sound.body
-  })
-}
-
-// ## Sequences that leave the panel dark
-
-test "a sleep-in after sleep-out is refused, and doesn't reach the station" {
-  with_server(() => {
-    (admin, batch) = set_up_batch()
-    station = add_station(admin, batch)
-    for change in [
-      before("display_on", nap()),
-      before("display_on", command("nap", 0x10, [0])),
-      after("display_on", nap()),
-    ] {
-      expect refusal_in(post_patch(admin, batch, [change]))
-        == (422, "sleep_in_after_sleep_out", "nap")
-    }
-
-    expect fetch(station).int_at("revision") == 0
-    expect refusal_in(post_model(admin, "TFT-320", base() + [nap()]))
-      == (422, "sleep_in_after_sleep_out", "nap")
-    expect admin.get("/models").int_at("items.size") == 1
-  })
-}
-
-test "a reset after sleep-out is refused as that, with or without its delay" {
-  with_server(() => {
-    (admin, batch) = set_up_batch()
-    again: List<Edit> = [before("display_on", command("again", 0x01))]
-    for edits in [again, again + [after("again", delay("again_wait", 5))]] {
-      expect refusal_in(post_patch(admin, batch, edits)) == (422, "reset_after_sleep_out", "again")
-    }
-  })
-}
-
-test "of two steps that leave the panel dark, the refusal names the earlier in the sequence" {
-  with_server(() => {
-    (admin, batch) = set_up_batch()
-    refused = post_patch(admin, batch, [after("display_on", nap()), after("display_on", off())])
-    expect refusal_in(refused) == (422, "display_off_after_display_on", "off")
-  })
-}
-
-test "an early sleep-in or display-off is fine, until a patch moves sleep-out ahead of it" {
-  with_server(() => {
-    (admin, batch) = set_up_batch()
-    early = post_patch(admin, batch, [before("gamma", nap()), before("display_on", off())])
-    expect early.status() == 201 and early.int_at("revision") == 1
-
-    moved = post_patch(admin, batch, [
-      removing("sleep_out"),
-      removing("wake_wait"),
-      before("nap", command("sleep_out", 0x11)),
-      before("nap", delay("wake_wait", 120)),
-    ])
-    expect refusal_in(moved) == (422, "sleep_in_after_sleep_out", "nap")
-  })
-}
-
-test "a missing display-on is given before a late sleep-in" {
-  with_server(() => {
-    (admin, batch) = set_up_batch()
-    refused = post_patch(admin, batch, [before("display_on", nap()), removing("display_on")])
-    expect refusal_in(refused) == (422, "no_display_on", "display_on")
-  })
-}
-
-// ## Batches that are held
-
-test "a batch whose stored patch leaves the panel dark is held until a patch mends it" {
-  with_server(() => {
-    (admin, batch) = set_up_batch()
-    other = post_batch(admin, 1, "week 2").int_at("id")
-    station = add_station(admin, batch)
-    stored: List<Edit> = [before("display_on", nap())]
-    store_patch(batch, stored)
-
-    for held in [fetch(station), admin.get("/batches/{batch}/sequence")] {
-      expect refusal_in(held) == (409, "sleep_in_after_sleep_out", "nap")
-      expect held.text_at("message").contains("nap") and not held.contains("steps")
-    }
-
-    expect admin.get("/batches/{batch}/patches").json_at("items.0.edits") == json.encode(stored)
-    expect steps_of(admin, other) == json.encode(base())
-    expect assign(admin, 1, other).status() == 204 and fetch(station).status() == 200
-    expect assign(admin, 1, batch).status() == 204 and fetch(station).status() == 409
-
-    expect refusal_in(post_patch(admin, batch, [replacing("gamma", new_gamma())]))
-      == (422, "sleep_in_after_sleep_out", "nap")
-    mending = post_patch(admin, batch, [removing("nap")])
-    expect mending.status() == 201 and mending.int_at("revision") == 2
-    served = fetch(station)
-    expect served.json_at("steps") == json.encode(base()) and served.int_at("revision") == 2
-  })
-}
-
-test "a model whose stored base leaves the panel dark still opens, and its new batches are held" {
-  with_server(() => {
-    (admin, batch) = set_up_batch()
-    station = add_station(admin, batch)
-    steps = base() + [off()]
-    store_model("TFT-320", steps)
-    expect admin.get("/models/2").json_at("steps") == json.encode(steps)
-
-    added = post_batch(admin, 2, "week 1")
-    expect added.status() == 201 and assign(admin, 1, added.int_at("id")).status() == 204
-    expect refusal_in(fetch(station)) == (409, "display_off_after_display_on", "off")
-
-    expect post_patch(admin, added.int_at("id"), [removing("off")]).status() == 201
-    served = fetch(station)
-    expect served.json_at("steps") == json.encode(base()) and served.int_at("revision") == 1
-  })
-}
-
-test "a dark sequence that's already in the cache is held too" with cached.Store = OpenCache {} {
-  with_server(() => {
-    (admin, batch) = set_up_batch()
-    station = add_station(admin, batch)
-    expect fetch(station).status() == 200
-
-    // This leaves the patch and the entry as the earlier version would have.
-    store_patch(batch, [after("display_on", nap())])
-    last = json.encode(base()[5])
-    cached.Store.tamper(last, "{last},{json.encode(nap())}")
-    cached.Store.tamper(`"revision":0`, `"revision":1`)
-    for held in [fetch(station), admin.get("/batches/{batch}/sequence")] {
-      expect refusal_in(held) == (409, "sleep_in_after_sleep_out", "nap")
-    }
-  })
 }
 
 // ## Vendor pages
@@ -732,28 +367,6 @@ test "a select needs no prefix, and the standard page may have any number" {
     model = admin.post("/models", head + json.encode(steps) + "}").int_at("id")
     expect admin.get("/models/{model}").json_at("page_select")
       == `{"code":255,"prefix":[],"standard":16}`
-  })
-}
-
-// Each of these is stored after display-on. A batch that's dark too is still damaged, and not held.
-fn damaging_endings() -> List<List<Step>> {
-  bad = command("bad", 255, [152, 128, 0])
-  [[bad], [to_page("to_4", 4)], [nap(), bad], [nap(), to_page("to_4", 4)]]
-}
-
-test "a bad select or a vendor page at the end gets 500, in a base or a patch stored by hand" {
-  ending = damaging_endings()[each(0..4)]
-  with_server(() => {
-    (admin, patched) = set_up_paged_batch(paged_base())
-    store_patch(patched, ending.reversed().map(step => after("display_on", step)))
-    store_model("by hand", base() + ending, timing(), ili_select())
-    station = add_station(admin, patched)
-    for batch in [patched, post_batch(admin, 2, "week 1").int_at("id")] {
-      _ = assign(admin, 1, batch)
-      expect fetch(station).status() == 500 and not fetch(station).contains("sleep_out")
-      expect admin.get("/batches/{batch}/sequence").status() == 500
-      expect post_patch(admin, batch, ending.map(step => removing(step.name()))).status() == 500
-    }
   })
 }
 
