@@ -1,4 +1,4 @@
-// A slow, obvious version of a batch, written from SPEC.md and README.md. main.tests compares the
+// A slow, obvious version of a batch, written from SPEC.md and README.md. The tests compare the
 // server with it, so it mustn't call any of the server's functions.
 import ./patch { Edit }
 import ./sequence { Name, RequiredDelay, Step }
