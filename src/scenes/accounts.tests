@@ -193,6 +193,19 @@ test "a session ends at a logout, or at a new password" {
   })
 }
 
+test "a session ends 30 days after its login, though it's used every day" {
+  with_server(() => {
+    admin = log_in("admin")
+    for later in List.filled(29, 24h) + [23h] {
+      move_clock(later)
+      expect admin.get("/models").status() == 200
+    }
+
+    move_clock(2h)
+    expect admin.get("/models").status() == 401
+  })
+}
+
 test "an engineer's 21st session ends one of the others" {
   with_server(() => {
     sessions = List.filled_by(21, _ => log_in("admin"))

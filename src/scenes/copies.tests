@@ -205,7 +205,7 @@ test "a copy onto a dark base is held only if it has no patches, and a damaged b
     held = post_copy(admin, 2, "B", empty).int_at("id")
     expect refusal_in(fetch(add_station(admin, held)))
       == (409, "display_off_after_display_on", "off")
-    for source in [patched, empty] { expect post_copy(admin, 3, "B", source).status() == 500 }
+    for source in [patched, empty, 99] { expect post_copy(admin, 3, "B", source).status() == 500 }
   })
 }
 

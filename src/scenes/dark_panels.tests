@@ -5,7 +5,7 @@ import server/scenarios
 import /src/main { with_server }
 import /src/patch { Edit }
 import /src/samples {
-  after, base, before, command, delay, nap, new_gamma, off, removing, replacing,
+  after, base, before, command, delay, nap, new_gamma, off, removing, replacing, without,
 }
 import ./helpers/api {
   add_station, assign, fetch, post_batch, post_model, post_patch, refusal_in, set_up_batch,
@@ -44,6 +44,20 @@ test "a reset after sleep-out is refused as that, with or without its delay" {
     for edits in [again, again + [after("again", delay("again_wait", 5))]] {
       expect refusal_in(post_patch(admin, batch, edits)) == (422, "reset_after_sleep_out", "again")
     }
+  })
+}
+
+test "a reset before sleep-out may follow a write, and no reset is required" {
+  with_server(() => {
+    (admin, batch) = set_up_batch()
+    again = [command("again", 0x01), delay("again_wait", 5)]
+    expect post_patch(admin, batch, again.map(step => before("sleep_out", step))).status() == 201
+    with_both = base()[..3] + again + base()[3..]
+    expect steps_of(admin, batch) == json.encode(with_both)
+
+    removed = post_patch(admin, batch, [removing("reset"), removing("again")])
+    expect (removed.status(), removed.int_at("revision")) == (201, 2)
+    expect steps_of(admin, batch) == json.encode(without(without(with_both, "reset"), "again"))
   })
 }
 

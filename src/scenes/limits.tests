@@ -3,9 +3,13 @@ import json
 import server/scenarios { checkpoint }
 import /src/main { with_server }
 import /src/patch { Edit }
-import /src/samples { after, base, delay, new_gamma, removing, replacing, short_delays, timing }
+import /src/samples {
+  after, base, before, command, delay, new_gamma, removing, replacing, short_delays, te_on, timing,
+}
+import /src/sequence { RequiredDelay }
 import ./helpers/api {
-  add_model, log_in, patch_count, post_batch, post_model, post_patch, set_up_batch,
+  add_batch_with, add_model, log_in, patch_count, post_batch, post_copy, post_model, post_patch,
+  refusal_in, set_up_batch,
 }
 
 with scenarios
@@ -24,6 +28,30 @@ test "a sequence has at most 2,000 steps, whether a base or a patch makes it" {
   })
 }
 
+test "too many steps comes after an unknown step and before a missing delay, posted or copied" {
+  renamed = base()[..2] + [command("gamma_b", 0xE0, [15, 31, 28])] + base()[3..]
+  rows = timing() + [RequiredDelay { after_code: 53, min_ms: 1 }]
+  with_server(() => {
+    admin = log_in("admin")
+    short = add_model(admin, "TFT-240")
+    longest = post_model(admin, "longest", renamed + short_delays(1_994), rows).int_at("id")
+    batch = post_batch(admin, longest, "week 1").int_at("id")
+
+    inserting: List<Edit> = [before("sleep_out", te_on())]
+    source = add_batch_with(admin, short, "A", [inserting])
+    for refused in [post_patch(admin, batch, inserting), post_copy(admin, longest, "C", source)] {
+      expect (refused.status(), refused.text_at("error")) == (409, "too_many_steps")
+    }
+
+    both = inserting + [removing("gamma")]
+    posted = post_patch(admin, batch, both)
+    copied = post_copy(admin, longest, "C", add_batch_with(admin, short, "B", [both]))
+    for refused in [posted, copied] { expect refusal_in(refused) == (422, "unknown_step", "gamma") }
+    expect posted.text_at("message") == "no step is named gamma"
+    expect copied.text_at("message") == "at revision 1, no step is named gamma"
+  })
+}
+
 test "a batch has at most 100 patches, which don't count against another's" {
   with_server(() => {
     (admin, batch) = set_up_batch()
@@ -32,8 +60,12 @@ test "a batch has at most 100 patches, which don't count against another's" {
       expect post_patch(admin, batch, same).int_at("revision") == revision
     }
 
-    refused = post_patch(admin, batch, same)
-    expect refused.status() == 409 and refused.text_at("error") == "too_many_patches"
+    // The limit comes before any fault of the patch's own.
+    for edits in [same, [removing("nothing")]] {
+      refused = post_patch(admin, batch, edits)
+      expect refused.status() == 409 and refused.text_at("error") == "too_many_patches"
+    }
+
     expect patch_count(admin, batch) == 100
     expect post_patch(admin, post_batch(admin, 1, "week 2").int_at("id"), same).status() == 201
   })

@@ -4,7 +4,7 @@ import server/scenarios { TestClient }
 import /src/main { with_server }
 import /src/samples { after, base, delay, new_gamma, removing, replacing }
 import ./helpers/api {
-  add_model, assign, log_in, post_batch, post_key, post_model, post_patch, post_station,
+  add_model, assign, log_in, post_batch, post_copy, post_key, post_model, post_patch, post_station,
   set_up_batch,
 }
 
@@ -37,6 +37,24 @@ test "an id that's below every row's finds nothing" {
     expect post_station(admin, "line 2", 0).status() == 404
     expect assign(admin, station, 0).status() == 404 and assign(admin, 0, batch).status() == 404
     expect post_key("admin", 0).status() == 404 and admin.delete("/stations/0/key").status() == 404
+  })
+}
+
+test "a 404 says which id in a body is unknown, and gives the model's first" {
+  unknown = 999_999
+  with_server(() => {
+    admin = log_in("admin")
+    model = add_model(admin, "TFT-240")
+    for (reply, message) in [
+      (post_copy(admin, unknown, "week 1", unknown), "There's no such model."),
+      (post_copy(admin, model, "week 1", unknown), "There's no such batch."),
+      (post_station(admin, "line 1", unknown), "There's no such batch."),
+      (admin.get("/batches/{unknown}/patches"), "it wasn't found"),
+      (admin.get("/batches/{unknown}/sequence"), "it wasn't found"),
+    ] {
+      expect (reply.status(), reply.text_at("error")) == (404, "not_found")
+      expect reply.text_at("message") == message
+    }
   })
 }
 

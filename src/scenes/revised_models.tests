@@ -5,13 +5,13 @@ import /src/main { with_server }
 import /src/patch { Edit }
 import /src/samples {
   after, base, base_with, before, command, delay, ili_select, nap, new_gamma, removing, replacing,
-  te_on, timing, to_page, waiting, without,
+  te_on, timing, to_page, vcom, waiting, without,
 }
 import /src/sequence { Byte, RequiredDelay, Step }
 import /src/vendor_pages { PageSelect }
 import ./helpers/api {
-  add_batch_with, add_model, log_in, post_copy, post_model, post_patch, refusal_in, set_up_batch,
-  steps_of,
+  add_batch_with, add_model, log_in, post_batch, post_copy, post_model, post_patch, refusal_in,
+  set_up_batch, steps_of,
 }
 import ./helpers/by_hand { store_model, store_patch, tamper_with }
 
@@ -94,6 +94,24 @@ test "for a copy, two standard pages are one page, and neither is a vendor page"
       post_copy(admin, add_paged_model(admin, "standard 1", pump_on_page_1(1), 1), "B", early)
     expect refusal_in(refused) == (422, "page_changed", "vcom_reverse")
     expect refused.text_at("message") == "vcom_reverse would move from page 1 to the standard page"
+  })
+}
+
+test "only a copy's refusal calls the standard page that, and a patch's gives its number" {
+  (to_1, home) = (command("to_1", 255, [1]), command("home", 255, [0]))
+  steps = base()[..2] + [to_1, base()[2], home] + base()[3..]
+  select = PageSelect { code: 255, standard: 0 }
+  with_server(() => {
+    admin = log_in("admin")
+    batch = add_batch_with(admin, add_model(admin, "TFT-240"), "A", [[after("gamma", te_on())]])
+    paged = post_model(admin, "paged", steps, timing(), select).int_at("id")
+    copied = post_copy(admin, paged, "B", batch)
+    expect refusal_in(copied) == (422, "page_changed", "te_on")
+    expect copied.text_at("message") == "te_on would move from the standard page to page 1"
+
+    posted = post_patch(admin, post_batch(admin, paged, "B").int_at("id"), [removing("to_1")])
+    expect refusal_in(posted) == (422, "page_changed", "gamma")
+    expect posted.text_at("message") == "gamma would move from page 1 to page 0"
   })
 }
 
@@ -200,6 +218,37 @@ test "a copy may end on the revised base's own step, and a posted patch may then
     expect post_patch(admin, copied.int_at("id"), waiting(150)).status() == 201
     expect refusal_in(post_copy(admin, add_strict_model(admin), "B", batch))
       == (422, "delay_too_short", "wake_wait")
+  })
+}
+
+test "a copy can't rename a revised step, or put it back on the base that it replaced" {
+  with_server(() => {
+    admin = log_in("admin")
+    model = add_model(admin, "TFT-240")
+    slower = add_revised_model(admin, "slower", [delay("wake_wait", 200)])
+    renamed = add_batch_with(admin, model, "A", [[replacing("wake_wait", delay("long_wait", 200))]])
+    copied = post_copy(admin, slower, "C", add_batch_with(admin, model, "B", [waiting(200)]))
+    expect copied.status() == 201
+
+    for (onto, source) in [(slower, renamed), (model, copied.int_at("id"))] {
+      refused = post_copy(admin, onto, "D", source)
+      expect refusal_in(refused) == (422, "base_differs", "wake_wait")
+      expect refused.text_at("message")
+        == "the two bases differ in wake_wait, and the patches would change or remove it"
+    }
+  })
+}
+
+test "a copy has a write twice if the revised base has it under another name" {
+  vcom_set = command("vcom_set", 197, [64])
+  with_server(() => {
+    admin = log_in("admin")
+    batch = add_batch_with(admin, add_model(admin, "TFT-240"), "A", [[before("sleep_out", vcom())]])
+    revised = post_model(admin, "revised", base()[..3] + [vcom_set] + base()[3..]).int_at("id")
+    copied = post_copy(admin, revised, "B", batch)
+    expect copied.status() == 201
+    expect steps_of(admin, copied.int_at("id"))
+      == json.encode(base()[..3] + [vcom_set, vcom()] + base()[3..])
   })
 }
 
