@@ -15,7 +15,8 @@ import ./patches
 import ./refusal { Refusal }
 import ./replies
 import ./revision { Damaged, OverLimit, Patches }
-import ./sequence { Checked, NewName }
+import ./sequence { Checked }
+import ./storable { NewName }
 
 pub fn add_routes(edit router: http.Router<Text>) {
   router.with(merged.limits, group => group.change_after("POST /batches", prepare, add))

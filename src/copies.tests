@@ -5,7 +5,7 @@ import ./samples {
   after, base, before, checked_base, command, delay, ili, ili_select, nap, removing, replacing,
   timing, to_page, waiting,
 }
-import ./sequence { Byte, Name }
+import ./sequence { Name }
 import ./vendor_pages { PageSelect }
 
 fn checked_ili() -> Checked { revision.check_base(ili(), ili_select(), timing()) }

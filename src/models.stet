@@ -10,7 +10,8 @@ import server/verbs { Verbs }
 import ./access { Engineer, Models, Paging }
 import ./replies
 import ./revision
-import ./sequence { Checked, NewName, NewStep, RequiredDelay, Step }
+import ./sequence { Checked, RequiredDelay, Step }
+import ./storable { NewName, NewStep }
 import ./vendor_pages { PageSelect }
 
 pub fn add_routes(edit router: http.Router<Text>) {

@@ -15,7 +15,8 @@ import ./patch { Edit }
 import ./refusal { Refusal }
 import ./replies
 import ./revision { Damaged, OverLimit, Patch, Patches }
-import ./sequence { Checked, is_storable }
+import ./sequence { Checked }
+import ./storable { is_storable }
 
 pub fn add_routes(edit router: http.Router<Text>) {
   router.with(merged.limits, group => {

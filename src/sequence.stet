@@ -17,11 +17,6 @@ pub data Command { name: Name, code: Byte, data: Data = [] }
 pub data Delay { name: Name, ms: Milliseconds }
 pub Step is Json { tag = :member("type") }
 
-// What a request may have. Postgres can't store a NUL, and wouldn't say which text had it.
-pub fn is_storable(text: Str) -> Bool { not text.has('\0') }
-pub type NewName = Name where is_storable(it), "can't have a NUL"
-pub type NewStep = Step where is_storable(it.name()), "can't have a NUL in its name"
-
 // A row of a model's timing table. If several rows apply to a command, it has to meet them all.
 pub data RequiredDelay { after_code: Byte, page: Byte? = none, min_ms: Milliseconds }
 pub RequiredDelay is Json { null_is_none = false }

@@ -8,7 +8,7 @@ import server/row_ids { Id }
 import server/verbs { Verbs }
 import ./access { Engineer, Paging, Stations }
 import ./batches
-import ./sequence { NewName }
+import ./storable { NewName }
 
 pub fn add_routes(edit router: http.Router<Text>) {
   router.change("POST /stations", add)
