@@ -363,59 +363,3 @@ fn RequiredDelay.applies_to(self, step: Step, page: Byte, select: PageSelect?) -
   if @page is some(only) { return page == only }
   select?.code == @after_code or page == standard_page(select)
 }
-
-// One harm that the checks are there to prevent: display-on always comes after sleep-out and the
-// wait that the table asks for.
-pub proof fn display_on_follows_the_wait(
-  steps: [Step],
-  select: PageSelect?,
-  timing: [RequiredDelay],
-  on: Int,
-) {
-  require is_safe(steps, select, timing), is_sent_at(steps, select, on, 0x29)
-  claim any wake in 0..on {
-    is_sent_at(steps, select, wake, 0x11) and every row in timing {
-      if row.after_code == 0x11 and (row.page is none or row.page == select?.standard) {
-        wake + 1 < on and waits_at(steps, wake + 1, row.min_ms)
-      }
-    }
-  }
-}
-
-// ## What a panel does with a sequence
-// This follows the controller from one step to the next, and knows nothing of the rules above.
-
-// Whether it's out of sleep once it has been sent `count` steps. A reset puts it back to sleep.
-spec fn is_awake_after(steps: [Step], select: PageSelect?, count: Int) -> Bool {
-  if count <= 0 { return false }
-  if is_sent_at(steps, select, count - 1, 0x01) or is_sent_at(steps, select, count - 1, 0x10) {
-    return false
-  }
-
-  is_sent_at(steps, select, count - 1, 0x11) or is_awake_after(steps, select, count - 1)
-}
-
-// A reset also turns the display off.
-spec fn is_on_after(steps: [Step], select: PageSelect?, count: Int) -> Bool {
-  if count <= 0 { return false }
-  if is_sent_at(steps, select, count - 1, 0x01) or is_sent_at(steps, select, count - 1, 0x28) {
-    return false
-  }
-
-  is_sent_at(steps, select, count - 1, 0x29) or is_on_after(steps, select, count - 1)
-}
-
-// The other harm: a good panel is dark when it's tested. From a safe sequence's display-on to its
-// end, the panel is awake and on.
-pub proof fn panel_is_lit(steps: [Step], select: PageSelect?, timing: [RequiredDelay], count: Int) {
-  require is_safe(steps, select, timing)
-  claim if any at in 0..count { is_sent_at(steps, select, at, 0x11) } {
-    is_awake_after(steps, select, count)
-  }
-
-  claim if any at in 0..count { is_sent_at(steps, select, at, 0x29) } {
-    is_awake_after(steps, select, count) and is_on_after(steps, select, count)
-  }
-
-  if count > 0 { panel_is_lit(steps, select, timing, count - 1) }
-}

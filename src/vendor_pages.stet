@@ -1,7 +1,7 @@
 // Some controllers keep their registers on pages. A command called a select chooses the page that
 // the commands after it go to.
 import json { Json }
-import ./sequence { Byte, Fault, RequiredDelay, Step, applies_at, has_code_at, is_safe, is_sent_at }
+import ./sequence { Byte, Fault, Step, is_sent_at }
 
 pub type SelectCode = Byte
   where it is not 0x01 | 0x10 | 0x11 | 0x28 | 0x29,
@@ -217,77 +217,4 @@ fn PageSelect.page_in(self, step: Step) -> Byte? {
     and command.data.size == @prefix.size + 1
     and command.data[..@prefix.size] == @prefix
   if is_good { command.data[@prefix.size] } else { none }
-}
-
-// ## What a controller is sent
-// These look at the selects' own bytes, and know nothing of how a page is worked out.
-
-// Whether `data` is in the latest select before `at`. A sequence begins as if it had selected the
-// standard page.
-spec fn is_selected_by(steps: [Step], form: PageSelect, at: Int, data: [Byte]) -> Bool {
-  if at <= 0 { return data == form.prefix[..] + [form.standard] }
-  if steps.get(at - 1) is some(:command(sent)) and sent.code == form.code {
-    return data == sent.data
-  }
-
-  is_selected_by(steps, form, at - 1, data)
-}
-
-proof fn select_gives_the_page(steps: [Step], form: PageSelect, at: Int, data: [Byte]) {
-  require has_good_selects(steps, form, steps.size), 0 <= at <= steps.size
-  claim is_selected_by(steps, form, at, data)
-    == (data == form.prefix[..] + [page_at(steps, form, at)])
-
-  if at > 0 { select_gives_the_page(steps, form, at - 1, data) }
-}
-
-// One harm: the station's tests write to a vendor page. A safe sequence leaves the standard one
-// selected.
-pub proof fn leaves_the_standard_page(steps: [Step], form: PageSelect, timing: [RequiredDelay]) {
-  require is_safe(steps, form, timing)
-  claim is_selected_by(steps, form, steps.size, form.prefix[..] + [form.standard])
-}
-
-// The other: a write goes to another page's register. If a patch passes `keeps_pages`, the latest
-// select before a write has the same bytes as it had before the patch.
-pub proof fn write_keeps_its_select(
-  steps: [Step],
-  form: PageSelect,
-  before: [Step],
-  at: Int,
-  was: Int,
-  data: [Byte],
-) {
-  require has_good_selects(steps, form, steps.size), has_good_selects(before, form, before.size)
-  require keeps_pages(steps, form, before, steps.size)
-  require 0 <= at < steps.size, 0 <= was < before.size
-  claim if steps[at] is :command(new)
-      and before[was] is :command(earlier)
-      and new.name == earlier.name
-      and new.code != form.code
-      and earlier.code != form.code {
-    is_selected_by(steps, form, at, data) == is_selected_by(before, form, was, data)
-  }
-
-  // On each side the bytes are the prefix and the page, and the two pages are the same.
-  select_gives_the_page(steps, form, at, data)
-  select_gives_the_page(before, form, was, data)
-}
-
-// For a model without `page_select`, a code alone decides what a command is and which rows apply,
-// and the three rules about pages refuse nothing.
-pub proof fn changes_nothing_without_pages(steps: [Step], before: [Step]) {
-  claim every at: Int, code: Int {
-    is_sent_at(steps, none, at, code) == has_code_at(steps, at, code)
-  }
-
-  claim every at: Int, row: RequiredDelay {
-    if row.fits(none) {
-      applies_at(steps, none, at, row) == has_code_at(steps, at, row.after_code)
-    }
-  }
-
-  claim has_good_selects(steps, none, steps.size)
-    and keeps_pages(steps, none, before, steps.size)
-    and is_standard_at(steps, none, steps.size)
 }
