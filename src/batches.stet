@@ -9,13 +9,13 @@ import server/row
 import server/row_ids { Id }
 import server/verbs { Verbs }
 import ./access { Batches, Engineer, Paging }
+import ./checks { Checked }
 import ./copies { Copies, Unsuited }
 import ./merged
 import ./patches
 import ./refusal { Refusal }
 import ./replies
 import ./revision { Damaged, OverLimit, Patches }
-import ./sequence { Checked }
 import ./storable { NewName }
 
 pub fn add_routes(edit router: http.Router<Text>) {

@@ -10,7 +10,7 @@ import ./vendor_pages { PageSelect, is_standard_at, is_write_at, page_at, pages_
 pub data Sent { steps: List<Step>, select: PageSelect? }
 
 // ## The rules
-// These are written from the ticket's words, and share no code with the checks below.
+// These follow README.md's rules for a revised model, and share no code with the checks below.
 
 // Whether the edit inserts a step of this name, or gives one as a replacement.
 spec fn gives(change: Edit, name: Str) -> Bool {

@@ -1,10 +1,12 @@
 // Decides whether a new batch may start with another batch's patches. They were accepted for that
 // batch's model, which may have other steps, pages and delays, so each is checked again.
+import ./checks { Checked }
 import ./comparison { Sent, keeps_revised, keeps_writes, names_first_stray, names_first_undone }
 import ./patch { Edit }
 import ./refusal { Refusal }
 import ./revision { Damaged, OverLimit, Patch, Patches, merges_safely, steps_at }
-import ./sequence { Checked, Step, is_safe, is_well_formed }
+import ./rules { is_safe, is_well_formed }
+import ./sequence { Step }
 import ./vendor_pages { keeps_pages }
 
 // Only `make` gives one of these, so patches that weren't checked can't be saved as copies.
@@ -205,8 +207,8 @@ fn next_steps(base: Checked, before: [Step], edits: [Edit], is_last: Bool) -> Li
 
   steps = patch.apply(before, edits) catch e { fail refusal.of_edit(e) }
   if steps.size > revision.max_steps { fail OverLimit.too_many_steps }
-  fault = sequence.find_fault(steps, base.page_select, base.timing, before) else return steps
-  if not is_last and sequence.passes_but_for_dark(steps, base.page_select, base.timing, before) {
+  fault = checks.find_fault(steps, base.page_select, base.timing, before) else return steps
+  if not is_last and checks.passes_but_for_dark(steps, base.page_select, base.timing, before) {
     return steps
   }
 

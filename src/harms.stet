@@ -1,8 +1,10 @@
 // Proofs that the rules prevent the harms that they're there for. None of this runs.
-import ./sequence {
-  Byte, RequiredDelay, Step, applies_at, has_code_at, is_safe, is_sent_at, waits_at,
+import ./rules { applies_at, is_safe, waits_at }
+import ./sequence { Byte, Step }
+import ./timing_table { RequiredDelay }
+import ./vendor_pages {
+  PageSelect, has_code_at, has_good_selects, is_sent_at, is_standard_at, keeps_pages, page_at,
 }
-import ./vendor_pages { PageSelect, has_good_selects, is_standard_at, keeps_pages, page_at }
 
 // ## Waking up
 

@@ -8,9 +8,10 @@ import server/db { Tx }
 import server/http
 import server/verbs { Verbs }
 import ./access { Engineer }
+import ./checks { Checked }
 import ./replies
 import ./revision { Patch }
-import ./sequence { Checked, is_safe }
+import ./rules { is_safe }
 
 // For a route that reads all of a batch's patches. The largest batch takes far longer than the
 // default limit allows.

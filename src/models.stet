@@ -8,10 +8,12 @@ import server/http { Created }
 import server/row_ids { Id }
 import server/verbs { Verbs }
 import ./access { Engineer, Models, Paging }
+import ./checks { Checked }
 import ./replies
 import ./revision
-import ./sequence { Checked, RequiredDelay, Step }
+import ./sequence { Step }
 import ./storable { NewName, NewStep }
+import ./timing_table { RequiredDelay }
 import ./vendor_pages { PageSelect }
 
 pub fn add_routes(edit router: http.Router<Text>) {

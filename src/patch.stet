@@ -1,7 +1,8 @@
 // A patch's edits, and what they do to a sequence. revision.stet decides whether a patch is
 // accepted.
 import json { Json }
-import ./sequence { Name, Step, has_unique_names }
+import ./rules { has_unique_names }
+import ./sequence { Name, Step }
 
 // An edit finds a step by its name and not by its position, so it means the same whatever other
 // patches get in first.

@@ -9,13 +9,13 @@ import server/idempotency_sql
 import server/slots
 import server/verbs { Verbs }
 import ./access { Engineer, Paging }
+import ./checks { Checked }
 import ./copies { Copies }
 import ./merged
 import ./patch { Edit }
 import ./refusal { Refusal }
 import ./replies
 import ./revision { Damaged, OverLimit, Patch, Patches }
-import ./sequence { Checked }
 import ./storable { is_storable }
 
 pub fn add_routes(edit router: http.Router<Text>) {

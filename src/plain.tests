@@ -1,7 +1,8 @@
 // A slow, obvious version of a batch, written from SPEC.md and README.md. The tests compare the
 // server with it, so it mustn't call any of the server's functions.
 import ./patch { Edit }
-import ./sequence { Name, RequiredDelay, Step }
+import ./sequence { Name, Step }
+import ./timing_table { RequiredDelay }
 import ./vendor_pages { PageSelect }
 
 pub data Panel {

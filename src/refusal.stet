@@ -1,12 +1,13 @@
 // Why a base or a patch was refused, in an engineer's terms.
+import ./checks
+import ./fault { Fault }
 import ./patch { Edit, EditError }
-import ./sequence {
-  Byte, Fault, Name, RequiredDelay, Step, applies_at, is_sent_after, is_sent_at, stays_lit,
-  waits_at,
-}
+import ./rules { applies_at, is_sent_after, stays_lit, waits_at }
+import ./sequence { Byte, Name, Step }
+import ./timing_table { RequiredDelay }
 import ./vendor_pages {
-  PageSelect, has_good_selects, has_moved, keeps_pages, is_bad_select_at, is_last_select_at,
-  is_standard_at, standard_codes,
+  PageSelect, has_good_selects, has_moved, is_bad_select_at, is_last_select_at, is_sent_at,
+  is_standard_at, keeps_pages, standard_codes,
 }
 
 pub type Rule =
@@ -48,13 +49,13 @@ pub fn of_edit(error: EditError) -> Refusal {
 // `steps` is the sequence that has the fault, and `before` is what it was until the patch.
 pub fn of_fault(fault: Fault, steps: [Step], select: PageSelect?, before: [Step]) -> Refusal {
   claim every timing: [RequiredDelay] {
-    if sequence.is_true_of(fault, steps, select, timing, before) {
+    if checks.is_true_of(fault, steps, select, timing, before) {
       explains(result, steps, select, timing, before)
     }
   }
 
   claim if fault is not :missing(_) { result.step is not none }
-  claim if fault is :missing(code) and sequence.is_sent_once(before, select, code) {
+  claim if fault is :missing(code) and rules.is_sent_once(before, select, code) {
     result.step is not none
   }
 

@@ -1,9 +1,12 @@
 // Decides whether a base or a patch is accepted, and merges a batch's patches into its base.
 import json
 import sql { Row }
+import ./checks { Checked }
 import ./patch { Edit }
 import ./refusal { Refusal }
-import ./sequence { Checked, RequiredDelay, Step, has_unique_names, is_safe, is_well_formed }
+import ./rules { has_unique_names, is_safe, is_well_formed }
+import ./sequence { Step }
+import ./timing_table { RequiredDelay }
 import ./vendor_pages { PageSelect, keeps_pages }
 
 // A patch reads and replays all of its batch's earlier ones, so these bound its work.
@@ -73,7 +76,7 @@ pub fn check_base(steps: [Step], select: PageSelect?, timing: [RequiredDelay]) -
     names.add(step.name())
   }
 
-  sequence.check(steps, select, timing, before: []) catch fault {
+  checks.check(steps, select, timing, before: []) catch fault {
     fail refusal.of_fault(fault, steps, select, before: [])
   }
 }
@@ -95,7 +98,7 @@ pub fn merge(base: Checked, patches: Patches) -> Checked {
     steps = patch.apply(steps, next.edits.value) catch _ { fail Damaged {} }
   }
 
-  sequence.check_stored(steps, base.page_select, base.timing) catch _ { fail Damaged {} }
+  checks.check_stored(steps, base.page_select, base.timing) catch _ { fail Damaged {} }
 }
 
 // Says why a batch with this merged sequence is held, if it is. Only an earlier version of this
@@ -107,7 +110,7 @@ pub fn find_hold(merged: Checked) -> Refusal? {
       and refusal.explains(why, merged.steps, merged.page_select, merged.timing, before: [])
   }
 
-  fault = try sequence.find_dark_fault(merged.steps, merged.page_select)
+  fault = try checks.find_dark_fault(merged.steps, merged.page_select)
   refusal.of_fault(fault, merged.steps, merged.page_select, before: [])
 }
 
@@ -193,7 +196,7 @@ pub fn accept(base: Checked, edit patches: Patches, new: Patch) {
   if patches.size >= max_patches { fail OverLimit.too_many_patches }
   steps = patch.apply(before.steps, new.edits.value) catch e { fail refusal.of_edit(e) }
   if steps.size > max_steps { fail OverLimit.too_many_steps }
-  _ = sequence.check(steps, base.page_select, base.timing, before.steps) catch fault {
+  _ = checks.check(steps, base.page_select, base.timing, before.steps) catch fault {
     fail refusal.of_fault(fault, steps, base.page_select, before.steps)
   }
 

@@ -1,7 +1,9 @@
 // The steps, panels and edits that the tests share.
+import ./checks { Checked }
 import ./patch { Edit, Placed, Removed }
 import ./revision
-import ./sequence { Byte, Checked, Command, Data, Delay, Milliseconds, Name, RequiredDelay, Step }
+import ./sequence { Byte, Command, Data, Delay, Milliseconds, Name, Step }
+import ./timing_table { RequiredDelay }
 import ./vendor_pages { PageSelect }
 
 // ## Steps

@@ -1,7 +1,8 @@
 // Some controllers keep their registers on pages. A command called a select chooses the page that
 // the commands after it go to.
 import json { Json }
-import ./sequence { Byte, Fault, Step, is_sent_at }
+import ./fault { Fault }
+import ./sequence { Byte, Step }
 
 pub type SelectCode = Byte
   where it is not 0x01 | 0x10 | 0x11 | 0x28 | 0x29,
@@ -13,7 +14,7 @@ pub type Prefix = List<Byte> where it.size <= 8
 pub data PageSelect is Json { code: SelectCode, prefix: Prefix = [], standard: Byte }
 
 // ## The rules
-// These are written from the ticket's words, and share no code with the checks below.
+// These follow README.md's section on vendor pages, and share no code with the checks below.
 
 pub spec fn is_select_at(steps: [Step], select: PageSelect?, at: Int) -> Bool {
   0 <= at < steps.size and steps[at] is :command(command) and select?.code == command.code
@@ -51,6 +52,15 @@ pub spec fn page_at(steps: [Step], select: PageSelect?, at: Int) -> Byte {
 
 pub spec fn is_standard_at(steps: [Step], select: PageSelect?, at: Int) -> Bool {
   page_at(steps, select, at) == standard_page_of(select)
+}
+
+pub spec fn has_code_at(steps: [Step], at: Int, code: Int) -> Bool {
+  0 <= at < steps.size and steps[at] is :command(command) and command.code == code
+}
+
+// On a vendor page a code is just a register, so a command only counts on the standard one.
+pub spec fn is_sent_at(steps: [Step], select: PageSelect?, at: Int, code: Int) -> Bool {
+  has_code_at(steps, at, code) and is_standard_at(steps, select, at)
 }
 
 pub spec fn is_last_select_at(steps: [Step], select: PageSelect?, at: Int) -> Bool {

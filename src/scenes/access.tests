@@ -4,7 +4,7 @@ import server/scenarios { anonymous, as_user, checkpoint }
 import server/two_worlds
 import /src/main { password_of, with_server }
 import /src/samples { after, before, delay, ili, ili_select, new_gamma, removing, replacing }
-import /src/sequence { RequiredDelay }
+import /src/timing_table { RequiredDelay }
 import ./helpers/api {
   add_model, add_station, assign, fetch, log_in, post_batch, post_copy, post_engineer, post_key,
   post_model, post_patch, post_station, set_up_batch, try_login, with_key,

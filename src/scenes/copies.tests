@@ -9,7 +9,8 @@ import /src/samples {
   base, base_with, before, command, delay, ili_select, nap, off, paged_base, removing, replacing,
   short_delays, te_on, timing, vcom, waiting, with_new_gamma, without,
 }
-import /src/sequence { Milliseconds, RequiredDelay, Step }
+import /src/sequence { Milliseconds, Step }
+import /src/timing_table { RequiredDelay }
 import ./helpers/api {
   add_model, add_station, fetch, log_in, patch_count, post_batch, post_copy, post_engineer,
   post_model, post_patch, refusal_in, set_up_batch, set_up_paged_batch, set_up_patched_batch,

@@ -6,7 +6,7 @@ import /src/patch { Edit }
 import /src/samples {
   after, base, before, command, delay, new_gamma, removing, replacing, short_delays, te_on, timing,
 }
-import /src/sequence { RequiredDelay }
+import /src/timing_table { RequiredDelay }
 import ./helpers/api {
   add_batch_with, add_model, log_in, patch_count, post_batch, post_copy, post_model, post_patch,
   refusal_in, set_up_batch,

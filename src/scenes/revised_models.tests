@@ -7,7 +7,8 @@ import /src/samples {
   after, base, base_with, before, command, delay, ili_select, nap, new_gamma, removing, replacing,
   te_on, timing, to_page, vcom, waiting, without,
 }
-import /src/sequence { Byte, RequiredDelay, Step }
+import /src/sequence { Byte, Step }
+import /src/timing_table { RequiredDelay }
 import /src/vendor_pages { PageSelect }
 import ./helpers/api {
   add_batch_with, add_model, log_in, post_batch, post_copy, post_model, post_patch, refusal_in,

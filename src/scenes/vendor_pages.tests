@@ -8,7 +8,8 @@ import /src/samples {
   after, base, before, command, delay, ili, ili_select, nap, paged_base, removing, replacing,
   timing, to_page, without,
 }
-import /src/sequence { Data, Name, RequiredDelay, Step }
+import /src/sequence { Data, Name, Step }
+import /src/timing_table { RequiredDelay }
 import ./helpers/api {
   add_station, assign, fetch, log_in, post_batch, post_model, post_patch, refusal_in, set_up_batch,
   set_up_paged_batch,

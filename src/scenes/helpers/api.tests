@@ -5,7 +5,8 @@ import server/scenarios { Reply, TestClient, anonymous, as_user }
 import /src/main { password_of }
 import /src/patch { Edit }
 import /src/samples { after, base, ili_select, new_gamma, replacing, timing, vcom }
-import /src/sequence { RequiredDelay, Step }
+import /src/sequence { Step }
+import /src/timing_table { RequiredDelay }
 import /src/vendor_pages { PageSelect }
 
 // The reply's status, `error` and `step`.

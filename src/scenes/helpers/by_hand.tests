@@ -10,7 +10,8 @@ import server/test_db
 import /src/main { database_keys }
 import /src/patch { Edit }
 import /src/samples { removing, timing }
-import /src/sequence { RequiredDelay, Step }
+import /src/sequence { Step }
+import /src/timing_table { RequiredDelay }
 import /src/vendor_pages { PageSelect }
 import ./api { base_object }
 

@@ -4,7 +4,7 @@ import server/scenarios { Reply, TestClient, kill, start }
 import /src/patch { Edit }
 import /src/plain
 import /src/samples { base, command, delay, ili_select, timing, to_page }
-import /src/sequence { RequiredDelay }
+import /src/timing_table { RequiredDelay }
 import ./api {
   assign, confirmation, fetch, log_in, post_batch, post_copy, post_key, post_model, post_patch,
   post_station, with_key,
