@@ -2,7 +2,7 @@
 import json { Json }
 import ./fault { Fault }
 import ./rules {
-  applies_at, is_safe, is_sent_after, is_well_formed, keeps_timing, stays_lit, waits_at,
+  applies_at, is_sent_after, is_well_formed, keeps_timing, passes, stays_lit, waits_at,
   wakes_in_order,
 }
 import ./sequence { Step, display_off, display_on, reset, sleep_in, sleep_out }
@@ -21,41 +21,34 @@ pub type Checked {
   pub readonly timing: List<RequiredDelay>,
   pub readonly page_select: PageSelect? = none,
 }
-  // This means `is_well_formed`, which would be too slow to test on every read.
-  claim find_damage(@steps, @page_select, @timing) is none
+  claim is_sound(@steps, @page_select, @timing)
   claim every row in @timing { row.fits(@page_select) }
 
 pub Checked is Json
 
-// For the sequence that a new patch leaves, or for a new base, whose `before` is empty.
+// `is_well_formed` itself would be too slow to test on every read.
+fn is_sound(steps: [Step], select: PageSelect?, timing: [RequiredDelay]) -> Bool {
+  claim result == is_well_formed(steps, select, timing)
+
+  find_fault(steps, select, timing, before: [], may_be_dark: true) is none
+}
+
 pub fn check(
   steps: [Step],
   select: PageSelect?,
   timing: [RequiredDelay],
   before: [Step],
+  may_be_dark: Bool = false,
 ) -> Checked {
   proved require every row in timing { row.fits(select) }
-  claim succeeds
-    == (is_safe(steps, select, timing) and keeps_pages(steps, select, before, steps.size))
+  claim succeeds == passes(steps, select, timing, before, may_be_dark)
   claim if succeeds {
     result.steps == steps and result.page_select == select and result.timing == timing
   }
 
   claim if fails Fault(fault) { is_true_of(fault, steps, select, timing, before) }
 
-  if find_fault(steps, select, timing, before) is some(fault) { fail fault }
-  Checked { steps, timing, page_select: select }
-}
-
-// For what was accepted earlier.
-pub fn check_stored(steps: [Step], select: PageSelect?, timing: [RequiredDelay]) -> Checked {
-  proved require every row in timing { row.fits(select) }
-  claim succeeds == is_well_formed(steps, select, timing)
-  claim if succeeds {
-    result.steps == steps and result.page_select == select and result.timing == timing
-  }
-
-  if find_damage(steps, select, timing) is some(fault) { fail fault }
+  if find_fault(steps, select, timing, before, may_be_dark) is some(fault) { fail fault }
   Checked { steps, timing, page_select: select }
 }
 
@@ -104,45 +97,27 @@ pub spec fn is_true_of(
   }
 }
 
+// Of several faults, this gives the first in NOTES.md's order. `before` is the sequence before a
+// new patch, and is otherwise empty. With `may_be_dark`, a step that leaves the panel dark is let
+// through, but only if nothing else is wrong.
 pub fn find_fault(
   steps: [Step],
   select: PageSelect?,
   timing: [RequiredDelay],
   before: [Step],
+  may_be_dark: Bool = false,
 ) -> Fault? {
-  claim (result is none)
-    == (is_safe(steps, select, timing) and keeps_pages(steps, select, before, steps.size))
+  claim (result is none) == passes(steps, select, timing, before, may_be_dark)
   claim if result is some(fault) { is_true_of(fault, steps, select, timing, before) }
 
-  find_bad_select(steps, select)
+  earlier = find_bad_select(steps, select)
     else find_move(steps, select, before)
     else find_order_fault(steps, select)
-    else find_dark_fault(steps, select)
-    else find_vendor_ending(steps, select)
-    else find_timing_fault(steps, select, timing)
-}
+  if earlier is not none { return earlier }
 
-// Whether `find_fault` would find nothing, if it didn't look for a step that leaves the panel dark.
-pub fn passes_but_for_dark(
-  steps: [Step],
-  select: PageSelect?,
-  timing: [RequiredDelay],
-  before: [Step],
-) -> Bool {
-  claim result
-    == (is_well_formed(steps, select, timing) and keeps_pages(steps, select, before, steps.size))
-
-  find_damage(steps, select, timing) is none and find_move(steps, select, before) is none
-}
-
-// Finds a fault that no version of this program has accepted.
-fn find_damage(steps: [Step], select: PageSelect?, timing: [RequiredDelay]) -> Fault? {
-  claim (result is none) == is_well_formed(steps, select, timing)
-
-  find_bad_select(steps, select)
-    else find_order_fault(steps, select)
-    else find_vendor_ending(steps, select)
-    else find_timing_fault(steps, select, timing)
+  later = find_vendor_ending(steps, select) else find_timing_fault(steps, select, timing)
+  if may_be_dark and later is none { return none }
+  find_dark_fault(steps, select) else later
 }
 
 fn find_order_fault(steps: [Step], select: PageSelect?) -> Fault? {

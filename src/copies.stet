@@ -207,10 +207,7 @@ fn next_steps(base: Checked, before: [Step], edits: [Edit], is_last: Bool) -> Li
 
   steps = patch.apply(before, edits) catch e { fail refusal.of_edit(e) }
   if steps.size > revision.max_steps { fail OverLimit.too_many_steps }
-  fault = checks.find_fault(steps, base.page_select, base.timing, before) else return steps
-  if not is_last and checks.passes_but_for_dark(steps, base.page_select, base.timing, before) {
-    return steps
-  }
-
+  fault = checks.find_fault(steps, base.page_select, base.timing, before, may_be_dark: not is_last)
+    else return steps
   fail refusal.of_fault(fault, steps, base.page_select, before)
 }

@@ -98,7 +98,9 @@ pub fn merge(base: Checked, patches: Patches) -> Checked {
     steps = patch.apply(steps, next.edits.value) catch _ { fail Damaged {} }
   }
 
-  checks.check_stored(steps, base.page_select, base.timing) catch _ { fail Damaged {} }
+  checks.check(steps, base.page_select, base.timing, before: [], may_be_dark: true) catch _ {
+    fail Damaged {}
+  }
 }
 
 // Says why a batch with this merged sequence is held, if it is. Only an earlier version of this

@@ -3,7 +3,8 @@
 import ./sequence { Step }
 import ./timing_table { RequiredDelay }
 import ./vendor_pages {
-  PageSelect, has_code_at, has_good_selects, is_select_at, is_sent_at, is_standard_at, page_at,
+  PageSelect, has_code_at, has_good_selects, is_select_at, is_sent_at, is_standard_at, keeps_pages,
+  page_at,
 }
 
 pub spec fn applies_at(steps: [Step], select: PageSelect?, at: Int, row: RequiredDelay) -> Bool {
@@ -77,6 +78,22 @@ pub spec fn is_well_formed(steps: [Step], select: PageSelect?, timing: [Required
 
 pub spec fn is_safe(steps: [Step], select: PageSelect?, timing: [RequiredDelay]) -> Bool {
   is_well_formed(steps, select, timing) and stays_lit(steps, select, steps.size)
+}
+
+// All of the rules above, for a sequence that was `before` until its latest patch.
+pub spec fn passes(
+  steps: [Step],
+  select: PageSelect?,
+  timing: [RequiredDelay],
+  before: [Step],
+  may_be_dark: Bool,
+) -> Bool {
+  keeps_pages(steps, select, before, steps.size)
+    and if may_be_dark {
+      is_well_formed(steps, select, timing)
+    } else {
+      is_safe(steps, select, timing)
+    }
 }
 
 // This isn't part of `is_safe`, which is tested on every read: comparing each pair would be slow.

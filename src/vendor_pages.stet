@@ -153,6 +153,7 @@ pub fn find_move(steps: [Step], select: PageSelect?, before: [Step]) -> Fault? {
   }
 
   form = try select
+  if before.is_empty() { return none }  // This only saves time, whenever a sequence is read.
   (old_pages, pages) = (pages_by_name(before, form), pages_of(steps, select))
   for at, step in steps {
     invariant keeps_pages(steps, select, before, at)
