@@ -2,12 +2,10 @@
 // batch's model, which may have other steps, pages and delays, so each is checked again.
 import ./checks { Checked }
 import ./comparison { Sent, keeps_revised, keeps_writes, names_first_stray, names_first_undone }
-import ./patch { Edit }
 import ./refusal { Refusal }
-import ./revision { Damaged, OverLimit, Patch, Patches, merges_safely, steps_at }
-import ./rules { is_safe, is_well_formed }
+import ./revision { Damaged, OverLimit, Patch, Patches, may_follow, merges_safely, steps_at }
+import ./rules { is_well_formed }
 import ./sequence { Step }
-import ./vendor_pages { keeps_pages }
 
 // Only `make` gives one of these, so patches that weren't checked can't be saved as copies.
 pub type Copies { pub readonly patches: Patches }
@@ -15,31 +13,13 @@ pub type Copies { pub readonly patches: Patches }
 // The patch with this revision doesn't suit the new batch's model.
 pub data Unsuited { revision: Int, why: Refusal }
 
-// Whether a copied patch may turn `before` into `steps`.
-spec fn may_follow(base: Checked, before: [Step], steps: [Step], is_last: Bool) -> Bool {
-  is_well_formed(steps, base.page_select, base.timing)
-    and keeps_pages(steps, base.page_select, before, steps.size)
-    and steps.size <= 2_000
-    and if is_last { is_safe(steps, base.page_select, base.timing) }
-}
-
 // Whether the first `count` patches apply to this base, and each leaves a sequence that may follow.
 spec fn suit(base: Checked, patches: Patches, count: Int) -> Bool {
   every number in 1..=count {
     steps_at(base.steps, patches, number - 1) is some(before)
       and steps_at(base.steps, patches, number) is some(steps)
-      and may_follow(base, before, steps, number == patches.size)
+      and may_follow(base, before, steps, may_be_dark: number != patches.size)
   }
-}
-
-// Whether these edits really break the refusal's rule, at the step that it names.
-spec fn explains(why: Refusal, base: Checked, before: [Step], edits: [Edit]) -> Bool {
-  why.step is not none
-    and if patch.after_edits(before, edits) is some(steps) {
-      refusal.explains(why, steps, base.page_select, base.timing, before)
-    } else {
-      refusal.explains_edits(why, before, edits)
-    }
 }
 
 // Whether the first `count` of `copied` are the originals, but for their author.
@@ -137,7 +117,7 @@ pub fn make(base: Checked, old_base: Checked?, originals: Patches, author: Str) 
       and not suit(base, originals, refused.revision)
       and steps_at(base.steps, originals, refused.revision - 1) is some(before)
       and originals.get(refused.revision) is some(original)
-      and explains(refused.why, base, before, original.edits.value)
+      and revision.explains_patch(refused.why, base, before, original.edits.value)
   }
 
   // The comparison only refuses a copy whose patches all suit the base.
@@ -167,8 +147,11 @@ pub fn make(base: Checked, old_base: Checked?, originals: Patches, author: Str) 
     invariant every number, _ in patches { number <= done }
 
     original = originals.get(done + 1) else fail Damaged {}
-    is_last = done + 1 == originals.size
-    steps = next_steps(base, steps, original.edits.value, is_last) catch Refusal(why) {
+
+    // No station is sent a copy's earlier revisions, so those may leave the panel dark. Otherwise a
+    // batch that was held and then mended could never be copied.
+    may_be_dark = done + 1 != originals.size
+    steps = revision.next_steps(base, steps, original.edits.value, may_be_dark) catch Refusal(why) {
       fail Unsuited { revision: done + 1, why }
     }
 
@@ -193,21 +176,4 @@ fn compare_with_source(base: Checked, old_base: Checked, patches: Patches, steps
   copied = Sent { steps, select: base.page_select }
   if comparison.find_stray(copied, source, patches) is some(why) { fail why }
   if comparison.find_undone(steps, base.steps, old_base.steps) is some(why) { fail why }
-}
-
-// No station is sent a copy's earlier revisions, so those may leave the panel dark. Otherwise a
-// batch that was held and then mended could never be copied.
-fn next_steps(base: Checked, before: [Step], edits: [Edit], is_last: Bool) -> List<Step> {
-  proved require is_well_formed(before, base.page_select, base.timing)
-  spec proposed = patch.after_edits(before, edits)
-  claim succeeds == (proposed is some(steps) and may_follow(base, before, steps, is_last))
-  claim if succeeds { proposed == some(result) }
-  claim if fails Refusal(why) { explains(why, base, before, edits) }
-  claim if fails OverLimit(_) { proposed is some(steps) and steps.size > 2_000 }
-
-  steps = patch.apply(before, edits) catch e { fail refusal.of_edit(e) }
-  if steps.size > revision.max_steps { fail OverLimit.too_many_steps }
-  fault = checks.find_fault(steps, base.page_select, base.timing, before, may_be_dark: not is_last)
-    else return steps
-  fail refusal.of_fault(fault, steps, base.page_select, before)
 }

@@ -7,6 +7,7 @@ import ./samples {
 }
 import ./sequence { Name }
 import ./vendor_pages { PageSelect }
+import ./patch { Edit }
 
 fn checked_ili() -> Checked { revision.check_base(ili(), ili_select(), timing()) }
 

@@ -50,7 +50,7 @@ pub fn of_edit(error: EditError) -> Refusal {
 pub fn of_fault(fault: Fault, steps: [Step], select: PageSelect?, before: [Step]) -> Refusal {
   claim every timing: [RequiredDelay] {
     if checks.is_true_of(fault, steps, select, timing, before) {
-      explains(result, steps, select, timing, before)
+      explains_sequence(result, steps, select, timing, before)
     }
   }
 
@@ -142,7 +142,7 @@ fn title(code: Byte) -> Str {
 
 // Whether `steps` breaks the refusal's rule, at the step that it names. For a base, `before` is
 // empty.
-pub spec fn explains(
+pub spec fn explains_sequence(
   refused: Refusal,
   steps: [Step],
   select: PageSelect?,
@@ -194,6 +194,9 @@ pub spec fn explains(
       refused.step == steps[at].name()
         and any earlier in 0..at { refused.step == steps[earlier].name() }
     }
+
+    // No sequence breaks these by itself. The first is about an edit, which `explains_edits`
+    // covers, and the second is about two bases, which comparison.stet covers.
     :unknown_step | :base_differs => false
   }
 }

@@ -4,7 +4,7 @@ import sql { Row }
 import ./checks { Checked }
 import ./patch { Edit }
 import ./refusal { Refusal }
-import ./rules { has_unique_names, is_safe, is_well_formed }
+import ./rules { has_unique_names, is_safe, is_well_formed, passes }
 import ./sequence { Step }
 import ./timing_table { RequiredDelay }
 import ./vendor_pages { PageSelect, keeps_pages }
@@ -63,7 +63,7 @@ pub fn check_base(steps: [Step], select: PageSelect?, timing: [RequiredDelay]) -
   }
 
   claim if fails {
-    fails Refusal(refused) and refusal.explains(refused, steps, select, timing, before: [])
+    fails Refusal(refused) and refusal.explains_sequence(refused, steps, select, timing, before: [])
   }
 
   var names = Set<Text>()
@@ -109,7 +109,13 @@ pub fn find_hold(merged: Checked) -> Refusal? {
   claim (result is none) == is_safe(merged.steps, merged.page_select, merged.timing)
   claim if result is some(why) {
     why.step is not none
-      and refusal.explains(why, merged.steps, merged.page_select, merged.timing, before: [])
+      and refusal.explains_sequence(
+        why,
+        merged.steps,
+        merged.page_select,
+        merged.timing,
+        before: [],
+      )
   }
 
   fault = try checks.find_dark_fault(merged.steps, merged.page_select)
@@ -125,8 +131,41 @@ proof fn stays_damaged(base: [Step], patches: Patches, earlier: Int, later: Int)
   if earlier < later { stays_damaged(base, patches, earlier, later - 1) }
 }
 
-// Adds `new` as the next revision, or fails and changes nothing. Only the sequence after all of its
-// edits is checked, so a patch can move a step by removing it and inserting it again.
+// Whether a patch may turn `before` into `steps`.
+pub spec fn may_follow(base: Checked, before: [Step], steps: [Step], may_be_dark: Bool) -> Bool {
+  steps.size <= 2_000 and passes(steps, base.page_select, base.timing, before, may_be_dark)
+}
+
+// Whether these edits really break the refusal's rule, at the step that it names.
+pub spec fn explains_patch(why: Refusal, base: Checked, before: [Step], edits: [Edit]) -> Bool {
+  why.step is not none
+    and if patch.after_edits(before, edits) is some(steps) {
+      refusal.explains_sequence(why, steps, base.page_select, base.timing, before)
+    } else {
+      refusal.explains_edits(why, before, edits)
+    }
+}
+
+// Judges one patch, whether it's posted or copied, and returns the sequence that it leaves. Only
+// that is checked, so a patch can move a step by removing it and inserting it again.
+pub fn next_steps(base: Checked, before: [Step], edits: [Edit], may_be_dark: Bool) -> List<Step> {
+  proved require is_well_formed(before, base.page_select, base.timing)
+  spec proposed = patch.after_edits(before, edits)
+  claim succeeds == (proposed is some(steps) and may_follow(base, before, steps, may_be_dark))
+  claim if succeeds { proposed == some(result) }
+  claim if fails Refusal(why) { explains_patch(why, base, before, edits) }
+  claim if fails OverLimit(_) { proposed is some(steps) and steps.size > 2_000 }
+
+  steps = patch.apply(before, edits) catch e { fail refusal.of_edit(e) }
+  if steps.size > max_steps { fail OverLimit.too_many_steps }
+  if checks.find_fault(steps, base.page_select, base.timing, before, may_be_dark) is some(fault) {
+    fail refusal.of_fault(fault, steps, base.page_select, before)
+  }
+
+  steps
+}
+
+// Adds `new` as the next revision, or fails and changes nothing.
 pub fn accept(base: Checked, edit patches: Patches, new: Patch) {
   spec revision = (old patches).size + 1
   spec current = steps_at(base.steps, old patches, revision - 1)
@@ -166,14 +205,8 @@ pub fn accept(base: Checked, edit patches: Patches, new: Patch) {
     fails Refusal or (proposed is some(steps) and steps.size > 2_000)
   }
 
-  claim if fails Refusal(refused) { refused.step is not none }
   claim if fails Refusal(refused) {
-    current is some(earlier)
-      and if proposed is some(steps) {
-        refusal.explains(refused, steps, base.page_select, base.timing, earlier)
-      } else {
-        refusal.explains_edits(refused, earlier, new.edits.value)
-      }
+    current is some(earlier) and explains_patch(refused, base, earlier, new.edits.value)
   }
 
   // An engineer is never told to take out the sleep-out or display-on that was already there.
@@ -196,11 +229,7 @@ pub fn accept(base: Checked, edit patches: Patches, new: Patch) {
 
   before = merge(base, patches)
   if patches.size >= max_patches { fail OverLimit.too_many_patches }
-  steps = patch.apply(before.steps, new.edits.value) catch e { fail refusal.of_edit(e) }
-  if steps.size > max_steps { fail OverLimit.too_many_steps }
-  _ = checks.check(steps, base.page_select, base.timing, before.steps) catch fault {
-    fail refusal.of_fault(fault, steps, base.page_select, before.steps)
-  }
+  _ = next_steps(base, before.steps, new.edits.value, may_be_dark: false)
 
   proof next_revision_is_free(base.steps, patches)
   patches[patches.size + 1] = new
