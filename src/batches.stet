@@ -10,12 +10,12 @@ import server/row_ids { Id }
 import server/verbs { Verbs }
 import ./access { Batches, Engineer, Paging }
 import ./checks { Checked }
-import ./copies { Copies, Unsuited }
+import ./copies { Copies, Source, SourceBase, Unsuited }
 import ./merged
 import ./patches
 import ./refusal { Refusal }
 import ./replies
-import ./revision { Damaged, OverLimit, Patches }
+import ./revision { Damaged, OverLimit }
 import ./storable { NewName }
 
 pub fn add_routes(edit router: http.Router<Text>) {
@@ -37,8 +37,8 @@ fn prepare(engineer: Engineer, take _: http.CallKey, request: Request, new: NewB
   }
 
   from_batch = new.from_batch else return Prepared { new, copied: none }
-  (base, old_base, originals) = db.snapshot(tx => read_for_copy(engineer, edit tx, new, from_batch))
-  copied = request.compute(() => copies.make(base, old_base, originals, engineer.id) catch e {
+  (base, source) = db.snapshot(tx => read_for_copy(engineer, edit tx, new, from_batch))
+  copied = request.compute(() => copies.make(base, source, engineer.id) catch e {
     match e {
       Unsuited(unsuited) => fail replies.refused_copy(unsuited)
       Refusal(why) => fail replies.refused(why)
@@ -55,7 +55,7 @@ fn read_for_copy(
   edit tx: Tx,
   new: NewBatch,
   from_batch: Int,
-) -> (Checked, Checked?, Patches) {
+) -> (Checked, Source) {
   base = tx.one<json.AsText<Checked>>(
     "select base from {access.models(engineer)} where id = {new.model_id}"
   ) else fail no_such_model()
@@ -66,20 +66,22 @@ fn read_for_copy(
     select id from {access.batches(engineer)} where model_id = {new.model_id} and name = {new.name}
     """)
   if namesake is not none { fail name_taken() }
-  old_base = base_of(engineer, edit tx, from_batch)
-  (base.value, old_base, patches.of_batch(engineer, edit tx, from_batch))
+  source_base = base_of(engineer, edit tx, from_batch)
+  (
+    base.value,
+    Source { base: source_base, patches: patches.of_batch(engineer, edit tx, from_batch) },
+  )
 }
 
-// This is none if the base is damaged. That gets 500 too, but only if nothing refuses the copy.
-fn base_of(engineer: Engineer, edit tx: Tx, batch_id: Int) -> Checked? {
+fn base_of(engineer: Engineer, edit tx: Tx, batch_id: Int) -> SourceBase {
   found = tx.one<json.AsText<Checked>>("""
     select base from {access.models(engineer)}
     join {access.batches(engineer)} on panel_model.id = batch.model_id where batch.id = {batch_id}
     """) catch error.Error { status: 500, .. } {
-    return none
+    return :damaged
   }
 
-  row.required(found).value
+  :sound(row.required(found).value)
 }
 
 data Batch is Json, Row { id: Id<Batches>, model_id: Int, name: Text, from_batch: Int? }

@@ -6,8 +6,9 @@ import ./revision { Patches }
 import ./sequence { Byte, Step }
 import ./vendor_pages { PageSelect, is_standard_at, is_write_at, page_at, pages_of, standard_page }
 
-// A batch's last revision, and its model's `page_select`.
-pub data Sent { steps: List<Step>, select: PageSelect? }
+// A batch's base and `page_select`, and the steps of its last revision.
+pub data Side { base: [Step], select: PageSelect?, steps: [Step] }
+pub data Sides { copied: Side, source: Side }
 
 // ## The rules
 // These follow README.md's rules for a revised model, and share no code with the checks below.
@@ -30,7 +31,7 @@ spec fn vendor_page_at(steps: [Step], select: PageSelect?, at: Int) -> Byte? {
 
 // Whether the copy's step at `at` is a patch's, is a write in both models, and is on another page
 // in the source. If a base that was stored by hand repeats a name, only the first can be a patch's.
-pub spec fn has_strayed(copied: Sent, source: Sent, patches: Patches, at: Int) -> Bool {
+spec fn has_strayed(copied: Side, source: Side, patches: Patches, at: Int) -> Bool {
   is_write_at(copied.steps, copied.select, at)
     and is_write_at(copied.steps, source.select, at)
     and is_given(patches, copied.steps[at].name())
@@ -41,11 +42,11 @@ pub spec fn has_strayed(copied: Sent, source: Sent, patches: Patches, at: Int) -
 }
 
 // None of the copy's first `count` steps has strayed.
-pub spec fn keeps_writes(copied: Sent, source: Sent, patches: Patches, count: Int) -> Bool {
+spec fn keeps_writes(copied: Side, source: Side, patches: Patches, count: Int) -> Bool {
   every at in 0..count { not has_strayed(copied, source, patches, at) }
 }
 
-pub spec fn names_first_stray(why: Refusal, copied: Sent, source: Sent, patches: Patches) -> Bool {
+spec fn names_first_stray(why: Refusal, copied: Side, source: Side, patches: Patches) -> Bool {
   why.rule is :page_changed and any at in 0..copied.steps.size {
     why.step == copied.steps[at].name()
       and has_strayed(copied, source, patches, at)
@@ -53,40 +54,65 @@ pub spec fn names_first_stray(why: Refusal, copied: Sent, source: Sent, patches:
   }
 }
 
-// Whether `step` is one that a revised base changed: the old one has another under its name.
-spec fn is_revised(step: Step, old_base: [Step]) -> Bool {
-  (any was in old_base { was.name() == step.name() }) and every was in old_base { was != step }
+// Whether `step` is one that a revised base changed: the source's has another under its name.
+spec fn is_revised(step: Step, source_base: [Step]) -> Bool {
+  (any was in source_base { was.name() == step.name() })
+    and every was in source_base { was != step }
 }
 
 // The copy has each step that was revised, among the first `count` of its base.
-pub spec fn keeps_revised(copied: [Step], base: [Step], old_base: [Step], count: Int) -> Bool {
+spec fn keeps_revised(copied: [Step], base: [Step], source_base: [Step], count: Int) -> Bool {
   every at in 0..min(count, base.size) {
-    if is_revised(base[at], old_base) { copied.has(base[at]) }
+    if is_revised(base[at], source_base) { copied.has(base[at]) }
   }
 }
 
-pub spec fn names_first_undone(
+spec fn names_first_undone(
   why: Refusal,
   copied: [Step],
   base: [Step],
-  old_base: [Step],
+  source_base: [Step],
 ) -> Bool {
   why.rule is :base_differs and any at in 0..base.size {
     why.step == base[at].name()
-      and is_revised(base[at], old_base)
+      and is_revised(base[at], source_base)
       and not copied.has(base[at])
-      and keeps_revised(copied, base, old_base, at)
+      and keeps_revised(copied, base, source_base, at)
+  }
+}
+
+pub spec fn agree(sides: Sides, patches: Patches) -> Bool {
+  Sides { copied, source } = sides
+  keeps_writes(copied, source, patches, copied.steps.size)
+    and keeps_revised(copied.steps, copied.base, source.base, copied.base.size)
+}
+
+// Whether the sides really disagree by the refusal's rule, at the step that it names.
+pub spec fn explains_mismatch(why: Refusal, sides: Sides, patches: Patches) -> Bool {
+  Sides { copied, source } = sides
+  if keeps_writes(copied, source, patches, copied.steps.size) {
+    names_first_undone(why, copied.steps, copied.base, source.base)
+  } else {
+    names_first_stray(why, copied, source, patches)
   }
 }
 
 // ## The checks
 
-pub fn find_stray(copied: Sent, source: Sent, patches: Patches) -> Refusal? {
+pub fn find_mismatch(sides: Sides, patches: Patches) -> Refusal? {
+  claim (result is none) == agree(sides, patches)
+  claim if result is some(why) { explains_mismatch(why, sides, patches) }
+
+  Sides { copied, source } = sides
+  find_stray(copied, source, patches) else find_undone(copied.steps, copied.base, source.base)
+}
+
+fn find_stray(copied: Side, source: Side, patches: Patches) -> Refusal? {
   claim (result is none) == keeps_writes(copied, source, patches, copied.steps.size)
   claim if result is some(why) { names_first_stray(why, copied, source, patches) }
 
   given = given_names(patches)
-  (pages, old_pages) = (copied.vendor_pages(), source.vendor_pages())
+  (pages, source_pages) = (copied.vendor_pages(), source.vendor_pages())
   for at, step in copied.steps {
     invariant keeps_writes(copied, source, patches, at)
 
@@ -94,7 +120,7 @@ pub fn find_stray(copied: Sent, source: Sent, patches: Patches) -> Refusal? {
     if copied.select?.code == write.code or source.select?.code == write.code { continue }
     if not given.has(write.name) or patch.find(copied.steps, write.name) != at { continue }
     was = patch.find(source.steps, write.name) else continue
-    (from, to) = (old_pages[was], pages[at])
+    (from, to) = (source_pages[was], pages[at])
     if from != to {
       message = "{write.name} would move from {title(from)} to {title(to)}"
       return Refusal { rule: :page_changed, step: write.name, message }
@@ -136,7 +162,7 @@ spec fn has_names(names: Set<Text>, edits: [Edit]) -> Bool {
 }
 
 // Returns the page that each step is sent on, or none for the standard one.
-fn Sent.vendor_pages(self) -> List<Byte?> {
+fn Side.vendor_pages(self) -> List<Byte?> {
   claim result.size == @steps.size
   claim every at in 0..@steps.size { result[at] == vendor_page_at(@steps, @select, at) }
 
@@ -147,14 +173,14 @@ fn title(vendor_page: Byte?) -> Text {
   if vendor_page is some(page) { "page {page}" } else { "the standard page" }
 }
 
-pub fn find_undone(copied: [Step], base: [Step], old_base: [Step]) -> Refusal? {
-  claim (result is none) == keeps_revised(copied, base, old_base, base.size)
-  claim if result is some(why) { names_first_undone(why, copied, base, old_base) }
+fn find_undone(copied: [Step], base: [Step], source_base: [Step]) -> Refusal? {
+  claim (result is none) == keeps_revised(copied, base, source_base, base.size)
+  claim if result is some(why) { names_first_undone(why, copied, base, source_base) }
 
   lost = try base.first_where(step => {
     not copied.has(step)
-      and not old_base.has(step)
-      and patch.find(old_base, step.name()) is not none
+      and not source_base.has(step)
+      and patch.find(source_base, step.name()) is not none
   })
 
   message = "the two bases differ in {lost.name()}, and the patches would change or remove it"

@@ -20,8 +20,13 @@ fn patches_of(history: [List<Edit>], author: Str = "ann") -> Patches {
   patches
 }
 
-fn refusal_of(onto: Checked, history: [List<Edit>]) -> (Int, Rule, Text)? {
-  _ = make(onto, onto, patches_of(history), "bo") catch Unsuited(refused) {
+// Copies these patches from one batch of a model to another.
+fn copy_within(model: Checked, patches: Patches) -> Copies {
+  make(model, Source { base: :sound(model), patches }, "bo")
+}
+
+fn refusal_of(model: Checked, history: [List<Edit>]) -> (Int, Rule, Text)? {
+  _ = copy_within(model, patches_of(history)) catch Unsuited(refused) {
     return (refused.revision, refused.why.rule, refused.why.step else "")
   }
 
@@ -32,9 +37,8 @@ fn napping() -> List<Edit> { [before("display_on", nap())] }
 
 test "copies have the originals' revisions, edits and notes, and a new author" {
   history = [waiting(200), [removing("gamma")], waiting(150)]
-  expect make(checked_base(), checked_base(), patches_of(history), "bo").patches
-    == patches_of(history, "bo")
-  expect make(checked_base(), checked_base(), Patches(), "bo").patches.is_empty()
+  expect copy_within(checked_base(), patches_of(history)).patches == patches_of(history, "bo")
+  expect copy_within(checked_base(), Patches()).patches.is_empty()
 }
 
 test "the first patch that doesn't suit the model is named, even if a later one makes up for it" {
@@ -73,34 +77,22 @@ test "a copy may leave the panel dark until its last patch, but can't break anot
 }
 
 test "a copy is within the limits at every revision" {
-  expect make(
-    checked_base(),
-    checked_base(),
-    patches_of(List.filled(100, waiting(150))),
-    "bo",
-  ).patches.size == 100
-  expect make(
-    checked_base(),
+  expect copy_within(checked_base(), patches_of(List.filled(100, waiting(150)))).patches.size == 100
+  expect copy_within(
     checked_base(),
     patches_of(List.filled(101, waiting(150))),
-    "bo",
   ) fails OverLimit.too_many_patches
 
   filler = List.filled_by(2_000 - base().size, n => before("reset", delay("wait {n}", 1)))
   expect refusal_of(checked_base(), [filler]) is none
   there_and_back = [filler, [before("reset", delay("one more", 1))], [removing("one more")]]
-  expect make(
-    checked_base(),
-    checked_base(),
-    patches_of(there_and_back),
-    "bo",
-  ) fails OverLimit.too_many_steps
+  expect copy_within(checked_base(), patches_of(there_and_back)) fails OverLimit.too_many_steps
 }
 
 test "patches that skip a revision aren't copied" {
   var patches = patches_of([waiting(130), waiting(140), waiting(150)])
   _ = patches.swap_remove(2)
-  expect make(checked_base(), checked_base(), patches, "bo") fails Damaged {}
+  expect copy_within(checked_base(), patches) fails Damaged {}
 }
 
 // ## Copies between drawn models
@@ -169,7 +161,8 @@ fn compare_copies(from: plain.Panel, onto: plain.Panel, edits: [Edit]) {
     _ = source.post([change])
     var copied = new_batch(onto)
     allowed = copied.copy_from(source)
-    _ = make(base_of(onto), base_of(from), patches_of(source.history), "bo") catch e {
+    stored = Source { base: :sound(base_of(from)), patches: patches_of(source.history) }
+    _ = make(base_of(onto), stored, "bo") catch e {
       why = match e {
         Unsuited(refused) => refused.why
         Refusal(refused) => refused
