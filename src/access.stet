@@ -75,7 +75,11 @@ pub type PatchRows {}
 PatchRows is tables.Shared { name = "patch" }
 
 // These are only for reading. A patch is added by `patches.save` or `patches.save_copies`.
-pub fn patches(_: Engineer) -> sql.Rows<PatchRows> { PatchRows.rows().read_only() }
+pub fn patches(_: Engineer, batch_id: Int) -> sql.Rows<PatchRows> { patches_of(batch_id) }
+
+fn patches_of(batch_id: Int) -> sql.Rows<PatchRows> {
+  PatchRows.rows().where("batch_id = {batch_id}").read_only()
+}
 
 // package.stet lets only patches.stet call this.
 pub fn rows_for_copies(_: Engineer) -> sql.Writable<PatchRows, sql.Everyone> { PatchRows.rows() }
@@ -111,6 +115,6 @@ pub fn rows_to_merge(batch_id: Int) -> RowsToMerge {
   RowsToMerge {
     models: Models.rows().read_only(),
     batch: Batches.rows().where("id = {batch_id}").read_only(),
-    patches: PatchRows.rows().where("batch_id = {batch_id}").read_only(),
+    patches: patches_of(batch_id),
   }
 }

@@ -12,6 +12,7 @@ import ./access { Batches, Engineer, Paging }
 import ./checks { Checked }
 import ./copies { Copies, Source, SourceBase, Unsuited }
 import ./merged
+import ./patch_rows
 import ./patches
 import ./refusal { Refusal }
 import ./replies
@@ -37,7 +38,13 @@ fn prepare(engineer: Engineer, take _: http.CallKey, request: Request, new: NewB
   }
 
   from_batch = new.from_batch else return Prepared { new, copied: none }
-  (base, source) = db.snapshot(tx => read_for_copy(engineer, edit tx, new, from_batch))
+  (base, source) = db.snapshot(tx => {
+    found = base_of_model(engineer, edit tx, new.model_id) else fail no_such_model()
+    check_exists(engineer, edit tx, from_batch)
+    check_name_is_free(engineer, edit tx, new)
+    (found, load_source(engineer, edit tx, from_batch))
+  })
+
   copied = request.compute(() => copies.make(base, source, engineer.id) catch e {
     match e {
       Unsuited(unsuited) => fail replies.refused_copy(unsuited)
@@ -50,30 +57,26 @@ fn prepare(engineer: Engineer, take _: http.CallKey, request: Request, new: NewB
   Prepared { new, copied }
 }
 
-fn read_for_copy(
-  engineer: Engineer,
-  edit tx: Tx,
-  new: NewBatch,
-  from_batch: Int,
-) -> (Checked, Source) {
-  base = tx.one<json.AsText<Checked>>(
-    "select base from {access.models(engineer)} where id = {new.model_id}"
-  ) else fail no_such_model()
-  check_exists(engineer, edit tx, from_batch)
-
-  // `add` would find this too, but only if the patches can be copied.
+// `add` would find a taken name too, but only if the patches can be copied.
+fn check_name_is_free(engineer: Engineer, edit tx: Tx, new: NewBatch) {
   namesake = tx.one<Int>("""
     select id from {access.batches(engineer)} where model_id = {new.model_id} and name = {new.name}
     """)
   if namesake is not none { fail name_taken() }
-  source_base = base_of(engineer, edit tx, from_batch)
-  (
-    base.value,
-    Source { base: source_base, patches: patches.of_batch(engineer, edit tx, from_batch) },
-  )
 }
 
-fn base_of(engineer: Engineer, edit tx: Tx, batch_id: Int) -> SourceBase {
+fn base_of_model(engineer: Engineer, edit tx: Tx, id: Int) -> Checked? {
+  tx.one<json.AsText<Checked>>("select base from {access.models(engineer)} where id = {id}")?.value
+}
+
+fn load_source(engineer: Engineer, edit tx: Tx, batch_id: Int) -> Source {
+  Source {
+    base: base_of_source(engineer, edit tx, batch_id),
+    patches: patch_rows.load(edit tx, access.patches(engineer, batch_id)),
+  }
+}
+
+fn base_of_source(engineer: Engineer, edit tx: Tx, batch_id: Int) -> SourceBase {
   found = tx.one<json.AsText<Checked>>("""
     select base from {access.models(engineer)}
     join {access.batches(engineer)} on panel_model.id = batch.model_id where batch.id = {batch_id}

@@ -9,8 +9,9 @@ import server/http
 import server/verbs { Verbs }
 import ./access { Engineer }
 import ./checks { Checked }
+import ./patch_rows
 import ./replies
-import ./revision { Patch }
+import ./revision
 import ./rules { is_safe }
 
 // For a route that reads all of a batch's patches. The largest batch takes far longer than the
@@ -101,7 +102,6 @@ Latest is cached.Question<Text> {
 }
 
 data Base is Row { model: Text, batch: Text, base: json.AsText<Checked> }
-data Numbered is Row { revision: Int, patch: Patch }
 
 fn load(edit tx: Tx, batch_id: Int) -> Merged {
   // The reply is labeled with the batch and the revision that were merged.
@@ -118,8 +118,7 @@ fn load(edit tx: Tx, batch_id: Int) -> Merged {
     select panel_model.name as model, batch.name as batch, panel_model.base
     from {rows.batch} join {rows.models} on panel_model.id = batch.model_id
     """))
-  patches =
-    Map.of(tx.all<Numbered>("select * from {rows.patches}"), row => (row.revision, row.patch))
+  patches = patch_rows.load(edit tx, rows.patches)
   checked = revision.merge(found.base.value, patches) catch _ { fail replies.damaged(batch_id) }
   Merged {
     model: found.model,

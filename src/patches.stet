@@ -13,6 +13,7 @@ import ./checks { Checked }
 import ./copies { Copies }
 import ./merged
 import ./patch { Edit }
+import ./patch_rows { Numbered }
 import ./refusal { Refusal }
 import ./replies
 import ./revision { Damaged, OverLimit, Patch, Patches }
@@ -124,13 +125,6 @@ pub fn save(edit tx: Tx, model_id: Int, batch_id: Int, new: Patch) -> Int {
   saved.patches.size
 }
 
-data Numbered is Row { batch_id: Int, revision: Int, patch: Patch }
-
-pub fn of_batch(engineer: Engineer, edit tx: Tx, batch_id: Int) -> Patches {
-  rows = tx.all<Numbered>("select * from {access.patches(engineer)} where batch_id = {batch_id}")
-  Map.of(rows, row => (row.revision, row.patch))
-}
-
 // For a batch that `tx` has just added. Nobody else can see it yet, so this takes no lock and ends
 // no cache entry. It reads no patches either, so one that's posted meanwhile can't make it retry.
 pub fn save_copies(engineer: Engineer, edit tx: Tx, batch_id: Int, copied: Copies) {
@@ -148,5 +142,5 @@ data Accepted is Json, Row {
 
 fn list(engineer: Engineer, edit tx: Tx, id: Int, paging: Paging) -> Page<Accepted> {
   _ = model_of(engineer, edit tx, id)
-  tx.page<Accepted>(access.patches(engineer).where("batch_id = {id}"), "revision", paging.page())
+  tx.page<Accepted>(access.patches(engineer, id), "revision", paging.page())
 }
