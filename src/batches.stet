@@ -10,13 +10,11 @@ import server/row_ids { Id }
 import server/verbs { Verbs }
 import ./access { Batches, Engineer, Paging }
 import ./checks { Checked }
-import ./copies { Copies, Source, SourceBase, Unsuited }
+import ./copies { Copies, Source, SourceBase }
 import ./merged
 import ./patch_rows
 import ./patches
-import ./refusal { Refusal }
 import ./replies
-import ./revision { Damaged, OverLimit }
 import ./storable { NewName }
 
 pub fn add_routes(edit router: http.Router<Text>) {
@@ -45,13 +43,8 @@ fn prepare(engineer: Engineer, take _: http.CallKey, request: Request, new: NewB
     (found, load_source(engineer, edit tx, from_batch))
   })
 
-  copied = request.compute(() => copies.make(base, source, engineer.id) catch e {
-    match e {
-      Unsuited(unsuited) => fail replies.refused_copy(unsuited)
-      Refusal(why) => fail replies.refused(why)
-      OverLimit(limit) => fail replies.over_limit(limit)
-      Damaged(_) => fail replies.damaged(from_batch)
-    }
+  copied = request.compute(() => {
+    replies.judging(from_batch, () => copies.make(base, source, engineer.id))
   })
 
   Prepared { new, copied }

@@ -14,9 +14,8 @@ import ./copies { Copies }
 import ./merged
 import ./patch { Edit }
 import ./patch_rows { Numbered }
-import ./refusal { Refusal }
 import ./replies
-import ./revision { Damaged, OverLimit, Patch, Patches }
+import ./revision { Patch, Patches }
 import ./storable { is_storable }
 
 pub fn add_routes(edit router: http.Router<Text>) {
@@ -73,16 +72,7 @@ fn add_when_unlocked(engineer: Engineer, request: Request, id: Int, new: NewPatc
 fn add(engineer: Engineer, edit tx: Tx, id: Int, new: NewPatch) -> Added {
   model_id = model_of(engineer, edit tx, id)
   posted = Patch { edits: json.AsText(new.edits), note: new.note, author: engineer.id }
-  revision = save(edit tx, model_id, id, posted) catch e {
-    match e {
-      Refusal(why) => fail replies.refused(why)
-      OverLimit(limit) => fail replies.over_limit(limit)
-      Damaged(_) => fail replies.damaged(id)
-      error.Error(other) => fail other
-    }
-  }
-
-  Added { revision }
+  Added { revision: replies.judging(id, () => save(edit tx, model_id, id, posted)) }
 }
 
 fn model_of(engineer: Engineer, edit tx: Tx, batch_id: Int) -> Int {

@@ -4,16 +4,32 @@ import json { Json }
 import server/http
 import ./copies { Unsuited }
 import ./refusal { Refusal }
-import ./revision { OverLimit }
+import ./revision { Damaged, OverLimit }
 
 // The same shape as every other error, with the step added.
 data RefusalBody is Json { error: Text, message: Text, step: Text? }
 
 const refusal_attachment: Str = "refusal"
 
+// Runs something that judges this batch's patches, and turns its failure into the request's.
+pub fn judging<T>(
+  batch_id: Int,
+  judge: fn() -> T fails Refusal | Unsuited | OverLimit | Damaged | error.Error,
+) -> T {
+  judge() catch e {
+    match e {
+      Refusal(why) => fail refused(why)
+      Unsuited(unsuited) => fail refused_copy(unsuited)
+      OverLimit(limit) => fail over_limit(limit)
+      Damaged(_) => fail damaged(batch_id)
+      error.Error(other) => fail other
+    }
+  }
+}
+
 pub fn refused(why: Refusal) -> error.Error { with_body(error.new(422, code: "refused"), why) }
 
-pub fn refused_copy(unsuited: Unsuited) -> error.Error {
+fn refused_copy(unsuited: Unsuited) -> error.Error {
   message = "at revision {unsuited.revision}, {unsuited.why.message}"
   refused(Refusal { ..unsuited.why, message })
 }
@@ -26,7 +42,7 @@ fn with_body(take failure: error.Error, why: Refusal) -> error.Error {
   error.with_attachment(failure, refusal_attachment, body.into_bytes())
 }
 
-pub fn over_limit(limit: OverLimit) -> error.Error {
+fn over_limit(limit: OverLimit) -> error.Error {
   match limit {
     :too_many_steps => error.conflict(
       "A sequence can have at most {revision.max_steps} steps.",
