@@ -277,7 +277,7 @@ batch's model, or to change or delete a patch.
   `from_batch`'s, has the right author and time, is saved whole or not at all, and leaves the
   original alone. The tests include races, crashes, retries and a stream of other patches.
 - Locking, and that a patch shows at once on every copy of the server. The tests include races,
-  crashes and lost replies, and test/two_servers.py races two real servers.
+  crashes and lost replies, and test/racing_patches.py races two real servers.
 - That a fetch which races a move or the end of its key gets no later patch.
 - That waiting patches hold up nothing else and all get through, and that requests survive a core
   that's busy for seconds (test/busy_core.py, which needs psql).

@@ -10,7 +10,7 @@ import threading
 import time
 from concurrent.futures import ThreadPoolExecutor
 
-from harness import TIMING, WAKE_UP, call, command, pause, set_up, two_servers
+from harness import TIMING, WAKE_UP, call, command, patches_path, pause, set_up, two_servers
 
 BATCH_COUNT = 8
 SECONDS_OF_WORK = 8  # in each burst, however fast this machine and this build are
@@ -22,7 +22,8 @@ class Batch:
     def __init__(self, token, name, patch_count):
         self.token, self.revision = token, patch_count
         self.steps = WAKE_UP + [command(f"{n:0100}", 0xB0) for n in range(1997)]
-        self.patches, self.key = set_up(token, name, self.steps, TIMING)
+        self.line = set_up(token, name, self.steps, TIMING)
+        self.patches = patches_path(self.line.batch_id)
         last, other = self.steps[-1], command(f"{2000:0100}", 0xB0)
         there_and_back = [
             {"op": "replace", "target": last["name"], "step": other},
@@ -31,15 +32,14 @@ class Batch:
         call(0, "POST", self.patches, token, {"edits": there_and_back * 110}, 201)
 
         # Posting each repeat of that patch would replay all of the earlier ones.
-        batch_id = int(self.patches.split("/")[2])
         repeat = f"""
             insert into patch (batch_id, revision, edits, note, author)
             select batch_id, n, edits, note, author from patch, generate_series(2, {patch_count}) n
-            where batch_id = {batch_id}"""
+            where batch_id = {self.line.batch_id}"""
         subprocess.run(["psql", "-qc", repeat, os.environ["DATABASE_URL"]], check=True)
 
     def fetch(self):
-        assert call(1, "GET", "/station/sequence", self.key)["steps"] == self.steps
+        assert call(1, "GET", "/station/sequence", self.line.key)["steps"] == self.steps
 
     def patch(self):
         self.revision += 1
@@ -54,7 +54,7 @@ class Batch:
         assert refusal["error"] == "delay_missing"
 
     def show(self):
-        shown = call(1, "GET", self.patches.replace("patches", "sequence"), self.token)
+        shown = call(1, "GET", f"/batches/{self.line.batch_id}/sequence", self.token)
         assert (shown["revision"], shown["steps"]) == (self.revision, self.steps)
 
 

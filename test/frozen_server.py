@@ -12,7 +12,8 @@ import time
 from concurrent.futures import ThreadPoolExecutor, wait
 
 from harness import (
-    PASSWORD, TIMING, WAKE_UP, Link, call, command, freeze, send, set_up, thaw, two_servers,
+    PASSWORD, TIMING, WAKE_UP, Link, add_batch, call, command, freeze, patches_path, send, set_up,
+    thaw, two_servers,
 )
 
 EDITS = [{"op": "replace", "target": "display_on", "step": command("display_on", 0x29, [0])}]
@@ -33,10 +34,8 @@ class Trial:
     def __init__(self, admin, other_key, name):
         print("trying", name, flush=True)
         self.admin, self.other_key = admin, other_key
-        self.first_patches, _ = set_up(admin, name, WAKE_UP, TIMING)
-        model = call(0, "GET", "/models", admin)["items"][-1]["id"]
-        self.batch = call(0, "POST", "/batches", admin, {"model_id": model, "name": "B"}, 201)["id"]
-        self.station = call(0, "GET", "/stations", admin)["items"][-1]["id"]
+        self.first = set_up(admin, name, WAKE_UP, TIMING)
+        self.batch = add_batch(0, admin, self.first.model_id, "B")
         credentials = {"name": name, "password": PASSWORD}
         self.engineer = call(0, "POST", "/engineers", admin, credentials, 201)["id"]
         self.token = call(0, "POST", "/login", body=credentials)["token"]
@@ -55,8 +54,8 @@ class Trial:
                 is_frozen.set()
 
         link.on_send = freeze_if_last
-        body = {"edits": EDITS, "note": NOTE}
-        posted = pool.submit(send, 1, "POST", self.first_patches, self.admin, body, self.engineer)
+        path, body = patches_path(self.first.batch_id), {"edits": EDITS, "note": NOTE}
+        posted = pool.submit(send, 1, "POST", path, self.admin, body, self.engineer)
         try:
             while not (is_frozen.wait(0.01) or posted.done()):
                 pass
@@ -67,7 +66,7 @@ class Trial:
         assert posted.result() == (201, {"revision": 1}), posted.result()
 
     def post(self, key=None):
-        path = f"/batches/{self.batch}/patches"
+        path = patches_path(self.batch)
         return pool.submit(send, 0, "POST", path, self.token, {"edits": EDITS}, key)
 
     def end_session(self, ending):
@@ -80,8 +79,8 @@ class Trial:
         promptly(*requests[ending])
 
     def check_the_rest(self, move_status):
-        move = ("PUT", f"/stations/{self.station}/batch", self.token, {"batch_id": self.batch})
-        promptly(*move, move_status, copies=20)
+        path = f"/stations/{self.first.station_id}/batch"
+        promptly("PUT", path, self.token, {"batch_id": self.batch}, move_status, copies=20)
         promptly("GET", "/station/sequence", self.other_key)
         promptly("GET", "/healthz")
 
@@ -156,7 +155,7 @@ def lock_by_hand(admin, other_key, table, ending):
 
 
 with two_servers(DATABASE_URL=link.url) as session:
-    _, station_key = set_up(session, "another model", WAKE_UP, TIMING)
+    station_key = set_up(session, "another model", WAKE_UP, TIMING).key
     freeze_at_each_step(session, station_key)
     for how in ENDINGS:
         freeze_as_it_saves(session, station_key, how)

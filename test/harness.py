@@ -1,5 +1,6 @@
 """What the scripts share: copies of the built server on one database, and calls to them."""
 import contextlib
+import dataclasses
 import json
 import os
 import signal
@@ -147,12 +148,33 @@ WAKE_UP = [
 TIMING = [{"after_code": 0x11, "min_ms": 120}]
 
 
+@dataclasses.dataclass
+class Line:
+    """A model, a batch of it, and a station that works on that batch."""
+
+    model_id: int
+    batch_id: int
+    station_id: int
+    key: str
+
+
 def set_up(token, name, steps, timing, **more):
-    """Returns the path of a new batch's patches, and the key of a station that works on it."""
-    body = {"name": name, "steps": steps, "timing": timing, **more}
-    model = call(0, "POST", "/models", token, body, 201)
-    assert call(1, "GET", f"/models/{model['id']}", token)["steps"] == steps
-    batch = call(0, "POST", "/batches", token, {"model_id": model["id"], "name": name}, 201)
-    station = call(0, "POST", "/stations", token, {"name": name, "batch_id": batch["id"]}, 201)
+    model_id = add_model(token, name, steps, timing, **more)
+    assert call(1, "GET", f"/models/{model_id}", token)["steps"] == steps
+    batch_id = add_batch(0, token, model_id, name)
+    station = call(0, "POST", "/stations", token, {"name": name, "batch_id": batch_id}, 201)
     key = call(0, "POST", f"/stations/{station['id']}/key", token, {"password": PASSWORD}, 201)
-    return f"/batches/{batch['id']}/patches", key["key"]
+    return Line(model_id, batch_id, station["id"], key["key"])
+
+
+def add_model(token, name, steps, timing, **more):
+    body = {"name": name, "steps": steps, "timing": timing, **more}
+    return call(0, "POST", "/models", token, body, 201)["id"]
+
+
+def add_batch(server, token, model_id, name):
+    return call(server, "POST", "/batches", token, {"model_id": model_id, "name": name}, 201)["id"]
+
+
+def patches_path(batch_id):
+    return f"/batches/{batch_id}/patches"

@@ -14,7 +14,7 @@ def await_health(status):
 
 link = Link()
 with two_servers(DATABASE_URL=link.url) as session:
-    _, key = set_up(session, "TFT-240", WAKE_UP, TIMING)
+    key = set_up(session, "TFT-240", WAKE_UP, TIMING).key
     with link.cut():
         await_health(503)
         call(0, "GET", "/healthz")
