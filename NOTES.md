@@ -11,7 +11,8 @@ below. On any other page, their codes are ordinary registers.
    - No reset or sleep-in follows sleep-out, and no display-off follows display-on. They're allowed
      earlier.
    - Each select's data is the prefix and one byte, and the sequence ends on the standard page.
-2. A patch is applied whole or not at all, and a refusal names the step that it broke.
+2. A patch is applied whole or not at all, and a refusal names the step that it broke. A base or a
+   patch that passes every check, within the limits, is accepted.
 3. No accepted patch moves a command that keeps its name, other than a select, to another page.
 4. A batch's sequence is always its model's base with exactly its accepted patches applied in
    order, even if engineers post at the same moment, and from the moment that a patch is accepted.
@@ -32,25 +33,20 @@ below. On any other page, their codes are ordinary registers.
 
 ## Other rules
 - One deployment serves one factory, so every engineer can see and patch every batch.
-- A base, its timing table and its `page_select` are final. A new base is a new model.
-- The five commands always have their MIPI codes.
-- A base has to pass the same checks as a merged sequence. Its timing table may be empty.
+- A model's timing table may be empty.
 - A patch's edits apply in order, and only the sequence after the last one is checked.
-- If a sequence has several faults, the refusal gives one. After faults of edits and names, the
-  order is `bad_page_select`, `page_changed`, faults of order, the earliest step that leaves the
-  panel dark, `ends_on_vendor_page`, and faults of timing.
-- A stored sequence that has a bad select, ends on a vendor page, or fails a check of order or
-  timing is damaged and not held, even if it also leaves the panel dark. It gets 500, as does any
-  patch to it. So does a model stored by hand whose `page_select` or rows would have got 400.
-- `page_changed` compares a new patch's sequence with the revision just before it. A patch that was
-  stored by hand isn't checked for it.
-- A held batch that already has 100 patches can't be mended, so its stations have to move.
+- If a patch has several faults, the refusal gives the first of these: `too_many_patches`, faults of
+  edits and names, `too_many_steps`, `bad_page_select`, `page_changed`, faults of order, the
+  earliest step that leaves the panel dark, `ends_on_vendor_page`, and faults of timing. A base's
+  come in the same order.
+- A damaged batch gets 500 and isn't held, even if it also leaves the panel dark. A model stored by
+  hand is damaged too if its `page_select` or rows would have got 400.
+- A cache entry that would be damaged is ignored, and the batch is merged again.
 - Of the timing rows that apply to a command, the longest counts. A row applies to each use of its
   code on its page, and doesn't make that command required. Its `page` may be the standard one, or
   one that the sequence never selects.
 - A select may choose the page that the sequence is already on.
 - Delays in a row don't add up. The one step right after a command has to be long enough by itself.
-- A copy with no patches is held if its base leaves the panel dark, as any new batch is.
 - For a new batch, an unknown model or `from_batch` comes before a taken name, and that comes before
   a patch that can't be copied.
 - A copy gets 500 if its model is damaged, or if patches stored by hand skip a revision. If its
@@ -65,9 +61,9 @@ below. On any other page, their codes are ordinary registers.
   it was first given. A login also ignores spaces around it.
 - An account's name is 1 to 64 bytes. It has no slash, no invisible character but a plain space, and
   no space at either end, and isn't `.` or `..`. Any other gets 400, or as ADMIN_NAME adds nobody.
-- The names in a base that was stored by hand aren't checked again. If two of its steps have one
-  name, an edit finds the first. If they're commands on different pages, any patch that leaves a
-  command with that name gets `page_changed`. For `base_differs`, a step of the new base hasn't
+- If a base that was stored by hand has two steps with one name, an edit finds the first, and a copy
+  compares only the first one's page. If they're commands on different pages, any patch that leaves
+  a command with that name gets `page_changed`. For `base_differs`, a step of the new base hasn't
   changed if it equals either of them.
 - A station has one key. Issuing another ends the old one at once. It doesn't expire, and it
   outlasts the password and the account of the engineer who issued it.
@@ -83,21 +79,10 @@ below. On any other page, their codes are ordinary registers.
 - An engineer has at most 20 sessions. Another login ends the least recently used.
 - A forgotten password can't be reset: an admin disables the account and adds another, under a new
   name.
-- A sequence has at most 2,000 steps and a batch 100 patches. A patch that would go past either
-  gets 409, which names no step. A full batch can't be corrected, so its stations have to move.
-  Copied patches count toward both limits, so a copy of a full batch is full too.
-- A patch has 1 to 500 edits in at most 64 KiB, with a note of up to 1,000 bytes. A model has at
-  most 1 MiB, and 256 timing rows.
-- Any name but an account's is 1 to 100 bytes, a command has up to 4,096 bytes of data, and a delay
-  is 1 ms to 10 minutes.
-- Each copy of the server works on two patches at a time, and engineers take turns. A patch that
-  has waited 20 s for its turn gets 503, and isn't saved.
-- A request has 30 s. A copy of the server that freezes during a patch can hold up other patches
-  for as long, and the ending of any session of that patch's author.
+- The 409 for too many steps or patches names no step.
 - A patch waits for a lock 250 ms at a time, and logs a line each time. Ending its session can wait
   for the try that's under way.
 - `GET /healthz` gives 503 if the database hasn't answered it in 3 s. One that's read-only still
   counts as there.
-- A body that's too large gets 413. A value past one of those sizes gets 400, as do a base of over
-  2,000 steps, an unknown field, a null `page_select` or `page`, and a NUL in a name, a target or a
-  note.
+- An unknown field gets 400, as do a null `page_select` or `page`, and a NUL in a name, a target or
+  a note.
