@@ -114,8 +114,8 @@ pub proof fn write_keeps_its_select(
   }
 
   // On each side the bytes are the prefix and the page, and the two pages are the same.
-  select_gives_the_page(steps, form, at, data)
-  select_gives_the_page(before, form, was, data)
+  select_gives_the_page(steps, form, at, data)    // after the patch
+  select_gives_the_page(before, form, was, data)  // before it
 }
 
 // ## Models without pages

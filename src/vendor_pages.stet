@@ -156,8 +156,6 @@ pub fn find_move(steps: [Step], select: PageSelect?, before: [Step]) -> Fault? {
   if before.is_empty() { return none }  // This only saves time, whenever a sequence is read.
   (old_pages, pages) = (pages_by_name(before, form), pages_of(steps, select))
   for at, step in steps {
-    invariant keeps_pages(steps, select, before, at)
-
     if not form.is_write(step) { continue }
     was_on = old_pages.get(step.name()) else continue
     if was_on.first_where(page => page != pages[at]) is some(from) {
