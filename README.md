@@ -25,7 +25,7 @@ empty the first time. The server creates its own tables and its first account.
 Log in as that admin. The two shell functions keep the rest short.
 
     field() { python3 -c "import json, sys; print(json.load(sys.stdin)['$1'])"; }
-    post() { curl -s "127.0.0.1:8080$1" -H "Authorization: Bearer $TOKEN" --json "$2"; }
+    post() { curl -sw '\n' "127.0.0.1:8080$1" -H "Authorization: Bearer $TOKEN" --json "$2"; }
     TOKEN=$(curl -s 127.0.0.1:8080/login \
       --json '{"name": "admin", "password": "choose a long password"}' | field token)
 
@@ -106,8 +106,8 @@ A base or a patch that fails a check gets 422, with one of these as its `error`:
   its standard page.
 - Merging gives the base with exactly the patches that it's given, applied in order.
 - A patch is added whole, as the next revision, or it changes nothing.
-- A base or a patch that fails a check is refused, and one that passes them all is accepted. For a
-  patch, its edits also have to apply, to an undamaged batch that has room for it.
+- A base or a patch that fails a check is refused, and one that passes them all, within the
+  limits, is accepted. A patch's edits also have to apply, and its batch has to be undamaged.
 - No single patch moves a write that keeps its name to another page.
 - A refusal gives a rule that's really broken, and names the step that the table above says.
 - A [copy](#starting-from-another-batch) has all of its source's patches, with the same edits and

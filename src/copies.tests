@@ -1,4 +1,5 @@
 import json
+import ./patch { Edit }
 import ./plain
 import ./refusal { Rule }
 import ./samples {
@@ -7,7 +8,6 @@ import ./samples {
 }
 import ./sequence { Name }
 import ./vendor_pages { PageSelect }
-import ./patch { Edit }
 
 fn checked_ili() -> Checked { revision.check_base(ili(), ili_select(), timing()) }
 

@@ -74,7 +74,7 @@ def two_servers(admins=("admin", "admin"), **settings):
 
 
 def freeze(server):
-    """Returns once all of its threads have stopped. They can run on for a while after the signal."""
+    """Returns once all of its threads have stopped. They can run on briefly after the signal."""
     servers[server].send_signal(signal.SIGSTOP)
     os.waitpid(servers[server].pid, os.WUNTRACED)
 
